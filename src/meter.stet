@@ -1,0 +1,66 @@
+// Written time, which is counted in ticks, and the metronome that ties it to the recording's clock.
+
+// The fewest ticks that divide into both thirty-second notes and triplet sixteenths.
+pub const ticks_per_whole = 96
+
+// A time on the recording's clock. It ends after a day, so that a mistyped time is refused before
+// it turns into millions of measures of rests.
+pub type Ms = Int where 0 <= it <= 86_400_000
+
+// Metronome clicks per minute.
+pub type Tempo = Int where 1 <= it <= 600
+
+type Beats = Int where 1 <= it <= 32
+type BeatUnit = Int where it == 2 or it == 4 or it == 8
+
+pub data Meter { beats: Beats, unit: BeatUnit }
+
+// The note value that one click of the metronome stands for.
+pub table Click  | word: Str        | ticks: Int | fraction: Str {
+  eighth         | "eighth"         | 12         | "1/8"
+  quarter        | "quarter"        | 24         | "1/4"
+  dotted_quarter | "dotted-quarter" | 36         | "3/8"
+  half           | "half"           | 48         | "1/2"
+  dotted_half    | "dotted-half"    | 72         | "3/4"
+}
+
+pub fn parse_meter(text: Str) -> Meter? {
+  (beats, some(unit)) = text.cut('/') else return none
+  Meter { beats: try Beats.of(try beats.to_int()), unit: try BeatUnit.of(try unit.to_int()) }
+}
+
+pub fn Meter.beat_ticks(self) -> Int { ticks_per_whole / @unit }
+
+pub fn Meter.measure_ticks(self) -> Int { @beats * @beat_ticks() }
+
+// Whether the beats are grouped in threes, as in 6/8.
+pub fn Meter.is_compound(self) -> Bool { @unit == 8 and @beats > 3 and @beats % 3 == 0 }
+
+// The unit that a musician counts, and that notes are beamed by.
+pub fn Meter.pulse(self) -> Click {
+  match @unit {
+    2 => :half
+    4 => :quarter
+    else => if @is_compound() { :dotted_quarter } else { :eighth }
+  }
+}
+
+// Tick 0 falls at `downbeat` on the recording's clock.
+pub data Metronome { tempo: Tempo, click: Click, downbeat: Ms }
+
+pub fn Metronome.ms_per_tick(self) -> F64 { 60_000.0 / F64(@tempo * @click.ticks) }
+
+pub fn Metronome.ticks_at(self, time: Ms) -> F64 { F64(time - @downbeat) / @ms_per_tick() }
+
+test "a meter gives the lengths of its beat and its measure" {
+  waltz = parse_meter("3/4") else panic("that's a meter")
+  expect waltz.beat_ticks() == 24 and waltz.measure_ticks() == 72 and waltz.pulse() == :quarter
+  jig = parse_meter("6/8") else panic("that's a meter")
+  expect jig.beat_ticks() == 12 and jig.measure_ticks() == 72 and jig.pulse() == :dotted_quarter
+  expect parse_meter(each("", "4", "0/4", "4/3", "4/0", "4/4/4")) is none
+}
+
+test "the metronome counts from its downbeat" {
+  metronome = Metronome { tempo: 100, click: :quarter, downbeat: 1200 }
+  expect metronome.ticks_at(1800) == 24.0 and metronome.ticks_at(0) == -48.0
+}
