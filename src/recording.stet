@@ -1,0 +1,211 @@
+// Reads a recording: a few settings, and then the key and pedal movements in order of time.
+import ./meter { Click, Meter, Metronome, Ms, Tempo }
+import ./pitch { Key, Pitch }
+
+// How hard a key was struck, as MIDI measures it.
+pub type Velocity = Int where 1 <= it <= 127
+
+// `line` is where the key went down in the recording, which tells each press from all the others.
+pub data Press { line: Int, pitch: Pitch, down: Ms, up: Ms, velocity: Velocity? = none }
+
+// `up` is none if the recording ends with the pedal down.
+pub data Pedaling { line: Int, down: Ms, up: Ms? }
+
+// Recorders lose events, so these are worked around and reported, and not refused.
+pub type Gap = pressed_again(Pitch) | never_released(Pitch) | stray_release(Pitch) | stray_pedal_up
+
+pub data Repair { line: Int, gap: Gap }
+
+// The presses are in the order in which they went down.
+pub data Recording {
+  title: Text?,
+  meter: Meter,
+  key: Key,
+  metronome: Metronome,
+  presses: List<Press>,
+  pedalings: List<Pedaling>,
+  repairs: List<Repair>,
+}
+
+pub table Problem  | message: Str {
+  bad_line         | "expected a setting such as `tempo: 90`, or an event such as `500 down C4`"
+  unknown_setting  | "the settings are title, tempo, meter, key, click and downbeat"
+  repeated_setting | "this setting was already given"
+  bad_title        | "a title can't be empty or hold control characters"
+  bad_tempo        | "a tempo is a whole number of clicks per minute, from 1 to 600"
+  bad_meter        | "a meter is 1 to 32 beats over 2, 4 or 8, such as 3/4"
+  bad_key          | "a key is written like G, Bb or F#m, and has at most 7 sharps or flats"
+  bad_click        | "a click is eighth, quarter, dotted-quarter, half or dotted-half"
+  bad_time         | "a time is a whole number of milliseconds, from 0 to 86400000"
+  bad_pitch        | "a pitch is a name from A0 to C8, or a MIDI number from 21 to 108"
+  bad_velocity     | "a velocity is a whole number from 1 to 127"
+  out_of_order     | "this event is earlier than the one before it"
+  no_tempo         | "there is no tempo, such as `tempo: 90`"
+  no_meter         | "there is no meter, such as `meter: 4/4`"
+}
+
+pub data InvalidRecording { line: Int?, problem: Problem }
+
+type Action = key_down(Pitch, Velocity?) | key_up(Pitch) | pedal_down | pedal_up
+type Event { line: Int, time: Ms, action: Action }
+
+type Settings {
+  title: Text? = none,
+  tempo: Tempo? = none,
+  meter: Meter? = none,
+  key: Key? = none,
+  click: Click? = none,
+  downbeat: Ms? = none,
+}
+
+pub fn parse(text: Str) -> Recording {
+  var settings = Settings {}, events = List<Event>()
+  for index, raw_line in text.trim_prefix("\u{feff}").lines() {
+    line = index + 1
+    content = raw_line.trim()
+    if content.is_empty() or content.starts_with("#") { continue }
+    {
+      if content.cut(':') is (name, some(value)) and content[0].is_letter() {
+        settings.set(name.trim(), value.trim())
+      } else {
+        event = parse_event(line, content)
+        if events.last() is some(last) and event.time < last.time { fail Problem.out_of_order }
+        events.push(event)
+      }
+    } catch problem {
+      fail InvalidRecording { line, problem }
+    }
+  }
+
+  tempo = settings.tempo else fail InvalidRecording { line: none, problem: :no_tempo }
+  given_meter = settings.meter else fail InvalidRecording { line: none, problem: :no_meter }
+  var recording = Recording {
+    title: settings.title,
+    meter: given_meter,
+    key: settings.key else Key {},
+    metronome: Metronome {
+      tempo,
+      click: settings.click else given_meter.pulse(),
+      downbeat: settings.downbeat else 0,
+    },
+    presses: [],
+    pedalings: [],
+    repairs: [],
+  }
+
+  recording.pair_up(events)
+  recording
+}
+
+fn Settings.set(edit self, name: Str, value: Str) {
+  match name {
+    "title" => set_once(edit @title, parse_title(value), :bad_title)
+    "tempo" => set_once(edit @tempo, parse_tempo(value), :bad_tempo)
+    "meter" => set_once(edit @meter, meter.parse_meter(value), :bad_meter)
+    "key" => set_once(edit @key, pitch.parse_key(value), :bad_key)
+    "click" => set_once(edit @click, parse_click(value), :bad_click)
+    "downbeat" => set_once(edit @downbeat, parse_time(value), :bad_time)
+    else => fail Problem.unknown_setting
+  }
+}
+
+fn set_once<T>(edit setting: T?, take parsed: T?, if_invalid: Problem) {
+  if setting is not none { fail Problem.repeated_setting }
+  if parsed is none { fail if_invalid }
+  setting = parsed
+}
+
+fn parse_title(text: Str) -> Text? {
+  if text.is_empty() or text.chars.any(char => char.is_unsafe_to_print()) { return none }
+  text
+}
+
+fn parse_tempo(text: Str) -> Tempo? { Tempo.of(try text.to_int()) }
+
+fn parse_click(text: Str) -> Click? { Click.all.first_where(click => click.word == text) }
+
+fn parse_time(text: Str) -> Ms? { Ms.of(try text.to_int()) }
+
+fn parse_velocity(text: Str) -> Velocity? { Velocity.of(try text.to_int()) }
+
+fn read_pitch(text: Str) -> Pitch { pitch.parse_pitch(text) else fail Problem.bad_pitch }
+
+fn parse_event(line: Int, text: Str) -> Event {
+  words = text.words().list()
+  action: Action = match words {
+    [_, "down", name] => :key_down(read_pitch(name), none)
+    [_, "down", name, velocity] =>
+      :key_down(read_pitch(name), parse_velocity(velocity) else fail Problem.bad_velocity)
+    [_, "up", name] => :key_up(read_pitch(name))
+    [_, "pedal", "down"] => :pedal_down
+    [_, "pedal", "up"] => :pedal_up
+    else => fail Problem.bad_line
+  }
+
+  Event { line, time: parse_time(words[0]) else fail Problem.bad_time, action }
+}
+
+// Gives each press of a key or the pedal its release.
+fn Recording.pair_up(edit self, events: [Event]) {
+  // For each key that's down, its places in `presses`. There are two only for an instant, when a
+  // repeated key's press is listed before the release that came in the same millisecond.
+  var held = Map<Pitch, List<Int>>()
+  for index, event in events {
+    Event { line, time, action } = event
+    match action {
+      :key_down(key, velocity) => {
+        edit places = held.get_or_insert(key, [])
+        if not is_released_at_once(events[index..], key) {
+          for place in places {
+            @presses[place].up = time
+            @repairs.push(Repair { line: @presses[place].line, gap: :pressed_again(key) })
+          }
+
+          places.clear()
+        }
+
+        places.push(@presses.size)
+        @presses.push(Press { line, pitch: key, down: time, up: time, velocity })
+      }
+      :key_up(key) => {
+        edit places = held.get_or_insert(key, [])
+        if places.is_empty() {
+          @repairs.push(Repair { line, gap: :stray_release(key) })
+        } else {
+          @presses[places.remove(0)].up = time
+        }
+      }
+      :pedal_down => if not @is_pedal_down() {
+        @pedalings.push(Pedaling { line, down: time, up: none })
+      }
+      :pedal_up => if @is_pedal_down() {
+        @pedalings[@pedalings.size - 1].up = time
+      } else {
+        @repairs.push(Repair { line, gap: :stray_pedal_up })
+      }
+    }
+  }
+
+  last = events.last() else return
+  for key, places in held {
+    for place in places {
+      @presses[place].up = last.time
+      @repairs.push(Repair { line: @presses[place].line, gap: :never_released(key) })
+    }
+  }
+
+  @repairs.sort_by(repair => repair.line)
+}
+
+// Whether the key that goes down in the first event is next released, in that same millisecond.
+fn is_released_at_once(events: [Event], key: Pitch) -> Bool {
+  for event in events[1..] {
+    if event.time > events[0].time { break }
+    if event.action is :key_down(other, _) and other == key { break }
+    if event.action == :key_up(key) { return true }
+  }
+
+  false
+}
+
+fn Recording.is_pedal_down(self) -> Bool { @pedalings.last() is some(last) and last.up is none }

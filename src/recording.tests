@@ -1,0 +1,121 @@
+import tasks
+
+const settings = "tempo: 120\nmeter: 4/4\n"
+
+fn times(recording: Recording) -> List<(Int, Int, Int)> {
+  recording.presses.map(press => (Int(press.pitch), Int(press.down), Int(press.up)))
+}
+
+const full_example = """
+  # Week 3
+  title: 小星星: Twinkle #1
+  tempo: 60
+  meter: 6/8
+  key: F#m
+  click: eighth
+  downbeat: 2000
+
+  2000 pedal down
+  2010 down C#4 80
+  2020 down 64
+  2400 up Db4
+  2500 up E4
+  2600 pedal up
+  """
+
+test "reads the settings, the presses and the pedal" {
+  expect parse(full_example) == Recording {
+    title: "小星星: Twinkle #1",
+    meter: Meter { beats: 6, unit: 8 },
+    key: Key { sharps: 3, is_minor: true },
+    metronome: Metronome { tempo: 60, click: :eighth, downbeat: 2000 },
+    presses: [
+      Press { line: 10, pitch: 61, down: 2010, up: 2400, velocity: 80 },
+      Press { line: 11, pitch: 64, down: 2020, up: 2500 },
+    ],
+    pedalings: [Pedaling { line: 9, down: 2000, up: 2600 }],
+    repairs: [],
+  }
+}
+
+test "a file saved on Windows reads the same" {
+  expect parse("\u{feff}" + full_example.replace("\n", "\r\n")) == parse(full_example)
+}
+
+test "the metronome clicks the meter's pulse unless the recording says otherwise" {
+  expect parse("tempo: 60\nmeter: 6/8").metronome.click == :dotted_quarter
+  expect parse("tempo: 60\nmeter: 2/2").metronome.click == :half
+}
+
+test "lost events are worked around and listed" {
+  recording = parse(settings + "0 up D4\n0 pedal up\n0 down C4\n500 down C4\n900 pedal down")
+  expect times(recording) == [(60, 0, 500), (60, 500, 900)]
+  expect recording.pedalings == [Pedaling { line: 7, down: 900, up: none }]
+  expect recording.repairs == [
+    Repair { line: 3, gap: :stray_release(62) },
+    Repair { line: 4, gap: :stray_pedal_up },
+    Repair { line: 5, gap: :pressed_again(60) },
+    Repair { line: 6, gap: :never_released(60) },
+  ]
+}
+
+test "a release and a press of one key in the same millisecond may come in either order" {
+  middle = each("500 up C4\n500 down C4", "500 down C4\n500 up C4")
+  recording = parse(settings + "0 down C4\n{middle}\n900 up C4")
+  expect times(recording) == [(60, 0, 500), (60, 500, 900)] and recording.repairs.is_empty()
+}
+
+fn refusal(text: Str) -> InvalidRecording? {
+  _ = parse(text) catch invalid { return invalid }
+  none
+}
+
+test "a mistake is refused with its line" {
+  cases: List<(Str, Problem)> = [
+    ("5 push C4", :bad_line),
+    ("temp: 90", :unknown_setting),
+    ("tempo: 90", :repeated_setting),
+    ("title:", :bad_title),
+    ("title: a\rK:G", :bad_title),
+    ("key: H", :bad_key),
+    ("click: whole", :bad_click),
+    ("downbeat: -1", :bad_time),
+    ("86400001 down C4", :bad_time),
+    ("0:05 down C4", :bad_time),
+    ("5 down C9", :bad_pitch),
+    ("5 down C4 0", :bad_velocity),
+  ]
+  for (text, problem) in cases {
+    expect refusal(settings + text) == InvalidRecording { line: 3, problem }
+  }
+
+  expect refusal("tempo: 0") == InvalidRecording { line: 1, problem: :bad_tempo }
+  expect refusal("meter: 4/5") == InvalidRecording { line: 1, problem: :bad_meter }
+  expect refusal("9 down C4\n8 up C4") == InvalidRecording { line: 2, problem: :out_of_order }
+  expect refusal("") == InvalidRecording { line: none, problem: :no_tempo }
+  expect refusal("tempo: 90") == InvalidRecording { line: none, problem: :no_meter }
+}
+
+test "each down line is one press, in any order of events" (moves: List<(Bool, Bool, Bool)>) {
+  var text: Text = settings, time = 0, expected = List<(Int, Int, Int)>()
+  for index, (waits, is_down, is_c) in moves {
+    if waits { time += 100 }
+    key = if is_c { 60 } else { 62 }
+    text.add("{time} {if is_down { "down" } else { "up" }} {key}\n")
+    if is_down { expected.push((index + 3, key, time)) }
+  }
+
+  presses = parse(text).presses
+  expect presses.map(press => (press.line, Int(press.pitch), Int(press.down))) == expected
+  for index, press in presses {
+    expect press.down <= press.up
+    expect presses[..index].all(earlier => earlier.pitch != press.pitch or earlier.up <= press.down)
+  }
+}
+
+test "a damaged recording is read or refused" (position: u16, new_byte: u8?) {
+  var input = copy full_example.bytes
+  index = Int(position) % input.size
+  if new_byte is some(byte) { input[index] = byte } else { input.truncate(index) }
+  _ = tasks.isolated(limits: tasks.Limits { cpu: :total(1s) }, () => refusal(input.utf8_lossy()))
+}
