@@ -1,0 +1,36 @@
+// Gathers the key presses that were meant to sound together.
+import ./meter { Ms }
+import ./recording { Press }
+
+// The longest wait between one key of a chord and the next.
+const max_gap_ms = 45
+
+// In legato playing, a key may stay down this long after the next one is struck.
+const legato_overlap_ms = 120
+
+// The presses are in the order in which they went down.
+pub data Chord { presses: [Press] } where not presses.is_empty()
+
+// Splits the presses, which are in order of time, into consecutive chords. A lone note is a chord
+// of one. A chord may be rolled, but all of its keys have to be down together, which tells it from
+// a fast run.
+pub fn gather(presses: [Press]) -> List<Chord> {
+  var chords = List<Chord>(), first = 0
+  for end in 1..=presses.size {
+    if presses.get(end) is some(next) and joins(presses[first..end], next) { continue }
+    chords.push(Chord { presses: presses[first..end] })
+    first = end
+  }
+
+  chords
+}
+
+fn joins(chord: [Press], next: Press) -> Bool {
+  next.down - chord[chord.size - 1].down <= max_gap_ms and chord.all(press => press.up > next.down)
+}
+
+// When the chord was struck, on average.
+pub fn Chord.time(self) -> Ms { @presses.sum(press => press.down) / @presses.size }
+
+// Whether a key is deliberately kept down past a time, and isn't just slow to come up.
+pub fn is_held_past(press: Press, time: Ms) -> Bool { press.up > time + legato_overlap_ms }

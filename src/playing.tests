@@ -1,0 +1,22 @@
+// Helpers that make up key presses for tests.
+import ./pitch { Pitch }
+import ./recording { Press }
+
+pub fn named(name: Str) -> Pitch { pitch.parse_pitch(name) else panic("{name} is a pitch") }
+
+// Reads presses such as "C4:0-480 E4:500-980", and puts them in order of time.
+pub fn play(text: Str) -> List<Press> {
+  var presses = List<Press>()
+  for word in text.words() {
+    (name, some(times)) = word.cut(':') else panic("{word} has no times")
+    (down, some(up)) = times.cut('-') else panic("{word} has no release")
+    presses.push(Press {
+      line: presses.size + 1,
+      pitch: named(name),
+      down: down.to_int() else panic("{down} is a time"),
+      up: up.to_int() else panic("{up} is a time"),
+    })
+  }
+
+  presses.sorted_by(press => press.down)
+}
