@@ -1,0 +1,159 @@
+// Decides which hand played each key. Each chord is split at some pitch, and a beam search looks
+// for the series of splits that takes the least effort.
+import ./chords { Chord }
+import ./pitch { middle_c }
+import ./recording { Press }
+
+pub type Hand = right | left
+
+// The widest that one hand can span, in semitones. An octave is 12.
+pub type Reach = Int where 1 <= it <= 87
+
+// How many ways of playing the chords so far are kept for the next one.
+const beam_width = 24
+
+// Efforts are in points. A point is a semitone on the wrong side of middle C, or of a leap.
+const max_range_effort = 10
+const free_leap = 4
+const free_span = 9
+const effort_per_stretched_semitone = 5
+const effort_beyond_reach = 100
+const fingers = 5
+const effort_per_missing_finger = 50
+const effort_to_enter = 8
+const effort_while_holding = 6
+const effort_to_cross = 30
+
+// One hand, just after a chord. `center` is the middle of what it last struck, and `keys` is what
+// it has down.
+type Posture { center: Int? = none, keys: List<Press> = [] }
+
+// `previous` is a place in the beam for the chord before. Pitches from `split` up go to the right.
+type Choice { previous: Int, split: Int }
+
+type Candidate { effort: Int, left: Posture, right: Posture, choice: Choice }
+
+// Returns the hand for each press. The presses are in order of time.
+pub fn assign(presses: [Press], reach: Reach) -> List<Hand> {
+  all_chords = chords.gather(presses)
+  var beam: List<Candidate> = [
+    Candidate {
+      effort: 0,
+      left: Posture {},
+      right: Posture {},
+      choice: Choice { previous: 0, split: 0 },
+    },
+  ]
+  var history = List<List<Choice>>()
+  for chord in all_chords {
+    beam = advance(beam, chord, reach)
+    history.push(beam.map(candidate => candidate.choice))
+  }
+
+  var hands = List<Hand>(), place = 0
+  for index, chord in reverse all_chords {
+    choice = history[index][place]
+    for press in reverse chord.presses {
+      hands.push(if press.pitch >= choice.split { :right } else { :left })
+    }
+
+    place = choice.previous
+  }
+
+  hands.reverse()
+  hands
+}
+
+// Tries each split of the chord after each candidate, and keeps the easiest, in order of effort.
+fn advance(beam: [Candidate], chord: Chord, reach: Reach) -> List<Candidate> {
+  rising = chord.presses.sorted_by(press => press.pitch)
+  var candidates = List<Candidate>()
+  for previous, before in beam {
+    for left_count in 0..=rising.size {
+      left = before.left.after(chord, rising[..left_count])
+      right = before.right.after(chord, rising[left_count..])
+      effort = before.effort
+        + strike_effort(:left, before.left, rising[..left_count], left, reach)
+        + strike_effort(:right, before.right, rising[left_count..], right, reach)
+        + if are_crossed(left, right) { effort_to_cross } else { 0 }
+      split = if rising.get(left_count) is some(lowest) {
+        Int(lowest.pitch)
+      } else {
+        Int.max_value()
+      }
+
+      candidates.push(Candidate { effort, left, right, choice: Choice { previous, split } })
+    }
+  }
+
+  candidates.sort_by(candidate => candidate.effort)
+  var kept = List<Candidate>()
+  for candidate in take candidates {
+    if kept.size == beam_width { break }
+    if kept.any(other => other.left == candidate.left and other.right == candidate.right) {
+      continue
+    }
+
+    kept.push(candidate)
+  }
+
+  kept
+}
+
+// `struck` is this hand's share of the chord, from low to high.
+fn Posture.after(self, chord: Chord, struck: [Press]) -> Posture {
+  time = chord.time()
+  Posture {
+    center: if struck.is_empty() { @center } else { (lowest(struck) + highest(struck)) / 2 },
+    keys: @keys.filter(press => chords.is_held_past(press, time)) + struck,
+  }
+}
+
+fn strike_effort(
+  hand: Hand,
+  before: Posture,
+  struck: [Press],
+  after: Posture,
+  reach: Reach,
+) -> Int {
+  if struck.is_empty() { return 0 }
+
+  var effort = range_effort(hand, struck) + stretch_effort(after.keys, reach)
+  if before.center is some(from) and after.center is some(to) {
+    effort += max((to - from).abs() - free_leap, 0)
+  }
+
+  // These keep a line in the hand that has it, and give a second line to the other hand.
+  if before.keys.is_empty() { effort += effort_to_enter }
+  if after.keys.size > struck.size { effort += effort_while_holding }
+  effort
+}
+
+// This has a ceiling, so that both hands can play high up or low down together.
+fn range_effort(hand: Hand, struck: [Press]) -> Int {
+  trespass = match hand {
+    :right => middle_c - lowest(struck)
+    :left => highest(struck) - middle_c + 1
+  }
+
+  trespass.clamp(0, max_range_effort)
+}
+
+fn stretch_effort(keys: [Press], reach: Reach) -> Int {
+  span = highest(keys) - lowest(keys)
+  max(span - free_span, 0) * effort_per_stretched_semitone
+    + max(keys.size - fingers, 0) * effort_per_missing_finger
+    + if span > reach { effort_beyond_reach } else { 0 }
+}
+
+fn are_crossed(left: Posture, right: Posture) -> Bool {
+  left.keys.any(low => right.keys.any(high => high.pitch < low.pitch))
+}
+
+fn lowest(keys: [Press]) -> Int {
+  keys.min_by(press => press.pitch)?.pitch else panic("the hand has a key down")
+}
+
+fn highest(keys: [Press]) -> Int {
+  keys.max_by(press => press.pitch)?.pitch else panic("the hand has a key down")
+}
