@@ -1,0 +1,94 @@
+// Turns one hand's presses into written starts and ends. The starts decide the grid. Releases are
+// much less exact, so each is drawn to a nearby start or beat where it can be.
+import ./chords { Chord }
+import ./grid { Grid }
+import ./meter { Meter, Metronome }
+import ./pitch { Pitch }
+import ./recording { Press }
+
+// A stretch of written time, in ticks.
+pub data Span { start: Int, end: Int } where start < end
+
+// A silence isn't written as a rest if it's within both this share of the note and of a pulse.
+const max_gap_of_note = 0.22
+const max_gap_of_pulse = 0.67
+
+// An overlap isn't written as a held note if it's within both of these shares.
+const max_overlap_of_note = 0.5
+const max_overlap_of_beat = 0.4
+
+// Players let go early more often than late, so a release rounds up from this share of a step.
+const round_up_from = 0.35
+
+// A key comes up with the rest of its chord if it was down for this share of their time.
+const min_share_of_chord = 0.75
+
+// Returns a span for each press, or none for one that lands on the same tick as an earlier press of
+// its key. The presses are in order of time.
+pub fn place(presses: [Press], meter: Meter, metronome: Metronome) -> List<Span?> {
+  all_chords = chords.gather(presses)
+  fitted = grid.fit(all_chords, meter, metronome)
+  var spans = List<Span?>()
+  var latest = Map<Pitch, Int>()  // Each key's last place in `spans`.
+  for index, chord in all_chords {
+    start = fitted.starts[index]
+    for press in chord.presses {
+      if latest.get(press.pitch) is some(place) {
+        earlier = spans[place] else panic("a press that has no span is never the latest")
+        if earlier.start == start {
+          spans.push(none)
+          continue
+        }
+
+        // A key can't sound twice at once.
+        spans[place] = Span { ..earlier, end: min(earlier.end, start) }
+      }
+
+      release = metronome.ticks_at(shared_release(chord, press))
+      latest[press.pitch] = spans.size
+      spans.push(Span { start, end: written_end(start, release, fitted, meter) })
+    }
+  }
+
+  spans
+}
+
+// The last release among the chord's keys that come up at about the same time as this one.
+fn shared_release(chord: Chord, press: Press) -> Int {
+  struck = chord.time()
+  releases = chord.presses.map(other => Int(other.up)).sorted()
+  var together = releases[releases.size - 1]
+  for release in reverse releases {
+    if release < press.up { break }
+    if F64(release - struck) < min_share_of_chord * F64(together - struck) { together = release }
+  }
+
+  together
+}
+
+fn written_end(start: Int, release: F64, fitted: Grid, meter: Meter) -> Int {
+  tick = grid.floor(release)
+  ends = landmarks(tick, fitted, meter).filter(end => may_end_at(end, start, release, meter))
+  if ends.min_by(end => (F64(end) - release).abs()) is some(end) { return end }
+
+  step = fitted.release_step(tick)
+  rounded = grid.floor(release / F64(step) + 1.0 - round_up_from) * step
+  max(rounded, start + fitted.release_step(start))
+}
+
+// The beats and the starts of chords on either side of a tick.
+fn landmarks(tick: Int, fitted: Grid, meter: Meter) -> List<Int> {
+  beat = tick - tick.floor_mod(meter.beat_ticks())
+  var ticks: List<Int> = [beat, beat + meter.beat_ticks()]
+  next = fitted.starts.partition_point(start => start <= tick)
+  if next > 0 { ticks.push(fitted.starts[next - 1]) }
+  if next < fitted.starts.size { ticks.push(fitted.starts[next]) }
+  ticks
+}
+
+fn may_end_at(end: Int, start: Int, release: F64, meter: Meter) -> Bool {
+  length = F64(end - start)
+  max_gap = min(max_gap_of_note * length, max_gap_of_pulse * F64(meter.pulse().ticks))
+  max_overlap = min(max_overlap_of_note * length, max_overlap_of_beat * F64(meter.beat_ticks()))
+  end > start and F64(end) - max_gap <= release <= F64(end) + max_overlap
+}

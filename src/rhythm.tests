@@ -1,0 +1,38 @@
+import ./playing { play }
+
+// Returns the spans in ticks, as in "0-24 24-48". A quarter note lasts 600 ms and 24 ticks.
+fn spans(text: Str) -> Text {
+  metronome = Metronome { tempo: 100, click: :quarter, downbeat: 0 }
+  place(play(text), Meter { beats: 4, unit: 4 }, metronome)
+    .map(placed => if placed is some(span) { "{span.start}-{span.end}" } else { "none" })
+    .join(" ")
+}
+
+test "small gaps and legato overlaps are closed" {
+  expect spans("C4:0-490 D4:600-1350 E4:1200-3300") == "0-24 24-48 48-144"
+}
+
+test "a real silence is left for a rest" {
+  expect spans("C4:0-580 D4:1200-2090 E4:2400-4210") == "0-24 48-84 96-168"
+}
+
+test "a detached note lasts one step of its beat" {
+  expect spans("C4:0-100 D4:600-660 E4:800-860 F4:1000-1060") == "0-12 24-32 32-40 40-48"
+}
+
+test "a note that's held under others keeps its length" {
+  expect spans("C4:0-1210 E4:600-1040 F4:1050-1190") == "0-48 24-42 42-48"
+}
+
+test "a chord that's let go raggedly ends together, but a held key doesn't join it" {
+  expect spans("C4:0-850 E4:0-1000 G4:0-1100") == "0-48 0-48 0-48"
+  expect spans("C4:0-2400 E4:0-480 G4:0-590") == "0-96 0-24 0-24"
+}
+
+test "a key ends when it's struck again" {
+  expect spans("C4:0-100 C4:150-290 C4:300-600") == "0-6 6-12 12-24"
+}
+
+test "a key that's struck twice on one tick has one span" {
+  expect spans("C4:0-10 C4:20-600") == "0-12 none"
+}
