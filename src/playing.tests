@@ -1,6 +1,6 @@
 // Helpers that make up key presses for tests.
 import ./pitch { Pitch }
-import ./recording { Press }
+import ./recording { Press, Recording }
 
 pub fn named(name: Str) -> Pitch { pitch.parse_pitch(name) else panic("{name} is a pitch") }
 
@@ -19,4 +19,9 @@ pub fn play(text: Str) -> List<Press> {
   }
 
   presses.sorted_by(press => press.down)
+}
+
+// A recording in 4/4, in which a quarter note lasts 600 ms and a tick 25 ms.
+pub fn recording_of(text: Str) -> Recording {
+  Recording { ..recording.parse("tempo: 100\nmeter: 4/4"), presses: play(text) }
 }

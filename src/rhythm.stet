@@ -24,7 +24,7 @@ const round_up_from = 0.35
 const min_share_of_chord = 0.75
 
 // Returns a span for each press, or none for one that lands on the same tick as an earlier press of
-// its key. The presses are in order of time.
+// its key, whose span then covers both. The presses are in order of time.
 pub fn place(presses: [Press], meter: Meter, metronome: Metronome) -> List<Span?> {
   all_chords = chords.gather(presses)
   fitted = grid.fit(all_chords, meter, metronome)
@@ -33,9 +33,11 @@ pub fn place(presses: [Press], meter: Meter, metronome: Metronome) -> List<Span?
   for index, chord in all_chords {
     start = fitted.starts[index]
     for press in chord.presses {
+      end = written_end(start, metronome.ticks_at(shared_release(chord, press)), fitted, meter)
       if latest.get(press.pitch) is some(place) {
         earlier = spans[place] else panic("a press that has no span is never the latest")
         if earlier.start == start {
+          spans[place] = Span { start, end: max(earlier.end, end) }
           spans.push(none)
           continue
         }
@@ -44,9 +46,8 @@ pub fn place(presses: [Press], meter: Meter, metronome: Metronome) -> List<Span?
         spans[place] = Span { ..earlier, end: min(earlier.end, start) }
       }
 
-      release = metronome.ticks_at(shared_release(chord, press))
       latest[press.pitch] = spans.size
-      spans.push(Span { start, end: written_end(start, release, fitted, meter) })
+      spans.push(Span { start, end })
     }
   }
 

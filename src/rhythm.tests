@@ -34,5 +34,5 @@ test "a key ends when it's struck again" {
 }
 
 test "a key that's struck twice on one tick has one span" {
-  expect spans("C4:0-10 C4:20-600") == "0-12 none"
+  expect spans("C4:0-10 C4:20-600") == "0-24 none"
 }

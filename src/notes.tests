@@ -1,0 +1,28 @@
+import ./playing { recording_of }
+
+fn summary(text: Str, slip_ms: Ms = 40) -> Text {
+  transcription = transcribe(recording_of(text), 12, slip_ms)
+  written = transcription.notes.map(
+    note => "{note.hand.name} {note.press.pitch} {note.span.start}-{note.span.end}"
+  )
+  dropped = transcription.dropped.map(each => "{each.reason.name} {each.press.pitch}")
+  (written + dropped).join(", ")
+}
+
+test "a press is a slip only if it's shorter than the limit" {
+  expect summary("C4:0-39 D4:600-640") == "right 62 24-36, slip 60"
+  expect summary("C4:0-39", slip_ms: 0) == "right 60 0-12"
+}
+
+test "a slip has no effect on the rhythm or the hands" {
+  expect summary("C4:0-590 C2:150-170 D4:600-1190") == "right 60 0-24, right 62 24-48, slip 36"
+}
+
+test "a key that bounces is written once" {
+  expect summary("C4:0-10 C4:20-600", slip_ms: 0) == "right 60 0-24, repeated_too_fast 60"
+}
+
+test "one hand can play triplets against the other's eighths" {
+  expect summary("E5:0-190 F5:200-390 G5:400-590 C3:0-290 G3:300-590")
+    == "right 76 0-8, right 77 8-16, right 79 16-24, left 48 0-12, left 55 12-24"
+}
