@@ -1,6 +1,9 @@
 // Helpers that make up key presses for tests.
+import ./hands { Hand }
+import ./notes { Note }
 import ./pitch { Pitch }
 import ./recording { Press, Recording }
+import ./rhythm { Span }
 
 pub fn named(name: Str) -> Pitch { pitch.parse_pitch(name) else panic("{name} is a pitch") }
 
@@ -24,4 +27,9 @@ pub fn play(text: Str) -> List<Press> {
 // A recording in 4/4, in which a quarter note lasts 600 ms and a tick 25 ms.
 pub fn recording_of(text: Str) -> Recording {
   Recording { ..recording.parse("tempo: 100\nmeter: 4/4"), presses: play(text) }
+}
+
+// Reads one hand's notes, such as "C4:0-24 E4:24-48", whose times are in ticks.
+pub fn notes_of(text: Str, hand: Hand = :right) -> List<Note> {
+  play(text).map(press => Note { press, hand, span: Span { start: press.down, end: press.up } })
 }
