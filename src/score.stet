@@ -73,3 +73,9 @@ pub fn Staff.voice(self, voice: Voice) -> [Measure] {
     :lower => @lower
   }
 }
+
+pub fn Staff.has_note(self, matches: fn(Note) -> Bool) -> Bool {
+  Voice.all.any(
+    voice => @voice(voice).any(measure => measure.items.any(item => item.notes.any(matches)))
+  )
+}
