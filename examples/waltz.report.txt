@@ -1,5 +1,5 @@
 小圓舞曲 Little Waltz
-3 measures from 17 key presses: 16 written, 1 dropped.
+3 measures from 17 key presses: 16 written, 1 dropped. 1 chord is too wide.
 
 Wider than the reach of 12 semitones:
   measure 3, beat 1: left hand, G2 to B3, 16 semitones

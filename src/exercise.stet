@@ -9,7 +9,8 @@ import ./score
 
 pub data Limits { reach: Reach, slip_ms: Ms, shift_ms: Ms }
 
-pub data Exercise { abc: Text, report: Text }
+// `summary` is the report in one line.
+pub data Exercise { abc: Text, report: Text, summary: Text }
 
 // `name` is the title if the recording has none, and `number` is the tune's in the ABC.
 pub fn convert(text: Str, name: Str, number: Int, limits: Limits) -> Exercise {
@@ -18,8 +19,10 @@ pub fn convert(text: Str, name: Str, number: Int, limits: Limits) -> Exercise {
   title = played.title else name
   transcription = notes.transcribe(played, reach, slip_ms)
   piece = score.lay_out(transcription.notes, played.meter, reach)
+  removed = Report { title, recording: played, transcription, piece, reach, shift_ms }
   Exercise {
     abc: abc.write(piece, Heading { number, title, key: played.key, metronome: played.metronome }),
-    report: Report { title, recording: played, transcription, piece, reach, shift_ms }.text(),
+    report: removed.text(),
+    summary: removed.summary(),
   }
 }

@@ -3,6 +3,7 @@ import cli
 import io
 import printf
 import system
+import unicode
 import ./exercise { Exercise, Limits }
 import ./hands { Reach }
 import ./meter { Ms }
@@ -14,6 +15,7 @@ type ShiftMs = Int where 1 <= it <= 86_400_000
 data Options {
   recordings: Recordings,
   reach: Reach,         // the widest chord for one hand, where an octave is 12
+  out: cli.File?,       // save NAME.abc and NAME.report.txt in this folder, and don't print them
   slip: Ms = 40,        // a touch shorter than this is dropped as a slip
   shift: ShiftMs = 60,  // report a note that moves by this much or more
 }
@@ -21,25 +23,46 @@ data Options {
 Options is cli.Cli {
   recordings as "RECORDING",
   reach as "--reach SEMITONES",
+  out as "-o --out FOLDER",
   slip as "--slip MS",
   shift as "--shift MS"
 }
 
 const exit_bad_recording: u8 = 1
+const exit_bad_usage: u8 = 2
 const exit_output_lost: u8 = 3
 
 fn main() -> u8 {
   options = cli.read<Options>("notate") catch e { return cli.report(e) }
+  if options.out is some(folder) {
+    prepare_folder(folder.path(), options.recordings) catch e {
+      return match e {
+        Clash(clash) => complain(exit_bad_usage, clash.message)
+        io.Error(error) => complain(exit_output_lost, "{error.unquoted()}")
+      }
+    }
+  }
+
   limits = Limits { reach: options.reach, slip_ms: options.slip, shift_ms: options.shift }
   var exit_code: u8 = 0
   for index, file in options.recordings {
+    number = if options.out is none { index + 1 } else { 1 }
+
     // One bad recording doesn't hold up the others.
-    converted = convert_file(file, index + 1, limits) catch e {
+    converted = convert_file(file, number, limits) catch e {
       exit_code = complain(exit_bad_recording, e.message)
       continue
     }
 
-    print(converted) catch e { return complain(exit_output_lost, "{e.unquoted()}") }
+    {
+      if options.out is some(folder) {
+        save(converted, folder.path(), file)
+      } else {
+        print(converted)
+      }
+    } catch e {
+      return complain(exit_output_lost, "{e.unquoted()}")
+    }
   }
 
   exit_code
@@ -66,6 +89,49 @@ fn exercise_name(path: Str) -> Text {
 fn print(converted: Exercise) {
   io.write_stdout(converted.abc + "\n")
   io.print_error(converted.report)
+}
+
+fn score_path(folder: Path, file: cli.File) -> Path { "{folder}/{exercise_name(file.text())}.abc" }
+
+fn report_path(folder: Path, file: cli.File) -> Path {
+  "{folder}/{exercise_name(file.text())}.report.txt"
+}
+
+type Clash { message: Text }
+
+// Makes the folder, unless a file saved there would replace a recording or another of this run's.
+fn prepare_folder(folder: Path, recordings: [cli.File]) {
+  // Names are compared without case, since many disks do.
+  var by_name = Map<Text, Text>(), inputs = Set<(Int, Int)>()
+  for file in recordings {
+    name = unicode.name_key(exercise_name(file.text()))
+    if by_name.get(name) is some(other) {
+      fail Clash { message: "{other} and {file.text()} would be saved under the same name" }
+    }
+
+    by_name[name] = file.text()
+
+    // A recording that can't be looked at is reported when its turn comes to be read.
+    found = io.stat(file.path()) catch _ { continue }
+    if found is some(stat) { inputs.add((stat.device, stat.inode)) }
+  }
+
+  for file in recordings {
+    for path in [score_path(folder, file), report_path(folder, file)] {
+      if io.stat(path) is some(stat) and inputs.has((stat.device, stat.inode)) {
+        fail Clash { message: "{path.display()} is a recording, and would be overwritten" }
+      }
+    }
+  }
+
+  io.make_folders(folder)
+}
+
+// The report goes first, so that a run that's cut short leaves no new score without its report.
+fn save(converted: Exercise, folder: Path, file: cli.File) {
+  io.save(report_path(folder, file), converted.report)
+  io.save(score_path(folder, file), converted.abc)
+  io.write_stdout("{exercise_name(file.text())}: {converted.summary}\n")
 }
 
 fn complain(exit_code: u8, message: Str) -> u8 {

@@ -1,5 +1,5 @@
 // These tests run the real main on a simulated machine.
-import server/scenarios { CommandResult, run_command, start_command }
+import server/scenarios { CommandResult, read_file, run_command, start_command, write_file }
 
 const recorded = """
   tempo: 100
@@ -88,4 +88,64 @@ test "output that's lost is an error" with scenarios {
 test "an exercise is named after its file" {
   expect exercise_name(each("a.b/練習.1.txt", "練習.1.txt")) == "練習.1"
   expect exercise_name("a.b/scale") == "scale" and exercise_name(".scale") == ".scale"
+}
+
+const expected_summary = "1 measure from 2 key presses: 2 written, 0 dropped."
+
+test "--out saves a score and a report for each good recording" with scenarios {
+  with_tool(() => {
+    write_file("練習.txt", recorded)
+    result = run_command("--reach 12 --out new/scores 練習.txt bad.txt week1/third.txt")
+    expect result.exit_code == 1
+    expect result.stdout == "練習: {expected_summary}\nthird: {expected_summary}\n"
+    expect read_file("new/scores/third.abc") == expected_abc
+    expect read_file("new/scores/third.report.txt") == expected_report
+    expect read_file("new/scores/練習.abc") == expected_abc.replace("third", "練習")
+    expect read_file("new/scores/bad.abc") is none
+  })
+}
+
+test "two recordings with one name are refused before anything is saved" with scenarios {
+  with_tool(() => {
+    write_file("Third.log", recorded)
+    expect run_command("--reach 12 --out scores week1/third.txt Third.log") == CommandResult {
+      exit_code: 2,
+      stderr: "notate: week1/third.txt and Third.log would be saved under the same name\n",
+    }
+
+    expect read_file("scores/third.abc") is none
+  })
+}
+
+test "a recording is never overwritten" with scenarios {
+  with_tool(() => {
+    victim = each("week1/scale.abc", "week1/third.report.txt")
+    write_file(victim, recorded)
+    expect run_command("--reach 12 --out week1 week1/third.txt ./{victim}") == CommandResult {
+      exit_code: 2,
+      stderr: "notate: {victim} is a recording, and would be overwritten\n",
+    }
+
+    expect read_file(victim) == recorded
+  })
+}
+
+test "a folder that can't be made is an error" with scenarios {
+  with_tool(() => {
+    expect run_command("--reach 12 --out bad.txt week1/third.txt").exit_code == 3
+  })
+}
+
+test "whatever fails, a score is whole and has its report" with scenarios {
+  with_tool(() => {
+    simulate(() => {
+      _ = start_command("--reach 12 --out scores week1/third.txt").wait_for_exit(1h)
+    })
+
+    if read_file("scores/third.abc") is some(saved) {
+      expect saved == expected_abc and read_file("scores/third.report.txt") == expected_report
+    }
+
+    expect read_file("week1/third.txt") == recorded
+  })
 }

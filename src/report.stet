@@ -35,10 +35,13 @@ fn section(heading: Str, lines: [Text]) -> Text {
   "\n{heading}:\n" + lines.map(line => "  {line}\n").join("")
 }
 
-fn Report.summary(self) -> Text {
+pub fn Report.summary(self) -> Text {
   measures = @piece.extent.measure_count.with_noun("measure", "measures")
   presses = @recording.presses.size.with_noun("key press", "key presses")
-  "{measures} from {presses}: {@transcription.notes.size} written, {@transcription.dropped.size} dropped."
+  fates = "{@transcription.notes.size} written, {@transcription.dropped.size} dropped"
+  wide = @piece.right.stretches.size + @piece.left.stretches.size
+  warning = if wide == 0 { "" } else { " {wide.with_noun("chord is", "chords are")} too wide." }
+  "{measures} from {presses}: {fates}.{warning}"
 }
 
 fn Report.stretches(self) -> List<Text> {

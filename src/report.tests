@@ -46,7 +46,7 @@ test "wide chords, slips, pedaling, lost events and dynamics are all listed" {
     """)
   expect report_on(played) == """
     Study
-    1 measure from 4 key presses: 3 written, 1 dropped.
+    1 measure from 4 key presses: 3 written, 1 dropped. 1 chord is too wide.
 
     Wider than the reach of 12 semitones:
       measure 1, beat 1: right hand, C4 to E5, 16 semitones
