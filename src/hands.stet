@@ -1,6 +1,7 @@
 // Decides which hand played each key. Each chord is split at some pitch, and a beam search looks
 // for the series of splits that takes the least effort.
 import ./chords { Chord }
+import ./meter { Ms }
 import ./pitch { middle_c }
 import ./recording { Press }
 
@@ -12,21 +13,25 @@ pub type Reach = Int where 1 <= it <= 87
 // How many ways of playing the chords so far are kept for the next one.
 const beam_width = 24
 
-// Efforts are in points. A point is a semitone on the wrong side of middle C, or of a leap.
-const max_range_effort = 10
-const free_leap = 4
+// Efforts are in points. A point is a semitone on the wrong side of middle C.
+const max_range_effort = 6
+const free_leap = 7
+const effort_per_leapt_semitone = 2
 const free_span = 9
 const effort_per_stretched_semitone = 5
 const effort_beyond_reach = 100
 const fingers = 5
 const effort_per_missing_finger = 50
 const effort_to_enter = 8
-const effort_while_holding = 6
+const effort_for_second_line = 14
 const effort_to_cross = 30
 
+// A hand that's silent for longer than this, while the other plays, has to enter again.
+const max_pause_ms = 150
+
 // One hand, just after a chord. `center` is the middle of what it last struck, and `keys` is what
-// it has down.
-type Posture { center: Int? = none, keys: List<Press> = [] }
+// it has down. `free_at` is when the last key that it has struck so far comes up.
+type Posture { center: Int? = none, keys: List<Press> = [], free_at: Ms? = none }
 
 // `previous` is a place in the beam for the chord before. Pitches from `split` up go to the right.
 type Choice { previous: Int, split: Int }
@@ -103,9 +108,11 @@ fn advance(beam: [Candidate], chord: Chord, reach: Reach) -> List<Candidate> {
 // `struck` is this hand's share of the chord, from low to high.
 fn Posture.after(self, chord: Chord, struck: [Press]) -> Posture {
   time = chord.time()
+  keys = @keys.filter(press => chords.is_held_past(press, time)) + struck
   Posture {
     center: if struck.is_empty() { @center } else { (lowest(struck) + highest(struck)) / 2 },
-    keys: @keys.filter(press => chords.is_held_past(press, time)) + struck,
+    keys,
+    free_at: keys.map(press => press.up).max() else @free_at,
   }
 }
 
@@ -120,13 +127,22 @@ fn strike_effort(
 
   var effort = range_effort(hand, struck) + stretch_effort(after.keys, reach)
   if before.center is some(from) and after.center is some(to) {
-    effort += max((to - from).abs() - free_leap, 0)
+    effort += max((to - from).abs() - free_leap, 0) * effort_per_leapt_semitone
   }
 
   // These keep a line in the hand that has it, and give a second line to the other hand.
-  if before.keys.is_empty() { effort += effort_to_enter }
-  if after.keys.size > struck.size { effort += effort_while_holding }
+  if before.has_paused(struck[0].down) { effort += effort_to_enter }
+  if after.keys.size > struck.size or has_two_lengths(struck) { effort += effort_for_second_line }
   effort
+}
+
+fn Posture.has_paused(self, now: Ms) -> Bool {
+  free_at = @free_at else return true
+  @keys.is_empty() and now - free_at > max_pause_ms
+}
+
+fn has_two_lengths(struck: [Press]) -> Bool {
+  struck.any(long => struck.any(short => chords.is_held_past(long, short.up)))
 }
 
 // This has a ceiling, so that both hands can play high up or low down together.

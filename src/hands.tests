@@ -1,4 +1,4 @@
-import ./playing { named }
+import ./playing { named, play }
 
 // Plays a step every half second, as in "C3+E4 F4", and returns the hands, as in "LR R". A key
 // such as "C3*4" is held for four steps.
@@ -57,3 +57,15 @@ test "a chord is split so that it fits the reach" {
 }
 
 test "a hand can't leave a key that it's holding" { expect hands_for("C2*4 G3 A3 G3") == "L R R R" }
+
+test "an accompaniment keeps its hand under a quicker melody" {
+  melody = "B4:0-740 C5:750-870 D5:875-995 C5:1000-1490"
+  presses = play("{melody} D4:0-240 G4:250-490 F4:500-740 G4:750-990 C4:1000-1240 G4:1250-1490")
+  expect assign(presses, 12)
+    == presses.map(press => if press.pitch > 70 { Hand.right } else { :left })
+}
+
+test "hands that aren't quite together keep their own lines" {
+  presses = play("C4:0-290 D4:300-590 B3:350-590 E4:600-890 A3:600-890")
+  expect assign(presses, 12) == [:right, :right, :left, :right, :left]
+}
