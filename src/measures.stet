@@ -1,5 +1,5 @@
 // Writes one voice's notes as measures of chords and rests, with ties where a note has to be cut.
-import ./meter { Meter }
+import ./meter { Meter, ticks_per_whole }
 import ./notes { Note }
 import ./values { Slot, Value }
 
@@ -10,14 +10,55 @@ pub fn Item.end(self) -> Int { @start + @value.ticks }
 
 pub data Measure { items: List<Item> }
 
+// Whether the values add up to a measure, with each starting where the one before it ends.
+pub spec fn Measure.is_full(self, start: Int, meter: Meter) -> Bool {
+  @items.sum(item => item.value.ticks) * meter.unit == ticks_per_whole * meter.beats
+    and are_consecutive(@items, start)
+}
+
+spec fn are_consecutive(items: [Item], start: Int) -> Bool {
+  every i in 0..items.size {
+    items[i].start == if i == 0 { start } else { items[i - 1].start + items[i - 1].value.ticks }
+  }
+}
+
+// How many noteheads stand for a note on a tick.
+pub spec fn heads_for(items: [Item], note: Note, tick: Int) -> Int {
+  items.sum(item => {
+    if item.start <= tick < item.start + item.value.ticks {
+      item.notes.count(other => other == note)
+    } else {
+      0
+    }
+  })
+}
+
+// How many there should be: one, if it's among the notes and sounds on that tick.
+pub spec fn heads_due(all_notes: [Note], note: Note, tick: Int) -> Int {
+  if note.span.start <= tick < note.span.end { all_notes.count(other => other == note) } else { 0 }
+}
+
 // Writes the measure that starts at a tick. The notes may be anywhere in the piece.
 pub fn write(voice: [Note], start: Int, meter: Meter) -> Measure {
-  claim result.items.sum(item => item.value.ticks) == meter.measure_ticks()
+  claim result.is_full(start, meter)
+  claim every note: Note, tick: Int {
+    if start <= tick < start + meter.measure_ticks() {
+      heads_for(result.items, note, tick) == heads_due(voice, note, tick)
+    }
+  }
 
   end = start + meter.measure_ticks()
   nearby = voice.filter(note => note.span.start < end and note.span.end > start)
   var items = List<Item>(), at = start
   while at < end {
+    invariant start <= at <= end and items.sum(item => item.value.ticks) == at - start
+    invariant are_consecutive(items, start)
+    invariant if items.last() is some(last) { last.start + last.value.ticks == at }
+    invariant every note: Note, tick: Int {
+      heads_for(items, note, tick)
+        == if start <= tick < at { heads_due(voice, note, tick) } else { 0 }
+    }
+
     sounding = nearby.filter(note => note.span.start <= at < note.span.end)
     slot = Slot {
       offset: at - start,
@@ -42,6 +83,11 @@ pub fn write(voice: [Note], start: Int, meter: Meter) -> Measure {
 
 // The first tick after `at` on which a note starts or ends, or `limit` if that's sooner.
 fn next_change(voice: [Note], at: Int, limit: Int) -> Int {
+  claim result <= limit
+  claim every note in voice {
+    not (at < note.span.start < result) and not (at < note.span.end < result)
+  }
+
   var next = limit
   for note in voice {
     if note.span.start > at { next = min(next, note.span.start) }

@@ -20,14 +20,24 @@ pub spec fn Transcription.mentions(self, press: Press) -> Int {
   @notes.count(note => note.press == press) + @dropped.count(dropped => dropped.press == press)
 }
 
+spec fn occurrences(presses: [Press], press: Press) -> Int {
+  presses.count(other => other == press)
+}
+
 // A press that's shorter than `slip_ms` is a slip.
 pub fn transcribe(recording: Recording, reach: Reach, slip_ms: Ms) -> Transcription {
+  // Each press is written or dropped, just once, and no note is made up.
   claim every press: Press {
-    result.mentions(press) == recording.presses.count(other => other == press)
+    result.mentions(press) == occurrences(recording.presses, press)
   }
 
   var transcription = Transcription {}, meant = List<Press>()
-  for press in recording.presses {
+  for index, press in recording.presses {
+    invariant every each: Press {
+      transcription.mentions(each) + occurrences(meant, each)
+        == occurrences(recording.presses[..index], each)
+    }
+
     if press.up - press.down < slip_ms {
       transcription.dropped.push(Dropped { press, reason: :slip })
     } else {
@@ -38,6 +48,10 @@ pub fn transcribe(recording: Recording, reach: Reach, slip_ms: Ms) -> Transcript
   assigned = hands.assign(meant, reach)
   var right = List<Press>(), left = List<Press>()
   for index, press in meant {
+    invariant every each: Press {
+      occurrences(right, each) + occurrences(left, each) == occurrences(meant[..index], each)
+    }
+
     match assigned[index] {
       :right => right.push(press)
       :left => left.push(press)
@@ -50,7 +64,15 @@ pub fn transcribe(recording: Recording, reach: Reach, slip_ms: Ms) -> Transcript
 }
 
 fn Transcription.add(edit self, hand: Hand, presses: [Press], spans: [Span?]) {
+  claim every each: Press {
+    @mentions(each) == (old self).mentions(each) + occurrences(presses, each)
+  }
+
   for index, press in presses {
+    invariant every each: Press {
+      @mentions(each) == (old self).mentions(each) + occurrences(presses[..index], each)
+    }
+
     if spans[index] is some(span) {
       @notes.push(Note { press, hand, span })
     } else {

@@ -1,6 +1,6 @@
 // Lays the notes out as a score: a staff for each hand, with one or two voices on each.
 import ./hands { Hand, Reach }
-import ./measures { Measure }
+import ./measures { Measure, heads_due, heads_for }
 import ./meter { Meter }
 import ./notes { Note }
 import ./stretches { Stretch }
@@ -14,7 +14,41 @@ pub data Extent { meter: Meter, start: Int, measure_count: Int }
 
 pub data Score { extent: Extent, right: Staff, left: Staff }
 
+// Whether a voice has all of the score's measures, and fills each one exactly.
+spec fn is_filled(voice: [Measure], extent: Extent) -> Bool {
+  voice.size == extent.measure_count
+    and every index in 0..voice.size { voice[index].is_full(extent.barline(index), extent.meter) }
+}
+
+spec fn Extent.barline(self, index: Int) -> Int { @start + index * @meter.measure_ticks() }
+
+spec fn Extent.is_in_measure(self, tick: Int, index: Int) -> Bool {
+  0 <= index < @measure_count and @barline(index) <= tick < @barline(index) + @meter.measure_ticks()
+}
+
+spec fn Extent.covers(self, note: Note) -> Bool {
+  @start <= note.span.start and note.span.end <= @barline(@measure_count)
+}
+
+// Whether each of a hand's notes is in one voice on every tick that it sounds, and nothing else is.
+spec fn Staff.shows(self, all_notes: [Note], hand: Hand, extent: Extent) -> Bool {
+  is_filled(@upper, extent)
+    and is_filled(@lower, extent)
+    and every note: Note, index: Int, tick: Int {
+      if extent.is_in_measure(tick, index) {
+        heads_for(@upper[index].items, note, tick) + heads_for(@lower[index].items, note, tick)
+          == if note.hand == hand { heads_due(all_notes, note, tick) } else { 0 }
+      }
+    }
+}
+
 pub fn lay_out(all_notes: [Note], meter: Meter, reach: Reach) -> Score {
+  claim result.extent.meter == meter and every note in all_notes { result.extent.covers(note) }
+  claim result.right.shows(all_notes, :right, result.extent)
+  claim result.left.shows(all_notes, :left, result.extent)
+  claim stretches.flags_all(result.right.stretches, all_notes, :right, reach)
+  claim stretches.flags_all(result.left.stretches, all_notes, :left, reach)
+
   extent = extent_of(all_notes, meter)
   Score {
     extent,
@@ -25,6 +59,9 @@ pub fn lay_out(all_notes: [Note], meter: Meter, reach: Reach) -> Score {
 
 // With no notes, there's one measure.
 fn extent_of(all_notes: [Note], meter: Meter) -> Extent {
+  claim result.meter == meter and result.measure_count >= 1
+  claim every note in all_notes { result.covers(note) }
+
   first_tick = all_notes.map(note => note.span.start).min() else 0
   last_tick = all_notes.map(note => note.span.end).max() else 1
   start = first_tick - first_tick.floor_mod(meter.measure_ticks())
@@ -32,10 +69,19 @@ fn extent_of(all_notes: [Note], meter: Meter) -> Extent {
 }
 
 fn write_staff(all_notes: [Note], hand: Hand, extent: Extent, reach: Reach) -> Staff {
+  require extent.measure_count >= 1
+  claim result.shows(all_notes, hand, extent)
+  claim stretches.flags_all(result.stretches, all_notes, hand, reach)
+
   own = all_notes.filter(note => note.hand == hand)
   assigned = voices.assign(own)
   var upper = List<Note>(), lower = List<Note>()
   for index, note in own {
+    invariant every each: Note {
+      upper.count(other => other == each) + lower.count(other => other == each)
+        == own[..index].count(other => other == each)
+    }
+
     match assigned[index] {
       :upper => upper.push(note)
       :lower => lower.push(note)
@@ -50,6 +96,14 @@ fn write_staff(all_notes: [Note], hand: Hand, extent: Extent, reach: Reach) -> S
 }
 
 fn write_voice(voice: [Note], extent: Extent) -> List<Measure> {
+  require extent.measure_count >= 1
+  claim is_filled(result, extent)
+  claim every note: Note, index: Int, tick: Int {
+    if extent.is_in_measure(tick, index) {
+      heads_for(result[index].items, note, tick) == heads_due(voice, note, tick)
+    }
+  }
+
   var written = List<Measure>()
   for index in 0..extent.measure_count {
     written.push(measures.write(voice, extent.measure_start(index), extent.meter))
