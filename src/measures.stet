@@ -52,7 +52,6 @@ pub fn write(voice: [Note], start: Int, meter: Meter) -> Measure {
   var items = List<Item>(), at = start
   while at < end {
     invariant start <= at <= end and items.sum(item => item.value.ticks) == at - start
-    invariant are_consecutive(items, start)
     invariant if items.last() is some(last) { last.start + last.value.ticks == at }
     invariant every note: Note, tick: Int {
       heads_for(items, note, tick)

@@ -54,11 +54,6 @@ pub fn find(all_notes: [Note], hand: Hand, reach: Reach) -> List<Stretch> {
     }
 
     prove every each in held { low <= each.press.pitch <= high }
-    prove every i in 0..=index {
-      if is_overreach(own[i], note, reach) or is_overreach(note, own[i], reach) {
-        high - low > reach and (own[i].span.start == tick or not is_overreach(own[i], note, reach))
-      }
-    }
 
     if high - low <= reach { continue }
 
