@@ -1,0 +1,33 @@
+#!/bin/sh
+# Runs the built program, $PROGRAM, on a whole library, and on the longest recordings.
+set -eu
+
+# Prints a recording of this many beats, with triplets over a quarter-note bass.
+record() {
+  awk -v beats="$1" 'BEGIN {
+    print "tempo: 100\nmeter: 4/4"
+    for (step = 0; step < 3 * beats; step++) {
+      time = 200 * step + step % 7 * 3
+      if (step % 3 == 0) print time, "down C3"
+      print time, "down", 72 + step % 5
+      print time + 180, "up", 72 + step % 5
+      if (step % 3 == 2) print time + 180, "up C3"
+    }
+  }'
+}
+
+mkdir library
+record 64 > exercise.txt
+for number in $(seq 500); do cp exercise.txt "library/$number.txt"; done
+"$PROGRAM" --reach 12 --out scores library/*.txt > out
+test "$(grep -c ': 16 measures from 256 key presses: 256 written, 0 dropped.$' out)" = 500
+test "$(ls scores | wc -l)" -eq 1000
+
+record 24000 > four_hours.txt
+"$PROGRAM" --reach 12 --out scores four_hours.txt > out
+grep -qx 'four_hours: 6,000 measures from 96,000 key presses: 96000 written, 0 dropped.' out
+test "$(grep -o '(3' scores/four_hours.abc | wc -l)" -eq 24000
+
+printf 'tempo: 120\nmeter: 4/4\n0 down C4\n86400000 up C4\n' > day.txt
+"$PROGRAM" --reach 12 --out scores day.txt > out
+grep -qx 'day: 43,200 measures from 1 key press: 1 written, 0 dropped.' out
