@@ -3,11 +3,28 @@
 ## Open questions about the spec
 - **What do the recordings look like?** SPEC.md names no format. We read plain text, with one press, release or pedal movement to a line. MIDI files would have to be converted first.
 - **Which notation library does the app use?** We write ABC, a text notation that libraries such as abcjs draw.
-- **Does a held note count toward the reach?** We say that it does, since the hand has to span it. So a "chord" is all that one hand has down at once, in any voice.
+- **Does a held note count toward the reach?** We say that it does, since the hand has to span it. So a "chord" is all that one hand has down at once in the written score, in any voice.
+- **What is a brief touch, or a large shift?** We chose under 40 ms and from 60 ms, without real recordings to go by. Both are options.
 
 ## Rules that must always hold
 1. Every voice fills each measure exactly.
 2. Each key press becomes one note or tied group at the same pitch, or is listed as dropped.
 3. No chord in one hand exceeds the teacher's reach without being flagged.
 4. Every large timing shift, discarded pedaling and slip is in the report.
-5. A recording is never overwritten, and one exercise's score never replaces another's in the same run.
+5. None of the recordings given to a run is overwritten, and one exercise's score never replaces another's in the same run.
+
+## Other rules
+- The tempo, meter and key hold for the whole exercise.
+- A recording is refused if it has a time past 24 hours (which stops a mistyped time from making an endless score), an event out of order, a key that a piano lacks, a tempo outside 1 to 600, or a meter other than 1 to 32 beats over 2, 4 or 8.
+- A key with no release ends at its next press, or else with the recording's last event. A release with no press is ignored. The report lists both.
+- A second `pedal down` while the pedal is down is ignored. The pedal never lengthens a note.
+- Keys make a chord if each comes within 45 ms of the one before, and all are down together.
+- Each hand has its own division of each beat, down to thirty-seconds or triplet sixteenths. A beat is the meter's lower number, even in 6/8, and a triplet never spans two beats.
+- A key that's struck twice on one written moment becomes one note, and the second press is listed as dropped.
+- Small gaps and legato overlaps are closed. A detached note becomes a short note and a rest, with no staccato dot.
+- A release counts as a large shift only if it moves by `--shift` and also by a quarter of the written note.
+- A hand has at most two voices. The second appears only if it's needed, and has invisible rests in its empty measures.
+- Measure 1 is the one with the first note, so a count-in is left out and a pickup is filled with rests. A recording with no notes gives one measure of rests.
+- A hand that plays only on the other hand's side of middle C takes the other's clef.
+- `--out` replaces an earlier run's files. If a recording is refused, its earlier score stays.
+- `--out` saves nothing, and exits with 2, if two recordings have the same name apart from folder, extension and case, or if a saved file would replace one of them.
