@@ -1,11 +1,40 @@
 // Converts random playing, reads the ABC back, and checks the rules in NOTES.md on the final text.
 import random
-import ./abc_reader { Sound, Tune }
+import ./abc_reader { Header, Sound }
 import ./meter { Meter, Tempo }
 import ./pitch { Key }
 
 type Count = Int where 0 <= it <= 60
-type Style { meter: Meter, tempo: Tempo, key: Key, reach: Reach, drops_slips: Bool }
+
+// The clicks that README.md lists, in 96ths of a whole note. The program's own table isn't used, so
+// that a mistake in it shows.
+table Click      | word: Str        | length: Int {
+  eighth         | "eighth"         | 12
+  quarter        | "quarter"        | 24
+  dotted_quarter | "dotted-quarter" | 36
+  half           | "half"           | 48
+  dotted_half    | "dotted-half"    | 72
+}
+
+// A setting that's none is left out of the recording.
+type Style {
+  meter: Meter,
+  tempo: Tempo,
+  key: Key,
+  click: Click?,
+  downbeat: Ms?,
+  reach: Reach,
+  drops_slips: Bool,
+}
+
+fn Style.click_length(self) -> Int {
+  if @click is some(click) { return click.length }
+  if @meter.unit == 8 and @meter.beats >= 6 and @meter.beats % 3 == 0 {
+    36
+  } else {
+    96 / @meter.unit
+  }
+}
 
 // Returns a recording, and the line, pitch and time of each press. Some releases are lost.
 fn improvise(style: Style, count: Count, seed: u64) -> (Text, List<(Int, Int, Int)>) {
@@ -22,7 +51,9 @@ fn improvise(style: Style, count: Count, seed: u64) -> (Text, List<(Int, Int, In
   }
 
   var text = "tempo: {style.tempo}\nmeter: {style.meter.beats}/{style.meter.unit}\n"
-  text.add("key: {style.key.name()}\nclick: quarter\ndownbeat: 700\n")
+  text.add("key: {style.key.name()}\n")
+  text.add(if style.click is some(click) { "click: {click.word}\n" } else { "\n" })
+  text.add(if style.downbeat is some(downbeat) { "downbeat: {downbeat}\n" } else { "\n" })
   var presses = List<(Int, Int, Int)>()
   for index, (at, is_down, key) in events.sorted_by(event => event.0) {
     text.add("{at} {if is_down { "down" } else { "up" }} {key}\n")
@@ -65,7 +96,16 @@ test "the text of any score keeps the three rules" (
 ) {
   (text, presses) = improvise(style, count, seed)
   converted = convert(text, "Random", 1, limits_for(style))
-  tune = abc_reader.read_tune(converted.abc, style.key.sharps, carries)
+  tune = abc_reader.read_tune(converted.abc, carries)
+  expect tune.header == Header {
+    number: 1,
+    title: "Random",
+    meter: (style.meter.beats, style.meter.unit),
+    click: style.click_length(),
+    tempo: style.tempo,
+    sharps: style.key.sharps,
+    is_minor: style.key.is_minor,
+  }
 
   full = List.filled(tune.measure_lengths[0].size, 96 * style.meter.beats / style.meter.unit)
   for voice in tune.measure_lengths { expect voice == full }
@@ -90,7 +130,7 @@ test "the text has each note's times, and the report each large shift" (
   written = notes.transcribe(recording.parse(text), limits.reach, limits.slip_ms).notes
   first = written.map(note => note.span.start).min() else 0
   origin = first - first.floor_mod(96 * style.meter.beats / style.meter.unit)
-  sounds = abc_reader.read_tune(converted.abc, style.key.sharps, false).sounds
+  sounds = abc_reader.read_tune(converted.abc, false).sounds
   expect sounds
       .map(sound => (sound.is_left, sound.pitch, origin + sound.start, origin + sound.end))
       .sorted()
@@ -99,12 +139,13 @@ test "the text has each note's times, and the report each large shift" (
       .sorted()
 
   shifts = section(converted.report, "Timing shifts")
+  rate = style.tempo * style.click_length()
   for note in written {
-    // This is the error in milliseconds, times the tempo. An exact half could round either way.
-    error = ((note.press.down - 700) * style.tempo - note.span.start * 2500).abs()
-    if 2 * error == 119 * style.tempo { continue }
+    // This is the error in milliseconds, times the rate. An exact half could round either way.
+    error = ((note.press.down - (style.downbeat else 0)) * rate - note.span.start * 60_000).abs()
+    if 2 * error == 119 * rate { continue }
     is_listed =
       shifts.any(line => line.contains("(line {note.press.line})") and line.contains("played"))
-    expect is_listed == (2 * error > 119 * style.tempo)
+    expect is_listed == (2 * error > 119 * rate)
   }
 }
