@@ -2,9 +2,13 @@
 import random
 import ./abc_reader { Header, Sound }
 import ./meter { Meter, Tempo }
+import ./notes { Note }
 import ./pitch { Key }
+import ./recording { Pedaling, Press }
 
 type Count = Int where 0 <= it <= 60
+type SlipMs = Int where 0 <= it <= 100
+type ShiftMs = Int where 1 <= it <= 200
 
 // The clicks that README.md lists, in 96ths of a whole note. The program's own table isn't used, so
 // that a mistake in it shows.
@@ -24,7 +28,8 @@ type Style {
   click: Click?,
   downbeat: Ms?,
   reach: Reach,
-  drops_slips: Bool,
+  slip_ms: SlipMs,
+  shift_ms: ShiftMs,
 }
 
 fn Style.click_length(self) -> Int {
@@ -36,41 +41,119 @@ fn Style.click_length(self) -> Int {
   }
 }
 
-// Returns a recording, and the line, pitch and time of each press. Some releases are lost.
-fn improvise(style: Style, count: Count, seed: u64) -> (Text, List<(Int, Int, Int)>) {
-  var rng = random.new(seed), events = List<(Int, Bool, Int)>(), time = 0
+fn Style.measure_length(self) -> Int { 96 * @meter.beats / @meter.unit }
+
+// How many 96ths of a whole note go by in a minute.
+fn Style.rate(self) -> Int { @tempo * @click_length() }
+
+// To the nearest millisecond.
+fn Style.lateness(self, time: Ms, tick: Int) -> Int {
+  rounded((time - (@downbeat else 0)) * @rate() - tick * 60_000, @rate())
+}
+
+fn Style.nearest_tick(self, time: Ms) -> Int {
+  rounded((time - (@downbeat else 0)) * @rate(), 60_000)
+}
+
+// A half rounds up.
+fn rounded(top: Int, bottom: Int) -> Int {
+  top.floor_div(bottom) + Int(2 * top.floor_mod(bottom) >= bottom)
+}
+
+// `presses` has the line, pitch and time of each.
+type Improvisation { text: Text, presses: List<(Int, Int, Int)>, pedalings: List<Pedaling> }
+
+// `key` is none for the pedal.
+type Move { time: Ms, is_down: Bool, key: Int? }
+
+// Some releases are lost, and the pedal may move the same way twice.
+fn draw_moves(count: Count, seed: u64) -> List<Move> {
+  var rng = random.new(seed), moves = List<Move>()
+  var time = rng.below([1, 86_000_000][rng.below(2)])
   spread = [2, 14, 88][rng.below(3)]
   lowest = 21 + rng.below(89 - spread)
   for _ in 0..count {
     time += rng.below([1, 60, 300, 1500][rng.below(4)])
     key = lowest + rng.below(spread)
-    events.push((time, true, key))
+    moves.push(Move { time, is_down: true, key })
     if rng.below(30) > 0 {
-      events.push((time + rng.below([60, 500, 3000][rng.below(3)]), false, key))
+      moves.push(Move {
+        time: time + rng.below([60, 500, 3000][rng.below(3)]),
+        is_down: false,
+        key,
+      })
+    }
+
+    if rng.below(4) == 0 {
+      moves.push(Move { time: time + rng.below(2000), is_down: rng.below(2) == 0, key: none })
     }
   }
 
+  moves.sorted_by(move => move.time)
+}
+
+fn improvise(style: Style, count: Count, seed: u64) -> Improvisation {
   var text = "tempo: {style.tempo}\nmeter: {style.meter.beats}/{style.meter.unit}\n"
   text.add("key: {style.key.name()}\n")
   text.add(if style.click is some(click) { "click: {click.word}\n" } else { "\n" })
   text.add(if style.downbeat is some(downbeat) { "downbeat: {downbeat}\n" } else { "\n" })
-  var presses = List<(Int, Int, Int)>()
-  for index, (at, is_down, key) in events.sorted_by(event => event.0) {
-    text.add("{at} {if is_down { "down" } else { "up" }} {key}\n")
-    if is_down { presses.push((index + 6, key, at)) }
+  var presses = List<(Int, Int, Int)>(), pedalings = List<Pedaling>(), is_pedal_down = false
+  for index, move in draw_moves(count, seed) {
+    line = index + 6
+    direction = if move.is_down { "down" } else { "up" }
+    if move.key is some(key) {
+      text.add("{move.time} {direction} {key}\n")
+      if move.is_down { presses.push((line, key, move.time)) }
+    } else {
+      text.add("{move.time} pedal {direction}\n")
+      if move.is_down and not is_pedal_down {
+        pedalings.push(Pedaling { line, down: move.time, up: none })
+      }
+
+      if is_pedal_down and not move.is_down { pedalings[pedalings.size - 1].up = move.time }
+      is_pedal_down = move.is_down
+    }
   }
 
-  (text, presses)
+  Improvisation { text, presses, pedalings }
 }
 
 fn limits_for(style: Style) -> Limits {
-  Limits { reach: style.reach, slip_ms: if style.drops_slips { 40 } else { 0 }, shift_ms: 60 }
+  Limits { reach: style.reach, slip_ms: style.slip_ms, shift_ms: style.shift_ms }
+}
+
+// The notes that a recording is turned into, and the ticks of their first and last barlines.
+type Written { style: Style, notes: List<Note>, start: Int, end: Int }
+
+fn Written.new(text: Str, style: Style) -> Written {
+  all_notes = notes.transcribe(recording.parse(text), style.reach, style.slip_ms).notes
+  first = all_notes.map(note => note.span.start).min() else 0
+  last = all_notes.map(note => note.span.end).max() else 1
+  length = style.measure_length()
+  Written {
+    style,
+    notes: all_notes,
+    start: first.floor_div(length) * length,
+    end: last.ceil_div(length) * length,
+  }
+}
+
+fn Written.position(self, tick: Int) -> Text {
+  if tick < @start { return "before the first measure" }
+  if tick >= @end { return "after the last measure" }
+  beats = (tick - @start) * @style.meter.unit / 96
+  "measure {beats / @style.meter.beats + 1}, beat {beats % @style.meter.beats + 1}"
+}
+
+// How the report's line about a press should begin.
+fn Written.subject(self, press: Press, tick: Int) -> Text {
+  "{@position(tick)} (line {press.line}): {@style.key.pitch_name(press.pitch)}"
 }
 
 // The lines of the report's section whose heading starts with these words.
-fn section(report: Str, heading: Str) -> List<Str> {
+fn section(report: Str, heading: Str) -> List<Text> {
   found = report.split_text("\n\n").first_where(part => part.starts_with(heading)) else return []
-  found.lines().filter(line => line.starts_with("  "))
+  found.lines().filter(line => line.starts_with("  ")).map(line => "{line.trim()}")
 }
 
 // Each hand and time at which a key is struck and the keys that are down span more than the reach.
@@ -94,7 +177,7 @@ test "the text of any score keeps the three rules" (
   seed: u64,
   carries: Bool,
 ) {
-  (text, presses) = improvise(style, count, seed)
+  Improvisation { text, presses, .. } = improvise(style, count, seed)
   converted = convert(text, "Random", 1, limits_for(style))
   tune = abc_reader.read_tune(converted.abc, carries)
   expect tune.header == Header {
@@ -107,7 +190,7 @@ test "the text of any score keeps the three rules" (
     is_minor: style.key.is_minor,
   }
 
-  full = List.filled(tune.measure_lengths[0].size, 96 * style.meter.beats / style.meter.unit)
+  full = List.filled(tune.measure_lengths[0].size, style.measure_length())
   for voice in tune.measure_lengths { expect voice == full }
 
   dropped = section(converted.report, "Dropped")
@@ -119,33 +202,85 @@ test "the text of any score keeps the three rules" (
   expect section(converted.report, "Wider").size == tune.flags.size
 }
 
-test "the text has each note's times, and the report each large shift" (
+test "the text has each note's times" (style: Style, count: Count, seed: u64) {
+  text = improvise(style, count, seed).text
+  written = Written(text, style)
+  sounds = abc_reader.read_tune(convert(text, "Random", 1, limits_for(style)).abc, false).sounds
+  origin = written.start
+  expect sounds
+      .map(sound => (sound.is_left, sound.pitch, origin + sound.start, origin + sound.end))
+      .sorted()
+    == written.notes
+      .map(note => (note.hand == :left, Int(note.press.pitch), note.span.start, note.span.end))
+      .sorted()
+}
+
+fn report_on(text: Str, style: Style) -> Text {
+  convert(text, "Random", 1, limits_for(style)).report
+}
+
+fn shift_text(ms: Int) -> Text {
+  if ms > 0 { "{ms} ms late" } else { "{-ms} ms early" }
+}
+
+test "the report has just the large shifts of starts and releases" (
   style: Style,
   count: Count,
   seed: u64,
 ) {
-  (text, _) = improvise(style, count, seed)
-  limits = limits_for(style)
-  converted = convert(text, "Random", 1, limits)
-  written = notes.transcribe(recording.parse(text), limits.reach, limits.slip_ms).notes
-  first = written.map(note => note.span.start).min() else 0
-  origin = first - first.floor_mod(96 * style.meter.beats / style.meter.unit)
-  sounds = abc_reader.read_tune(converted.abc, false).sounds
-  expect sounds
-      .map(sound => (sound.is_left, sound.pitch, origin + sound.start, origin + sound.end))
-      .sorted()
-    == written
-      .map(note => (note.hand == :left, Int(note.press.pitch), note.span.start, note.span.end))
-      .sorted()
+  text = improvise(style, count, seed).text
+  written = Written(text, style)
+  var expected = List<Text>()
+  for note in written.notes.sorted_by(note => note.press.line) {
+    subject = written.subject(note.press, note.span.start)
+    start = style.lateness(note.press.down, note.span.start)
+    if start.abs() >= style.shift_ms { expected.push("{subject} was played {shift_text(start)}") }
 
-  shifts = section(converted.report, "Timing shifts")
-  rate = style.tempo * style.click_length()
-  for note in written {
-    // This is the error in milliseconds, times the rate. An exact half could round either way.
-    error = ((note.press.down - (style.downbeat else 0)) * rate - note.span.start * 60_000).abs()
-    if 2 * error == 119 * rate { continue }
-    is_listed =
-      shifts.any(line => line.contains("(line {note.press.line})") and line.contains("played"))
-    expect is_listed == (2 * error > 119 * rate)
+    end = style.lateness(note.press.up, note.span.end)
+    quarter_of_note = ((note.span.end - note.span.start) * 15_000).ceil_div(style.rate())
+    if end.abs() >= max(style.shift_ms, quarter_of_note) {
+      expected.push("{subject} was released {shift_text(end)}")
+    }
   }
+
+  expect section(report_on(text, style), "Timing shifts of {style.shift_ms} ms") == expected
+}
+
+test "the report has all the pedaling" (style: Style, count: Count, seed: u64) {
+  Improvisation { text, pedalings, .. } = improvise(style, count, seed)
+  written = Written(text, style)
+  expect section(report_on(text, style), "Pedaling") == pedalings.map(pedaling => {
+    position = written.position(style.nearest_tick(pedaling.down))
+    length = if pedaling.up is some(up) { "for {up - pedaling.down} ms" } else { "to the end" }
+    "{position} (line {pedaling.line}): the pedal was held {length}"
+  })
+}
+
+test "a press is dropped only as a slip, or into a note of its key" (
+  style: Style,
+  count: Count,
+  seed: u64,
+) {
+  text = improvise(style, count, seed).text
+  written = Written(text, style)
+  var expected = List<Text>()
+  for press in recording.parse(text).presses {
+    tick = style.nearest_tick(press.down)
+    subject = written.subject(press, tick)
+    if press.up - press.down < style.slip_ms {
+      expected.push("{subject} was touched for {press.up - press.down} ms, and taken for a slip")
+    } else if not written.notes.any(note => note.press == press) {
+      expected.push("{subject} was struck again too soon to be written twice")
+
+      // A chord moves by half a beat at most, and rolling it adds up to 45 ms for each key.
+      max_shift = 48 * 60_000 / (style.meter.unit * style.rate()) + 45 * count
+      expect written.notes.any(
+        note => note.press.pitch == press.pitch
+          and note.press.line < press.line
+          and style.lateness(press.down, note.span.start).abs() <= max_shift
+      )
+    }
+  }
+
+  expect section(report_on(text, style), "Dropped") == expected
 }

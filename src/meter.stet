@@ -3,6 +3,8 @@
 // The fewest ticks that divide into both thirty-second notes and triplet sixteenths.
 pub const ticks_per_whole = 96
 
+pub const ms_per_minute = 60_000
+
 // A time on the recording's clock. It ends after a day, so that a mistyped time is refused before
 // it turns into millions of measures of rests.
 pub type Ms = Int where 0 <= it <= 86_400_000
@@ -48,9 +50,23 @@ pub fn Meter.pulse(self) -> Click {
 // Tick 0 falls at `downbeat` on the recording's clock.
 pub data Metronome { tempo: Tempo, click: Click, downbeat: Ms }
 
-pub fn Metronome.ms_per_tick(self) -> F64 { 60_000.0 / F64(@tempo * @click.ticks) }
+pub fn Metronome.ticks_per_minute(self) -> Int { @tempo * @click.ticks }
+
+fn Metronome.ms_per_tick(self) -> F64 { F64(ms_per_minute) / F64(@ticks_per_minute()) }
 
 pub fn Metronome.ticks_at(self, time: Ms) -> F64 { F64(time - @downbeat) / @ms_per_tick() }
+
+// A half rounds up.
+pub fn Metronome.nearest_tick(self, time: Ms) -> Int {
+  rounded_quotient((time - @downbeat) * @ticks_per_minute(), ms_per_minute)
+}
+
+// How many milliseconds after a tick something happened. A half rounds up.
+pub fn Metronome.lateness(self, time: Ms, tick: Int) -> Int {
+  time - @downbeat + rounded_quotient(-tick * ms_per_minute, @ticks_per_minute())
+}
+
+fn rounded_quotient(top: Int, bottom: Int) -> Int { (2 * top + bottom).floor_div(2 * bottom) }
 
 test "a meter gives the lengths of its beat and its measure" {
   waltz = parse_meter("3/4") else panic("that's a meter")
@@ -63,4 +79,11 @@ test "a meter gives the lengths of its beat and its measure" {
 test "the metronome counts from its downbeat" {
   metronome = Metronome { tempo: 100, click: :quarter, downbeat: 1200 }
   expect metronome.ticks_at(1800) == 24.0 and metronome.ticks_at(0) == -48.0
+}
+
+test "half a millisecond or half a tick always rounds up" {
+  metronome = Metronome { tempo: 8, click: :half, downbeat: 0 }  // A tick is 156.25 ms.
+  expect metronome.lateness(372, 2) == 60 and metronome.lateness(253, 2) == -59
+  quick = Metronome { tempo: 250, click: :quarter, downbeat: 100 }  // A tick is 10 ms.
+  expect quick.nearest_tick(105) == 1 and quick.nearest_tick(95) == 0
 }

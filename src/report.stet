@@ -1,14 +1,9 @@
 // Tells the teacher what was in the playing that isn't in the score, and what needs her attention.
-import ./grid
 import ./hands { Reach }
-import ./meter { Ms }
+import ./meter { Metronome, Ms, ms_per_minute }
 import ./notes { Note, Transcription }
 import ./recording { Press, Recording }
 import ./score { Score }
-
-// No one holds a note for exactly its value, so a release is listed only if it also moves by this
-// share of the written note.
-const min_release_share = 0.25
 
 // A start or a release that moves by `shift_ms` or more is a large shift.
 pub data Report {
@@ -65,20 +60,26 @@ fn Report.dropped(self) -> List<Text> {
 }
 
 fn Report.shifts(self) -> List<Text> {
+  metronome = @recording.metronome
   var lines = List<Text>()
   for note in @transcription.notes.sorted_by(note => note.press.line) {
     subject = @about(note.press, note.span.start)
     start = @start_shift(note)
     if start.abs() >= @shift_ms { lines.push("{subject} was played {early_or_late(start)}") }
 
-    end = @lateness(note.press.up, note.span.end)
-    written_ms = F64(note.span.end - note.span.start) * @recording.metronome.ms_per_tick()
-    if end.abs() >= @shift_ms and F64(end.abs()) >= min_release_share * written_ms {
+    end = metronome.lateness(note.press.up, note.span.end)
+    if end.abs() >= @shift_ms and is_much_of_note(end.abs(), note, metronome) {
       lines.push("{subject} was released {early_or_late(end)}")
     }
   }
 
   lines
+}
+
+// No one holds a note for exactly its value, so a release is listed only if it also moves by a
+// quarter of the written note.
+fn is_much_of_note(ms: Int, note: Note, metronome: Metronome) -> Bool {
+  4 * ms * metronome.ticks_per_minute() >= (note.span.end - note.span.start) * ms_per_minute
 }
 
 fn early_or_late(ms: Int) -> Text { "{ms.abs()} ms {if ms < 0 { "early" } else { "late" }}" }
@@ -122,16 +123,11 @@ fn Report.small_details(self) -> List<Text> {
   lines
 }
 
-fn Report.start_shift(self, note: Note) -> Int { @lateness(note.press.down, note.span.start) }
-
-// How many milliseconds after its written tick something happened.
-fn Report.lateness(self, time: Ms, tick: Int) -> Int {
-  metronome = @recording.metronome
-  grid.floor((metronome.ticks_at(time) - F64(tick)) * metronome.ms_per_tick() + 0.5)
+fn Report.start_shift(self, note: Note) -> Int {
+  @recording.metronome.lateness(note.press.down, note.span.start)
 }
 
-// The nearest tick.
-fn Report.tick_at(self, time: Ms) -> Int { grid.floor(@recording.metronome.ticks_at(time) + 0.5) }
+fn Report.tick_at(self, time: Ms) -> Int { @recording.metronome.nearest_tick(time) }
 
 fn Report.about(self, press: Press, tick: Int) -> Text {
   "{@position(tick)} (line {press.line}): {@recording.key.pitch_name(press.pitch)}"
