@@ -20,7 +20,7 @@
 - A second `pedal down` while the pedal is down is ignored. The pedal never lengthens a note.
 - Keys make a chord if each comes within 45 ms of the one before, and all are down together.
 - Each hand has its own division of each beat, down to thirty-seconds or triplet sixteenths. A beat is the meter's lower number, even in 6/8, and a triplet never spans two beats.
-- A key that's struck twice on one written moment becomes one note, and the second press is listed as dropped.
+- A key that's struck twice on one written moment becomes one note, and the second press is listed as dropped. The note has the hand and the length of the longer one.
 - Small gaps and legato overlaps are closed. A detached note becomes a short note and a rest, with no staccato dot.
 - A release counts as a large shift only if it moves by `--shift` and also by a quarter of the written note.
 - A hand has at most two voices. The second appears only if it's needed, and has invisible rests in its empty measures.

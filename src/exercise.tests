@@ -284,3 +284,18 @@ test "a press is dropped only as a slip, or into a note of its key" (
 
   expect section(report_on(text, style), "Dropped") == expected
 }
+
+test "no key is struck twice at once, or by a hand that holds it" (
+  style: Style,
+  count: Count,
+  seed: u64,
+) {
+  converted = convert(improvise(style, count, seed).text, "Random", 1, limits_for(style))
+  sounds = abc_reader.read_tune(converted.abc, false).sounds.sorted_by(sound => sound.start)
+  for index, sound in sounds {
+    for earlier in sounds[..index].filter(other => other.pitch == sound.pitch) {
+      expect earlier.start < sound.start
+      expect earlier.end <= sound.start or earlier.is_left != sound.is_left
+    }
+  }
+}

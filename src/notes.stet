@@ -2,6 +2,7 @@
 // that only labels the presses, so it can't lose one or change its pitch.
 import ./hands { Hand, Reach }
 import ./meter { Ms }
+import ./pitch { Pitch }
 import ./recording { Press, Recording }
 import ./rhythm { Span }
 
@@ -12,7 +13,6 @@ pub type Reason = slip | repeated_too_fast
 
 pub data Dropped { press: Press, reason: Reason }
 
-// Each hand's notes are in order of time.
 pub data Transcription { notes: List<Note> = [], dropped: List<Dropped> = [] }
 
 // How many times a press is written or listed as dropped.
@@ -31,20 +31,22 @@ pub fn transcribe(recording: Recording, reach: Reach, slip_ms: Ms) -> Transcript
     result.mentions(press) == occurrences(recording.presses, press)
   }
 
-  var transcription = Transcription {}, meant = List<Press>()
-  for index, press in recording.presses {
-    invariant every each: Press {
-      transcription.mentions(each) + occurrences(meant, each)
-        == occurrences(recording.presses[..index], each)
-    }
+  var transcription = merge_repeats(draft(recording, reach, slip_ms))
+  slips = recording.presses.filter(press => is_slip(press, slip_ms))
+  transcription.dropped += slips.map(press => Dropped { press, reason: :slip })
+  transcription
+}
 
-    if press.up - press.down < slip_ms {
-      transcription.dropped.push(Dropped { press, reason: :slip })
-    } else {
-      meant.push(press)
-    }
+fn is_slip(press: Press, slip_ms: Ms) -> Bool { press.up - press.down < slip_ms }
+
+// Gives a hand and a span to each press that isn't a slip.
+fn draft(recording: Recording, reach: Reach, slip_ms: Ms) -> List<Note> {
+  claim every press: Press {
+    result.count(note => note.press == press)
+      == if is_slip(press, slip_ms) { 0 } else { occurrences(recording.presses, press) }
   }
 
+  meant = recording.presses.filter(press => not is_slip(press, slip_ms))
   assigned = hands.assign(meant, reach)
   var right = List<Press>(), left = List<Press>()
   for index, press in meant {
@@ -58,25 +60,52 @@ pub fn transcribe(recording: Recording, reach: Reach, slip_ms: Ms) -> Transcript
     }
   }
 
-  transcription.add(:right, right, rhythm.place(right, recording.meter, recording.metronome))
-  transcription.add(:left, left, rhythm.place(left, recording.meter, recording.metronome))
-  transcription
+  draft_hand(:right, right, recording) + draft_hand(:left, left, recording)
 }
 
-fn Transcription.add(edit self, hand: Hand, presses: [Press], spans: [Span?]) {
-  claim every each: Press {
-    @mentions(each) == (old self).mentions(each) + occurrences(presses, each)
+fn draft_hand(hand: Hand, presses: [Press], recording: Recording) -> List<Note> {
+  claim every press: Press {
+    result.count(note => note.press == press) == occurrences(presses, press)
   }
 
-  for index, press in presses {
-    invariant every each: Press {
-      @mentions(each) == (old self).mentions(each) + occurrences(presses[..index], each)
+  spans = rhythm.place(presses, recording.meter, recording.metronome)
+  var drafts = List<Note>()
+  for index, press in presses { drafts.push(Note { press, hand, span: spans[index] }) }
+  drafts
+}
+
+// Writes one note wherever a key is struck more than once on a tick, whichever hands struck it. It
+// stands for the first press, and has the hand and the span of the longest.
+fn merge_repeats(drafts: [Note]) -> Transcription {
+  claim every press: Press {
+    result.mentions(press) == drafts.count(note => note.press == press)
+  }
+
+  var written = List<Note>(), dropped = List<Dropped>()
+  var places = Map<(Pitch, Int), Int>()  // Where in `written` each key and start is.
+  for index, note in drafts {
+    invariant every press: Press {
+      written.count(each => each.press == press) + dropped.count(each => each.press == press)
+        == drafts[..index].count(each => each.press == press)
     }
 
-    if spans[index] is some(span) {
-      @notes.push(Note { press, hand, span })
+    strike = (note.press.pitch, note.span.start)
+    if places.get(strike) is some(place) {
+      rival = written[place]
+      (first, second) = if note.press.line < rival.press.line {
+        (note.press, rival.press)
+      } else {
+        (rival.press, note.press)
+      }
+
+      longest = if note.span.end > rival.span.end { note } else { rival }
+      written[place] = Note { ..longest, press: first }
+      dropped.push(Dropped { press: second, reason: :repeated_too_fast })
     } else {
-      @dropped.push(Dropped { press, reason: :repeated_too_fast })
+      places[strike] = written.size
+      written.push(note)
     }
   }
+
+  Transcription { notes: written, dropped }
 }

@@ -22,6 +22,17 @@ test "a key that bounces is written once" {
   expect summary("C4:0-10 C4:20-600", slip_ms: 0) == "right 60 0-24, repeated_too_fast 60"
 }
 
+test "a key that bounces is written once, even if its presses went to different hands" {
+  expect summary("C3:0-590 C4:0-45 C4:50-590 E5:50-590")
+    == "left 60 0-24, right 76 3-24, left 48 0-24, repeated_too_fast 60"
+
+  // Here the left hand has the first press.
+  bounced = transcribe(recording_of("G4:0-590 E4:0-45 E4:50-590 C5:50-590"), 12, 40)
+  expect bounced.notes.map(note => (note.press.line, note.hand, note.span.end))
+    == [(1, :right, 24), (2, :right, 24), (4, :right, 24)]
+  expect bounced.dropped.map(each => each.press.line) == [3]
+}
+
 test "one hand can play triplets against the other's eighths" {
   expect summary("E5:0-190 F5:200-390 G5:400-590 C3:0-290 G3:300-590")
     == "right 76 0-8, right 77 8-16, right 79 16-24, left 48 0-12, left 55 12-24"

@@ -23,30 +23,29 @@ const round_up_from = 0.35
 // A key comes up with the rest of its chord if it was down for this share of their time.
 const min_share_of_chord = 0.75
 
-// Returns a span for each press, or none for one that lands on the same tick as an earlier press of
-// its key, whose span then covers both. The presses are in order of time.
-pub fn place(presses: [Press], meter: Meter, metronome: Metronome) -> List<Span?> {
+// Returns a span for each press. The presses are in order of time.
+pub fn place(presses: [Press], meter: Meter, metronome: Metronome) -> List<Span> {
   all_chords = chords.gather(presses)
   fitted = grid.fit(all_chords, meter, metronome)
-  var spans = List<Span?>()
-  var latest = Map<Pitch, Int>()  // Each key's last place in `spans`.
+  var spans = List<Span>()
+
+  // Each key's places in `spans`, on the last tick that it had.
+  var latest = Map<Pitch, List<Int>>()
   for index, chord in all_chords {
     start = fitted.starts[index]
     for press in chord.presses {
-      end = written_end(start, metronome.ticks_at(shared_release(chord, press)), fitted, meter)
-      if latest.get(press.pitch) is some(place) {
-        earlier = spans[place] else panic("a press that has no span is never the latest")
-        if earlier.start == start {
-          spans[place] = Span { start, end: max(earlier.end, end) }
-          spans.push(none)
-          continue
+      // A key stops sounding when it's struck again.
+      edit places = latest.get_or_insert(press.pitch, [])
+      if places.first() is some(first) and spans[first].start < start {
+        for place in places {
+          spans[place] = Span { ..spans[place], end: min(spans[place].end, start) }
         }
 
-        // A key can't sound twice at once.
-        spans[place] = Span { ..earlier, end: min(earlier.end, start) }
+        places.clear()
       }
 
-      latest[press.pitch] = spans.size
+      end = written_end(start, metronome.ticks_at(shared_release(chord, press)), fitted, meter)
+      places.push(spans.size)
       spans.push(Span { start, end })
     }
   }

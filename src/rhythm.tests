@@ -4,7 +4,7 @@ import ./playing { play }
 fn spans(text: Str) -> Text {
   metronome = Metronome { tempo: 100, click: :quarter, downbeat: 0 }
   place(play(text), Meter { beats: 4, unit: 4 }, metronome)
-    .map(placed => if placed is some(span) { "{span.start}-{span.end}" } else { "none" })
+    .map(span => "{span.start}-{span.end}")
     .join(" ")
 }
 
@@ -33,6 +33,6 @@ test "a key ends when it's struck again" {
   expect spans("C4:0-100 C4:150-290 C4:300-600") == "0-6 6-12 12-24"
 }
 
-test "a key that's struck twice on one tick has one span" {
-  expect spans("C4:0-10 C4:20-600") == "0-24 none"
+test "a key that's struck twice on one tick has two spans that start together" {
+  expect spans("C4:0-10 C4:20-600") == "0-12 0-24"
 }
