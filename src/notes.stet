@@ -24,12 +24,45 @@ spec fn occurrences(presses: [Press], press: Press) -> Int {
   presses.count(other => other == press)
 }
 
+// Whether two notes strike the same key on the same written moment.
+spec fn coincide(a: Note, b: Note) -> Bool {
+  a.press.pitch == b.press.pitch and a.span.start == b.span.start
+}
+
+spec fn are_distinct(written: [Note]) -> Bool {
+  every i in 0..written.size, j in 0..written.size {
+    i == j or not coincide(written[i], written[j])
+  }
+}
+
+// Whether this press, or an earlier one, is written on its key and moment, for at least as long.
+spec fn is_heard(own: Note, written: [Note]) -> Bool {
+  any note in written {
+    coincide(note, own) and note.span.end >= own.span.end and note.press.line <= own.press.line
+  }
+}
+
 // A press that's shorter than `slip_ms` is a slip.
 pub fn transcribe(recording: Recording, reach: Reach, slip_ms: Ms) -> Transcription {
   // Each press is written or dropped, just once, and no note is made up.
   claim every press: Press {
     result.mentions(press) == occurrences(recording.presses, press)
   }
+
+  // A press is dropped as a slip just when it's shorter than the limit.
+  claim every note in result.notes { note.press.up - note.press.down >= slip_ms }
+  claim every each in result.dropped {
+    (each.reason == :slip) == (each.press.up - each.press.down < slip_ms)
+  }
+
+  // Any other press that's dropped is still heard, on the moment that the rhythm gave it.
+  spec drafts = draft(recording, reach, slip_ms)
+  claim every each in result.dropped {
+    each.reason == :slip
+      or any own in drafts { own.press == each.press and is_heard(own, result.notes) }
+  }
+
+  claim are_distinct(result.notes)
 
   var transcription = merge_repeats(draft(recording, reach, slip_ms))
   slips = recording.presses.filter(press => is_slip(press, slip_ms))
@@ -45,6 +78,8 @@ fn draft(recording: Recording, reach: Reach, slip_ms: Ms) -> List<Note> {
     result.count(note => note.press == press)
       == if is_slip(press, slip_ms) { 0 } else { occurrences(recording.presses, press) }
   }
+
+  claim every note in result { not is_slip(note.press, slip_ms) }
 
   meant = recording.presses.filter(press => not is_slip(press, slip_ms))
   assigned = hands.assign(meant, reach)
@@ -68,6 +103,8 @@ fn draft_hand(hand: Hand, presses: [Press], recording: Recording) -> List<Note> 
     result.count(note => note.press == press) == occurrences(presses, press)
   }
 
+  claim every note in result { note.hand == hand and presses.has(note.press) }
+
   spans = rhythm.place(presses, recording.meter, recording.metronome)
   var drafts = List<Note>()
   for index, press in presses { drafts.push(Note { press, hand, span: spans[index] }) }
@@ -81,12 +118,36 @@ fn merge_repeats(drafts: [Note]) -> Transcription {
     result.mentions(press) == drafts.count(note => note.press == press)
   }
 
+  claim every note in result.notes {
+    any own in drafts { own.press == note.press }
+  }
+
+  claim every each in result.dropped {
+    each.reason == :repeated_too_fast and any own in drafts { own.press == each.press }
+  }
+
+  claim are_distinct(result.notes) and every own in drafts { is_heard(own, result.notes) }
+
   var written = List<Note>(), dropped = List<Dropped>()
   var places = Map<(Pitch, Int), Int>()  // Where in `written` each key and start is.
   for index, note in drafts {
     invariant every press: Press {
       written.count(each => each.press == press) + dropped.count(each => each.press == press)
         == drafts[..index].count(each => each.press == press)
+    }
+
+    invariant every i, each in written { places.get((each.press.pitch, each.span.start)) == i }
+    invariant every key, i in places {
+      0 <= i < written.size and key == (written[i].press.pitch, written[i].span.start)
+    }
+
+    invariant every i in 0..index { is_heard(drafts[i], written) }
+    invariant every each in written {
+      any own in drafts { own.press == each.press }
+    }
+
+    invariant every each in dropped {
+      each.reason == :repeated_too_fast and any own in drafts { own.press == each.press }
     }
 
     strike = (note.press.pitch, note.span.start)
