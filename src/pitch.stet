@@ -38,8 +38,29 @@ fn parse_name(text: Str) -> (Letter, Alteration, Str)? {
   none
 }
 
+// The MIDI number that a text stands for, if it's a number or a name. C4 is 60.
+pub spec fn midi_number(text: [u8]) -> Int? {
+  if parsed_int(text) is some(number) { return number }
+  natural = match try text.first() {
+    'C' => 60
+    'D' => 62
+    'E' => 64
+    'F' => 65
+    'G' => 67
+    'A' => 69
+    'B' => 71
+    else => return none
+  }
+
+  raised = Int(text.get(1) == '#') - Int(text.get(1) == 'b')
+  octave = value_of_digits(text[if raised == 0 { 1 } else { 2 }..], 10)
+  natural + raised + 12 * (octave - 4)
+}
+
 // Reads a MIDI number such as "61", or a name such as "C#4" or "Db4".
 pub fn parse_pitch(text: Str) -> Pitch? {
+  claim if result is some(found) { midi_number(text) == found }
+
   if text.to_int() is some(number) { return Pitch.of(number) }
   (letter, alteration, rest) = try parse_name(text)
   octave = try u8.of(try rest.parse_digits(10))

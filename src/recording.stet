@@ -1,4 +1,6 @@
 // Reads a recording: a few settings, and then the key and pedal movements in order of time.
+part proofs/recording
+
 import ./meter { Click, Meter, Metronome, Ms, Tempo }
 import ./pitch { Key, Pitch }
 
@@ -58,9 +60,69 @@ type Settings {
   downbeat: Ms? = none,
 }
 
+spec fn words_of(line: [u8]) -> List<List<u8>> { line.trim().word_list() }
+
+// Whether a line is like "500 down C4" or "500 pedal up", with this as its second word.
+spec fn is_event(line: [u8], verb: [u8]) -> Bool {
+  words = words_of(line)
+  words.size >= 3 and parsed_int(words[0]) is not none and words[1] == verb
+}
+
+spec fn is_press_of(line: [u8], key: Int, time: Int) -> Bool {
+  words = words_of(line)
+  is_event(line, "down") and parsed_int(words[0]) == time and pitch.midi_number(words[2]) == key
+}
+
+spec fn moves_pedal(line: [u8], direction: [u8]) -> Bool {
+  is_event(line, "pedal") and words_of(line)[2] == direction
+}
+
+// Whether there's one press for each `down` line, with its pitch and its time, and no other.
+pub spec fn Recording.has_presses_of(self, lines: [Str]) -> Bool {
+  (every i, line in lines {
+    if is_event(line, "down") {
+      any press in @presses { press.line == i + 1 }
+    }
+  })
+    and (every press in @presses {
+      1 <= press.line <= lines.size and is_press_of(lines[press.line - 1], press.pitch, press.down)
+    })
+    and every j in 0..@presses.size, i in 0..j { @presses[i].line < @presses[j].line }
+}
+
+// Whether each `pedal down` line starts a pedaling, or comes before the release of an earlier one.
+pub spec fn Recording.has_pedaling_of(self, lines: [Str]) -> Bool {
+  every i, line in lines {
+    if moves_pedal(line, "down") {
+      any pedaling in @pedalings {
+        1 <= pedaling.line <= i + 1
+          and every j in pedaling.line..i { not moves_pedal(lines[j], "up") }
+      }
+    }
+  }
+}
+
+pub fn lines_of(text: Str) -> List<Str> { text.trim_prefix("\u{feff}").lines() }
+
 pub fn parse(text: Str) -> Recording {
+  claim if succeeds { result.has_presses_of(lines_of(text)) }
+  claim if succeeds { result.has_pedaling_of(lines_of(text)) }
+
+  lines = lines_of(text)
   var settings = Settings {}, events = List<Event>()
-  for index, raw_line in text.trim_prefix("\u{feff}").lines() {
+  for index, raw_line in lines {
+    invariant every event in events {
+      1 <= event.line <= index and event.agrees_with(lines[event.line - 1])
+    }
+
+    invariant are_in_order(events)
+    invariant every i in 0..index {
+      if is_event(lines[i], "down") or is_event(lines[i], "pedal") {
+        any event in events { event.line == i + 1 }
+      }
+    }
+
+    proof event_starts_with_number(raw_line)
     line = index + 1
     content = raw_line.trim()
     if content.is_empty() or content.starts_with("#") { continue }
@@ -68,7 +130,7 @@ pub fn parse(text: Str) -> Recording {
       if content.cut(':') is (name, some(value)) and content[0].is_letter() {
         settings.set(name.trim(), value.trim())
       } else {
-        event = parse_event(line, content)
+        event = parse_event(line, raw_line)
         if events.last() is some(last) and event.time < last.time { fail Problem.out_of_order }
         events.push(event)
       }
@@ -131,7 +193,9 @@ fn parse_velocity(text: Str) -> Velocity? { Velocity.of(try text.to_int()) }
 fn read_pitch(text: Str) -> Pitch { pitch.parse_pitch(text) else fail Problem.bad_pitch }
 
 fn parse_event(line: Int, text: Str) -> Event {
-  words = text.words().list()
+  claim if succeeds { result.line == line and result.agrees_with(text) }
+
+  words = text.trim().words().list()
   action: Action = match words {
     [_, "down", name] => :key_down(read_pitch(name), none)
     [_, "down", name, velocity] =>
@@ -147,16 +211,29 @@ fn parse_event(line: Int, text: Str) -> Event {
 
 // Gives each press of a key or the pedal its release.
 fn Recording.pair_up(edit self, events: [Event]) {
+  proved require @presses.is_empty() and @pedalings.is_empty()
+  proved require are_in_order(events) and every event in events { event.line >= 1 }
+  claim are_presses_of(@presses, events, events.size)
+  claim cover_pedal(@pedalings, events, events.size)
+
   // For each key that's down, its places in `presses`. There are two only for an instant, when a
   // repeated key's press is listed before the release that came in the same millisecond.
   var held = Map<Pitch, List<Int>>()
   for index, event in events {
+    invariant are_presses_of(@presses, events, index) and cover_pedal(@pedalings, events, index)
+    invariant if @pedalings.last() is some(open) and open.up is none {
+      (any i in 0..index { events[i].line == open.line })
+        and every i in 0..index { events[i].action != :pedal_up or events[i].line < open.line }
+    }
+
     Event { line, time, action } = event
     match action {
       :key_down(key, velocity) => {
         edit places = held.get_or_insert(key, [])
         if not is_released_at_once(events[index..], key) {
           for place in places {
+            invariant are_presses_of(@presses, events, index)
+
             @presses[place].up = time
             @repairs.push(Repair { line: @presses[place].line, gap: :pressed_again(key) })
           }
@@ -188,7 +265,11 @@ fn Recording.pair_up(edit self, events: [Event]) {
 
   last = events.last() else return
   for key, places in held {
+    invariant are_presses_of(@presses, events, events.size)
+
     for place in places {
+      invariant are_presses_of(@presses, events, events.size)
+
       @presses[place].up = last.time
       @repairs.push(Repair { line: @presses[place].line, gap: :never_released(key) })
     }

@@ -113,6 +113,36 @@ test "each down line is one press, in any order of events" (moves: List<(Bool, B
   }
 }
 
+// Takes one key's times and whether it goes down at each. A press lasts until the key's next event.
+fn model_releases(take events: List<(Int, Bool)>, last_time: Int) -> List<Int> {
+  var releases = List<Int>()
+  for index in 0..events.size {
+    (time, is_down) = events[index]
+    is_held = index > 0 and events[index - 1].1
+    if is_held and is_down and events.get(index + 1) == (time, false) {
+      events.swap(index, index + 1)
+    }
+
+    if events[index].1 {
+      releases.push(if events.get(index + 1) is some(next) { next.0 } else { last_time })
+    }
+  }
+
+  releases
+}
+
+test "each press gets its release, in any order of events" (moves: List<(Bool, Bool, Bool)>) {
+  var text: Text = settings, time = 0, events = List<(Int, Bool)>()
+  for (waits, is_down, is_c) in moves {
+    if waits { time += 100 }
+    text.add("{time} {if is_down { "down" } else { "up" }} {if is_c { 60 } else { 62 }}\n")
+    if is_c { events.push((time, is_down)) }
+  }
+
+  expect parse(text).presses.filter(press => press.pitch == 60).map(press => Int(press.up))
+    == model_releases(events, time)
+}
+
 test "a damaged recording is read or refused" (position: u16, new_byte: u8?) {
   var input = copy full_example.bytes
   index = Int(position) % input.size
