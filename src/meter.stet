@@ -61,8 +61,17 @@ pub fn Metronome.nearest_tick(self, time: Ms) -> Int {
   rounded_quotient((time - @downbeat) * @ticks_per_minute(), ms_per_minute)
 }
 
+// The time since the downbeat, less the tick's exact time, to the nearest millisecond.
+pub spec fn Metronome.shift(self, time: Int, tick: Int) -> Int {
+  rate = @tempo * @click.ticks
+  error = (time - @downbeat) * rate - tick * 60_000
+  (2 * error + rate).floor_div(2 * rate)
+}
+
 // How many milliseconds after a tick something happened. A half rounds up.
 pub fn Metronome.lateness(self, time: Ms, tick: Int) -> Int {
+  claim result == @shift(time, tick)
+
   time - @downbeat + rounded_quotient(-tick * ms_per_minute, @ticks_per_minute())
 }
 

@@ -1,8 +1,10 @@
 // Tells the teacher what was in the playing that isn't in the score, and what needs her attention.
+part proofs/report
+
 import ./hands { Reach }
 import ./meter { Metronome, Ms, ms_per_minute }
-import ./notes { Note, Transcription }
-import ./recording { Press, Recording }
+import ./notes { Dropped, Note, Transcription }
+import ./recording { Pedaling, Press, Recording }
 import ./score { Score }
 
 // A start or a release that moves by `shift_ms` or more is a large shift.
@@ -15,7 +17,76 @@ pub data Report {
   shift_ms: Ms,
 }
 
+// What one line of the report has to say: it names a subject, and ends with some words.
+pub spec data Entry { subject: List<u8>, ending: List<u8> }
+
+spec fn Entry.is_in_line(self, line: [u8]) -> Bool {
+  line.contains(@subject) and line.ends_with(@ending) and not line.has('\n')
+}
+
+pub spec fn Entry.is_in(self, text: [u8]) -> Bool {
+  any line: Text { @is_in_line(line) and text.contains("  {line}\n") }
+}
+
+spec fn entry_on(line: Int, ending: [u8]) -> Entry { Entry { subject: "(line {line})", ending } }
+
+pub spec fn dropped_entry(each: Dropped) -> Entry {
+  entry_on(each.press.line, match each.reason {
+    :slip => "was touched for {each.press.up - each.press.down} ms, and taken for a slip"
+    :repeated_too_fast => "was struck again too soon to be written twice"
+  })
+}
+
+spec fn shift_entry(line: Int, verb: Str, ms: Int) -> Entry {
+  entry_on(line, if ms < 0 { "was {verb} {-ms} ms early" } else { "was {verb} {ms} ms late" })
+}
+
+spec fn pedal_entry(pedaling: Pedaling) -> Entry {
+  entry_on(
+    pedaling.line,
+    if pedaling.up is some(up) {
+      "the pedal was held for {up - pedaling.down} ms"
+    } else {
+      "the pedal was held to the end"
+    },
+  )
+}
+
+// The entry that a note's start calls for, if it has moved far.
+spec fn start_entry(note: Note, metronome: Metronome, shift_ms: Int) -> Entry? {
+  ms = metronome.shift(note.press.down, note.span.start)
+  if -shift_ms < ms < shift_ms { return none }
+  shift_entry(note.press.line, "played", ms)
+}
+
+spec fn release_entry(note: Note, metronome: Metronome, shift_ms: Int) -> Entry? {
+  ms = metronome.shift(note.press.up, note.span.end)
+  is_under_a_quarter =
+    ms.abs() * metronome.tempo * metronome.click.ticks < (note.span.end - note.span.start) * 15_000
+  if -shift_ms < ms < shift_ms or is_under_a_quarter { return none }
+  shift_entry(note.press.line, "released", ms)
+}
+
+// Whether a text has a line for each dropped press, each large shift and each pedaling.
+pub spec fn lists_all(
+  text: [u8],
+  played: Recording,
+  transcription: Transcription,
+  shift_ms: Int,
+) -> Bool {
+  (every each in transcription.dropped { dropped_entry(each).is_in(text) })
+    and (every note in transcription.notes {
+      if start_entry(note, played.metronome, shift_ms) is some(entry) { entry.is_in(text) }
+    })
+    and (every note in transcription.notes {
+      if release_entry(note, played.metronome, shift_ms) is some(entry) { entry.is_in(text) }
+    })
+    and every pedaling in played.pedalings { pedal_entry(pedaling).is_in(text) }
+}
+
 pub fn Report.text(self) -> Text {
+  claim lists_all(result, @recording, @transcription, @shift_ms)
+
   "{@title}\n{@summary()}\n"
     + section("Wider than the reach of {@reach.with_noun("semitone", "semitones")}", @stretches())
     + section("Dropped", @dropped())
@@ -26,6 +97,8 @@ pub fn Report.text(self) -> Text {
 }
 
 fn section(heading: Str, lines: [Text]) -> Text {
+  claim every line in lines { result.contains("  {line}\n") }
+
   if lines.is_empty() { return "" }
   "\n{heading}:\n" + lines.map(line => "  {line}\n").join("")
 }
@@ -48,28 +121,40 @@ fn Report.stretches(self) -> List<Text> {
 }
 
 fn Report.dropped(self) -> List<Text> {
-  @transcription.dropped.sorted_by(each => each.press.line).map(each => {
-    press = each.press
-    why = match each.reason {
-      :slip => "was touched for {press.up - press.down} ms, and taken for a slip"
-      :repeated_too_fast => "was struck again too soon to be written twice"
-    }
+  claim every each in @transcription.dropped { dropped_entry(each).is_among(result) }
 
-    "{@about(press, @tick_at(press.down))} {why}"
-  })
+  @transcription.dropped.sorted_by(each => each.press.line).map(each => @dropped_line(each))
+}
+
+fn Report.dropped_line(self, each: Dropped) -> Text {
+  claim dropped_entry(each).is_in_line(result)
+
+  press = each.press
+  why = match each.reason {
+    :slip => "was touched for {press.up - press.down} ms, and taken for a slip"
+    :repeated_too_fast => "was struck again too soon to be written twice"
+  }
+
+  @about(press, @tick_at(press.down), why)
 }
 
 fn Report.shifts(self) -> List<Text> {
+  claim every note in @transcription.notes {
+    has_shifts(result, note, @recording.metronome, @shift_ms)
+  }
+
   metronome = @recording.metronome
   var lines = List<Text>()
-  for note in @transcription.notes.sorted_by(note => note.press.line) {
-    subject = @about(note.press, note.span.start)
+  in_order = @transcription.notes.sorted_by(note => note.press.line)
+  for index, note in in_order {
+    invariant every i in 0..index { has_shifts(lines, in_order[i], metronome, @shift_ms) }
+
     start = @start_shift(note)
-    if start.abs() >= @shift_ms { lines.push("{subject} was played {early_or_late(start)}") }
+    if start.abs() >= @shift_ms { lines.push(@shift_line(note, "played", start)) }
 
     end = metronome.lateness(note.press.up, note.span.end)
     if end.abs() >= @shift_ms and is_much_of_note(end.abs(), note, metronome) {
-      lines.push("{subject} was released {early_or_late(end)}")
+      lines.push(@shift_line(note, "released", end))
     }
   }
 
@@ -82,13 +167,27 @@ fn is_much_of_note(ms: Int, note: Note, metronome: Metronome) -> Bool {
   4 * ms * metronome.ticks_per_minute() >= (note.span.end - note.span.start) * ms_per_minute
 }
 
-fn early_or_late(ms: Int) -> Text { "{ms.abs()} ms {if ms < 0 { "early" } else { "late" }}" }
+fn Report.shift_line(self, note: Note, verb: Str, ms: Int) -> Text {
+  claim if not verb.has('\n') { shift_entry(note.press.line, verb, ms).is_in_line(result) }
+
+  @about(
+    note.press,
+    note.span.start,
+    "was {verb} {ms.abs()} ms {if ms < 0 { "early" } else { "late" }}",
+  )
+}
 
 fn Report.pedalings(self) -> List<Text> {
-  @recording.pedalings.map(pedaling => {
-    length = if pedaling.up is some(up) { "for {up - pedaling.down} ms" } else { "to the end" }
-    "{@position(@tick_at(pedaling.down))} (line {pedaling.line}): the pedal was held {length}"
-  })
+  claim every pedaling in @recording.pedalings { pedal_entry(pedaling).is_among(result) }
+
+  @recording.pedalings.map(pedaling => @pedal_line(pedaling))
+}
+
+fn Report.pedal_line(self, pedaling: Pedaling) -> Text {
+  claim pedal_entry(pedaling).is_in_line(result)
+
+  length = if pedaling.up is some(up) { "for {up - pedaling.down} ms" } else { "to the end" }
+  @located(@tick_at(pedaling.down), pedaling.line, "the pedal was held {length}")
 }
 
 fn Report.repairs(self) -> List<Text> {
@@ -129,11 +228,21 @@ fn Report.start_shift(self, note: Note) -> Int {
 
 fn Report.tick_at(self, time: Ms) -> Int { @recording.metronome.nearest_tick(time) }
 
-fn Report.about(self, press: Press, tick: Int) -> Text {
-  "{@position(tick)} (line {press.line}): {@recording.key.pitch_name(press.pitch)}"
+fn Report.about(self, press: Press, tick: Int, what: Str) -> Text {
+  claim if not what.has('\n') { entry_on(press.line, what).is_in_line(result) }
+
+  @located(tick, press.line, "{@recording.key.pitch_name(press.pitch)} {what}")
+}
+
+fn Report.located(self, tick: Int, line: Int, what: Str) -> Text {
+  claim if not what.has('\n') { entry_on(line, what).is_in_line(result) }
+
+  "{@position(tick)} (line {line}): {what}"
 }
 
 fn Report.position(self, tick: Int) -> Text {
+  claim not result.has('\n')
+
   extent = @piece.extent
   offset = tick - extent.start
   if offset < 0 { return "before the first measure" }
