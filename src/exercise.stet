@@ -1,19 +1,80 @@
 // The whole conversion of one recording, from its text to a score and a report.
+part proofs/exercise
+
 import ./abc { Heading }
 import ./hands { Reach }
 import ./meter { Ms }
-import ./notes
-import ./recording
+import ./notes { Dropped, Note, Transcription }
+import ./recording { Recording }
 import ./report { Report }
-import ./score
+import ./score { Score }
 
 pub data Limits { reach: Reach, slip_ms: Ms, shift_ms: Ms }
 
-// `summary` is the report in one line.
-pub data Exercise { abc: Text, report: Text, summary: Text }
+// `summary` is the report in one line. The last two fields are what the texts were written from.
+pub data Exercise {
+  abc: Text,
+  report: Text,
+  summary: Text,
+  transcription: ProofOnly<Transcription>,
+  piece: ProofOnly<Score>,
+}
+
+// Whether a notehead stands for a line of the recording, and has the pitch that the line names.
+spec fn is_on_a_staff(piece: Score, line_number: Int, line: [u8]) -> Bool {
+  any note: Note {
+    note.press.line == line_number
+      and recording.is_press_of(line, note.press.pitch, note.press.down)
+      and piece.has_head_for(note)
+  }
+}
+
+spec fn is_listed_as_dropped(text: [u8], line_number: Int) -> Bool {
+  any each: Dropped {
+    each.press.line == line_number and report.dropped_entry(each).is_in(text)
+  }
+}
+
+spec fn Exercise.keeps_every_press(self, lines: [Str]) -> Bool {
+  every index, line in lines {
+    if recording.is_event(line, "down") {
+      is_on_a_staff(@piece, index + 1, line) or is_listed_as_dropped(@report, index + 1)
+    }
+  }
+}
 
 // `name` is the title if the recording has none, and `number` is the tune's in the ABC.
 pub fn convert(text: Str, name: Str, number: Int, limits: Limits) -> Exercise {
+  // Nothing is refused once it has been read.
+  claim succeeds == (recording.parse(text) succeeds)
+
+  // These are rules 1 to 4 of NOTES.md, from the recording's text on.
+  claim if succeeds and recording.parse(text) returns given {
+    given.has_presses_of(recording.lines_of(text))
+      and given.has_pedaling_of(recording.lines_of(text))
+      and result.transcription.accounts_for(given.presses)
+      and result.transcription.has_right_slips(limits.slip_ms)
+      and result.piece.shows(result.transcription.notes, given.meter)
+      and result.piece.flags_all(result.transcription.notes, limits.reach)
+      and report.lists_all(result.report, given, result.transcription, limits.shift_ms)
+  }
+
+  // The notes are `transcribe`'s own, and the ABC is written from their score and the settings.
+  claim if succeeds and recording.parse(text) returns given {
+    result.transcription == notes.transcribe(given, limits.reach, limits.slip_ms)
+      and result.abc == abc.write(result.piece, Heading {
+        number,
+        title: given.title else name,
+        key: given.key,
+        metronome: given.metronome,
+      })
+  }
+
+  // No key that the teacher pressed goes missing without her being told.
+  claim if succeeds { result.keeps_every_press(recording.lines_of(text)) } by {
+    no_press_is_lost(result, recording.parse(text), recording.lines_of(text))
+  }
+
   Limits { reach, slip_ms, shift_ms } = limits
   played = recording.parse(text)
   title = played.title else name
@@ -24,5 +85,7 @@ pub fn convert(text: Str, name: Str, number: Int, limits: Limits) -> Exercise {
     abc: abc.write(piece, Heading { number, title, key: played.key, metronome: played.metronome }),
     report: removed.text(),
     summary: removed.summary(),
+    transcription: proof_only(transcription),
+    piece: proof_only(piece),
   }
 }

@@ -24,6 +24,18 @@ spec fn occurrences(presses: [Press], press: Press) -> Int {
   presses.count(other => other == press)
 }
 
+// Whether each press is written or dropped, just once, and no note is made up.
+pub spec fn Transcription.accounts_for(self, presses: [Press]) -> Bool {
+  every press: Press { @mentions(press) == occurrences(presses, press) }
+}
+
+// Whether a press is taken for a slip just when it's shorter than the limit.
+pub spec fn Transcription.has_right_slips(self, slip_ms: Int) -> Bool {
+  (every note in @notes { note.press.up - note.press.down >= slip_ms }) and every each in @dropped {
+    (each.reason == :slip) == (each.press.up - each.press.down < slip_ms)
+  }
+}
+
 // Whether two notes strike the same key on the same written moment.
 spec fn coincide(a: Note, b: Note) -> Bool {
   a.press.pitch == b.press.pitch and a.span.start == b.span.start
@@ -44,18 +56,10 @@ spec fn is_heard(own: Note, written: [Note]) -> Bool {
 
 // A press that's shorter than `slip_ms` is a slip.
 pub fn transcribe(recording: Recording, reach: Reach, slip_ms: Ms) -> Transcription {
-  // Each press is written or dropped, just once, and no note is made up.
-  claim every press: Press {
-    result.mentions(press) == occurrences(recording.presses, press)
-  }
+  claim result.accounts_for(recording.presses)
+  claim result.has_right_slips(slip_ms)
 
-  // A press is dropped as a slip just when it's shorter than the limit.
-  claim every note in result.notes { note.press.up - note.press.down >= slip_ms }
-  claim every each in result.dropped {
-    (each.reason == :slip) == (each.press.up - each.press.down < slip_ms)
-  }
-
-  // Any other press that's dropped is still heard, on the moment that the rhythm gave it.
+  // A press that's dropped and isn't a slip is still heard, on the moment that the rhythm gave it.
   spec drafts = draft(recording, reach, slip_ms)
   claim every each in result.dropped {
     each.reason == :slip

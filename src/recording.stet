@@ -63,12 +63,12 @@ type Settings {
 spec fn words_of(line: [u8]) -> List<List<u8>> { line.trim().word_list() }
 
 // Whether a line is like "500 down C4" or "500 pedal up", with this as its second word.
-spec fn is_event(line: [u8], verb: [u8]) -> Bool {
+pub spec fn is_event(line: [u8], verb: [u8]) -> Bool {
   words = words_of(line)
   words.size >= 3 and parsed_int(words[0]) is not none and words[1] == verb
 }
 
-spec fn is_press_of(line: [u8], key: Int, time: Int) -> Bool {
+pub spec fn is_press_of(line: [u8], key: Int, time: Int) -> Bool {
   words = words_of(line)
   is_event(line, "down") and parsed_int(words[0]) == time and pitch.midi_number(words[2]) == key
 }

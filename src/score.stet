@@ -1,6 +1,8 @@
 // Lays the notes out as a score: a staff for each hand, with one or two voices on each.
+part proofs/score
+
 import ./hands { Hand, Reach }
-import ./measures { Measure, heads_due, heads_for }
+import ./measures { Item, Measure, heads_due, heads_for }
 import ./meter { Meter }
 import ./notes { Note }
 import ./stretches { Stretch }
@@ -42,12 +44,36 @@ spec fn Staff.shows(self, all_notes: [Note], hand: Hand, extent: Extent) -> Bool
     }
 }
 
+// Whether every measure is full, and the score has the whole of each note and nothing else.
+pub spec fn Score.shows(self, all_notes: [Note], meter: Meter) -> Bool {
+  @extent.meter == meter
+    and @right.shows(all_notes, :right, @extent)
+    and @left.shows(all_notes, :left, @extent)
+    and every note in all_notes { @extent.covers(note) }
+}
+
+spec fn has_head(voice: [Measure], note: Note) -> Bool {
+  any measure in voice, item in measure.items { item.notes.has(note) }
+}
+
+pub spec fn Score.has_head_for(self, note: Note) -> Bool {
+  has_head(@right.upper, note)
+    or has_head(@right.lower, note)
+    or has_head(@left.upper, note)
+    or has_head(@left.lower, note)
+}
+
+pub spec fn Score.flags_all(self, all_notes: [Note], reach: Int) -> Bool {
+  stretches.flags_all(@right.stretches, all_notes, :right, reach)
+    and stretches.flags_all(@left.stretches, all_notes, :left, reach)
+}
+
 pub fn lay_out(all_notes: [Note], meter: Meter, reach: Reach) -> Score {
-  claim result.extent.meter == meter and every note in all_notes { result.extent.covers(note) }
-  claim result.right.shows(all_notes, :right, result.extent)
-  claim result.left.shows(all_notes, :left, result.extent)
-  claim stretches.flags_all(result.right.stretches, all_notes, :right, reach)
-  claim stretches.flags_all(result.left.stretches, all_notes, :left, reach)
+  claim result.shows(all_notes, meter)
+  claim result.flags_all(all_notes, reach)
+  claim every note in all_notes { result.has_head_for(note) } by {
+    shown_note_has_head(result, all_notes, meter, note)
+  }
 
   extent = extent_of(all_notes, meter)
   Score {
