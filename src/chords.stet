@@ -11,14 +11,38 @@ const legato_overlap_ms = 120
 // The presses are in the order in which they went down.
 pub data Chord { presses: [Press] } where not presses.is_empty()
 
+pub spec fn Chord.mean(self) -> Int { @presses.sum(press => press.down) / @presses.size }
+
+pub spec fn are_in_time_order(all_chords: [Chord]) -> Bool {
+  every j in 0..all_chords.size, i in 0..j { all_chords[i].mean() <= all_chords[j].mean() }
+}
+
+proof fn mean_is_between(chord: Chord, low: Int, high: Int) {
+  require every press in chord.presses { low <= press.down <= high }
+  claim low <= chord.mean() <= high
+}
+
 // Splits the presses, which are in order of time, into consecutive chords. A lone note is a chord
 // of one. A chord may be rolled, but all of its keys have to be down together, which tells it from
 // a fast run.
 pub fn gather(presses: [Press]) -> List<Chord> {
+  claim if recording.are_in_time_order(presses) { are_in_time_order(result) }
+
   var chords = List<Chord>(), first = 0
   for end in 1..=presses.size {
+    invariant if recording.are_in_time_order(presses) {
+      are_in_time_order(chords)
+        and every chord in chords, i in first..presses.size { chord.mean() <= presses[i].down }
+    }
+
     if presses.get(end) is some(next) and joins(presses[first..end], next) { continue }
     chords.push(Chord { presses: presses[first..end] })
+    prove if recording.are_in_time_order(presses) {
+      presses[first].down <= chords[chords.size - 1].mean() <= presses[end - 1].down
+    } by {
+      mean_is_between(chords[chords.size - 1], presses[first].down, presses[end - 1].down)
+    }
+
     first = end
   }
 
@@ -30,7 +54,11 @@ fn joins(chord: [Press], next: Press) -> Bool {
 }
 
 // When the chord was struck, on average.
-pub fn Chord.time(self) -> Ms { @presses.sum(press => press.down) / @presses.size }
+pub fn Chord.time(self) -> Ms {
+  claim result == @mean()
+
+  @presses.sum(press => press.down) / @presses.size
+}
 
 // Whether a key is deliberately kept down past a time, and isn't just slow to come up.
 pub fn is_held_past(press: Press, time: Ms) -> Bool { press.up > time + legato_overlap_ms }

@@ -1,7 +1,9 @@
 // Chooses a straight or triplet division for each beat of one hand's playing, and moves each chord
 // to the nearest point of that division.
+part proofs/grid
+
 import ./chords { Chord }
-import ./meter { Meter, Metronome }
+import ./meter { Meter, Metronome, Ms, max_ticks }
 
 // `step` is in ticks. `cost` is how much timing error a division has to remove before it's worth
 // writing. Straight divisions come first, so that they win a tie.
@@ -29,17 +31,42 @@ const stranded_cost = 1.5
 // A player tends to keep to the division of the beat before.
 const continuation_bonus = 0.3
 
+type BeatTicks = Int where it == 12 or it == 24 or it == 48
+
 // `starts` has the tick of each chord. `divisions` leaves out the beats in which none was played.
-pub type Grid { pub readonly starts: List<Int>, beat_ticks: Int, divisions: Map<Int, Division> }
+pub type Grid {
+  pub readonly starts: List<Int>,
+  beat_ticks: BeatTicks,
+  divisions: Map<Int, Division>,
+}
+  claim every _, division in @divisions { @beat_ticks % division.step == 0 }
+
+pub spec fn Grid.is_for(self, meter: Meter) -> Bool { @beat_ticks == meter.beat_ticks() }
+
+// Whether a note may start or end on a tick.
+pub spec fn Grid.has_point(self, tick: Int) -> Bool { is_point(tick, @divisions, @beat_ticks) }
 
 // The chords of one beat, and the chord on either side of them.
 type Beat { start: Int, end: Int, own: [Chord], before: (read Chord, Int)?, after: read Chord? }
 
 pub fn fit(all_chords: [Chord], meter: Meter, metronome: Metronome) -> Grid {
+  proved require chords.are_in_time_order(all_chords)
+  claim result.is_for(meter) and every start in result.starts { result.has_point(start) }
+
   beat_ticks = meter.beat_ticks()
   beats = all_chords.map(chord => floor(metronome.ticks_at(chord.time())).floor_div(beat_ticks))
+  prove every j in 0..beats.size, i in 0..j { beats[i] <= beats[j] } by {
+    beats_keep_order(metronome, all_chords[i].time(), all_chords[j].time(), beat_ticks)
+  }
+
   var starts = List<Int>(), divisions = Map<Int, Division>()
   while starts.size < all_chords.size {
+    invariant every each, division in divisions {
+      beat_ticks % division.step == 0 and (starts.size >= beats.size or each < beats[starts.size])
+    }
+
+    invariant every start in starts { is_placed(start, divisions, beat_ticks) }
+
     first = starts.size
     number = beats[first]
     end = beats.partition_point(beat => beat <= number)
@@ -53,15 +80,29 @@ pub fn fit(all_chords: [Chord], meter: Meter, metronome: Metronome) -> Grid {
 
     division = beat.best_division(divisions.get(number - 1), metronome)
     divisions[number] = division
-    for chord in beat.own {
-      starts.push(nearest(metronome.ticks_at(chord.time()), division.step))
+    for index, chord in beat.own {
+      invariant starts.size == first + index
+      invariant every start in starts { is_placed(start, divisions, beat_ticks) }
+
+      played = metronome.ticks_at(chord.time())
+      start = nearest(played, division.step)
+      prove beats[first + index] == number
+      prove floor(played).floor_div(beat_ticks) == number
+      proof stays_in_beat(floor(played), start, division.step, beat_ticks)
+      starts.push(start)
     }
+  }
+
+  prove every start in starts { is_point(start, divisions, beat_ticks) } by {
+    placed_on_point(start, divisions, beat_ticks)
   }
 
   Grid { starts, beat_ticks, divisions }
 }
 
 fn Beat.best_division(self, previous: Division?, metronome: Metronome) -> Division {
+  claim (@end - @start) % result.step == 0
+
   fitting = Division.all.filter(division => (@end - @start) % division.step == 0)
   fitting.min_by(division => {
     @cost(division, metronome) - if division == previous { continuation_bonus } else { 0.0 }
@@ -106,13 +147,25 @@ fn is_rolled(earlier: Chord, later: Chord) -> Bool {
 // The ticks between the points at which a note may end, in the beat that holds a tick. A straight
 // beat can always be halved, so that a detached note is followed by a rest.
 pub fn Grid.release_step(self, tick: Int) -> Int {
+  claim result == step_at(tick, @divisions, @beat_ticks)
+
   half_beat = @beat_ticks / 2
   division = @divisions.get(tick.floor_div(@beat_ticks)) else return half_beat
   if division.is_triplet { division.step } else { min(division.step, half_beat) }
+}
+
+// Whether a point is the multiple of a step just below a tick, or the one just above.
+pub spec fn is_next_to(tick: Int, point: Int, step: Int) -> Bool {
+  step > 0 and point % step == 0 and tick - step < point <= tick + step
 }
 
 pub fn floor(ticks: F64) -> Int {
   ticks.floor().to_int() else panic("a day's ticks fit an Int")
 }
 
-fn nearest(ticks: F64, step: Int) -> Int { floor(ticks / F64(step) + 0.5) * step }
+fn nearest(ticks: F64, step: Int) -> Int {
+  proved require ticks.abs() <= max_ticks and 3 <= step <= 48
+  claim is_next_to(floor(ticks), result, step)
+
+  floor(ticks / F64(step) + 0.5) * step
+}

@@ -35,6 +35,14 @@ pub fn Meter.beat_ticks(self) -> Int { ticks_per_whole / @unit }
 
 pub fn Meter.measure_ticks(self) -> Int { @beats * @beat_ticks() }
 
+// Whether two ticks are both straight or both triplets, if they're in one beat. No note values
+// could fill the gap from a thirty-second to a triplet sixteenth.
+pub spec fn Meter.divides_alike(self, a: Int, b: Int) -> Bool {
+  a.floor_div(@beat_ticks()) != b.floor_div(@beat_ticks())
+    or (a % 3 == 0 and b % 3 == 0)
+    or (a % 4 == 0 and b % 4 == 0)
+}
+
 // Whether the beats are grouped in threes, as in 6/8.
 pub fn Meter.is_compound(self) -> Bool { @unit == 8 and @beats > 3 and @beats % 3 == 0 }
 
@@ -47,14 +55,30 @@ pub fn Meter.pulse(self) -> Click {
   }
 }
 
+// More than a day has at any tempo, and far too few for floats to be out by a tick.
+pub const max_ticks = 1e8
+
 // Tick 0 falls at `downbeat` on the recording's clock.
 pub data Metronome { tempo: Tempo, click: Click, downbeat: Ms }
 
-pub fn Metronome.ticks_per_minute(self) -> Int { @tempo * @click.ticks }
+pub fn Metronome.ticks_per_minute(self) -> Int {
+  claim 12 <= result <= 43_200
+
+  @tempo * @click.ticks
+}
 
 fn Metronome.ms_per_tick(self) -> F64 { F64(ms_per_minute) / F64(@ticks_per_minute()) }
 
-pub fn Metronome.ticks_at(self, time: Ms) -> F64 { F64(time - @downbeat) / @ms_per_tick() }
+pub fn Metronome.ticks_at(self, time: Ms) -> F64 {
+  claim result.abs() <= max_ticks
+
+  F64(time - @downbeat) / @ms_per_tick()
+}
+
+pub proof fn ticks_keep_order(metronome: Metronome, earlier: Ms, later: Ms) {
+  require earlier <= later
+  claim metronome.ticks_at(earlier) <= metronome.ticks_at(later)
+}
 
 // A half rounds up.
 pub fn Metronome.nearest_tick(self, time: Ms) -> Int {

@@ -1,9 +1,9 @@
 // Turns each key press into a note or drops it. The hands and the spans come from guesswork, but
 // that only labels the presses, so it can't lose one or change its pitch.
 import ./hands { Hand, Reach }
-import ./meter { Ms }
+import ./meter { Meter, Ms }
 import ./pitch { Pitch }
-import ./recording { Press, Recording }
+import ./recording { Press, Recording, are_in_time_order }
 import ./rhythm { Span }
 
 // A note's pitch is its press's.
@@ -36,6 +36,11 @@ pub spec fn Transcription.has_right_slips(self, slip_ms: Int) -> Bool {
   }
 }
 
+// Whether each hand keeps to one kind of division in each beat.
+pub spec fn are_writable(written: [Note], meter: Meter) -> Bool {
+  every a in written, b in written { a.hand != b.hand or a.span.divides_like(b.span, meter) }
+}
+
 // Whether two notes strike the same key on the same written moment.
 spec fn coincide(a: Note, b: Note) -> Bool {
   a.press.pitch == b.press.pitch and a.span.start == b.span.start
@@ -56,6 +61,8 @@ spec fn is_heard(own: Note, written: [Note]) -> Bool {
 
 // A press that's shorter than `slip_ms` is a slip.
 pub fn transcribe(recording: Recording, reach: Reach, slip_ms: Ms) -> Transcription {
+  proved require are_in_time_order(recording.presses)
+  claim are_writable(result.notes, recording.meter)
   claim result.accounts_for(recording.presses)
   claim result.has_right_slips(slip_ms)
 
@@ -78,6 +85,8 @@ fn is_slip(press: Press, slip_ms: Ms) -> Bool { press.up - press.down < slip_ms 
 
 // Gives a hand and a span to each press that isn't a slip.
 fn draft(recording: Recording, reach: Reach, slip_ms: Ms) -> List<Note> {
+  proved require are_in_time_order(recording.presses)
+  claim are_writable(result, recording.meter)
   claim every press: Press {
     result.count(note => note.press == press)
       == if is_slip(press, slip_ms) { 0 } else { occurrences(recording.presses, press) }
@@ -93,6 +102,10 @@ fn draft(recording: Recording, reach: Reach, slip_ms: Ms) -> List<Note> {
       occurrences(right, each) + occurrences(left, each) == occurrences(meant[..index], each)
     }
 
+    invariant are_in_time_order(right) and are_in_time_order(left)
+    invariant every each in right, i in index..meant.size { each.down <= meant[i].down }
+    invariant every each in left, i in index..meant.size { each.down <= meant[i].down }
+
     match assigned[index] {
       :right => right.push(press)
       :left => left.push(press)
@@ -103,6 +116,8 @@ fn draft(recording: Recording, reach: Reach, slip_ms: Ms) -> List<Note> {
 }
 
 fn draft_hand(hand: Hand, presses: [Press], recording: Recording) -> List<Note> {
+  proved require are_in_time_order(presses)
+  claim are_writable(result, recording.meter)
   claim every press: Press {
     result.count(note => note.press == press) == occurrences(presses, press)
   }
@@ -130,6 +145,10 @@ fn merge_repeats(drafts: [Note]) -> Transcription {
     each.reason == :repeated_too_fast and any own in drafts { own.press == each.press }
   }
 
+  claim every note in result.notes {
+    any own in drafts { own.hand == note.hand and own.span == note.span }
+  }
+
   claim are_distinct(result.notes) and every own in drafts { is_heard(own, result.notes) }
 
   var written = List<Note>(), dropped = List<Dropped>()
@@ -148,6 +167,10 @@ fn merge_repeats(drafts: [Note]) -> Transcription {
     invariant every i in 0..index { is_heard(drafts[i], written) }
     invariant every each in written {
       any own in drafts { own.press == each.press }
+    }
+
+    invariant every each in written {
+      any own in drafts { own.hand == each.hand and own.span == each.span }
     }
 
     invariant every each in dropped {

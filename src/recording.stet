@@ -102,11 +102,16 @@ pub spec fn Recording.has_pedaling_of(self, lines: [Str]) -> Bool {
   }
 }
 
+pub spec fn are_in_time_order(presses: [Press]) -> Bool {
+  every j in 0..presses.size, i in 0..j { presses[i].down <= presses[j].down }
+}
+
 pub fn lines_of(text: Str) -> List<Str> { text.trim_prefix("\u{feff}").lines() }
 
 pub fn parse(text: Str) -> Recording {
   claim if succeeds { result.has_presses_of(lines_of(text)) }
   claim if succeeds { result.has_pedaling_of(lines_of(text)) }
+  claim if succeeds { are_in_time_order(result.presses) }
 
   lines = lines_of(text)
   var settings = Settings {}, events = List<Event>()

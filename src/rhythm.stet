@@ -2,12 +2,23 @@
 // much less exact, so each is drawn to a nearby start or beat where it can be.
 import ./chords { Chord }
 import ./grid { Grid }
-import ./meter { Meter, Metronome }
+import ./meter { Meter, Metronome, max_ticks }
 import ./pitch { Pitch }
 import ./recording { Press }
 
 // A stretch of written time, in ticks.
 pub data Span { start: Int, end: Int } where start < end
+
+pub spec fn Span.divides_like(self, other: Span, meter: Meter) -> Bool {
+  meter.divides_alike(@start, other.start)
+    and meter.divides_alike(@start, other.end)
+    and meter.divides_alike(@end, other.start)
+    and meter.divides_alike(@end, other.end)
+}
+
+spec fn are_on(spans: [Span], fitted: Grid) -> Bool {
+  every span in spans { fitted.has_point(span.start) and fitted.has_point(span.end) }
+}
 
 // A silence isn't written as a rest if it's within both this share of the note and of a pulse.
 const max_gap_of_note = 0.22
@@ -25,6 +36,11 @@ const min_share_of_chord = 0.75
 
 // Returns a span for each press. The presses are in order of time.
 pub fn place(presses: [Press], meter: Meter, metronome: Metronome) -> List<Span> {
+  proved require recording.are_in_time_order(presses)
+
+  // No beat is both straight and in triplets.
+  claim every a in result, b in result { a.divides_like(b, meter) }
+
   all_chords = chords.gather(presses)
   fitted = grid.fit(all_chords, meter, metronome)
   var spans = List<Span>()
@@ -32,12 +48,18 @@ pub fn place(presses: [Press], meter: Meter, metronome: Metronome) -> List<Span>
   // Each key's places in `spans`, on the last tick that it had.
   var latest = Map<Pitch, List<Int>>()
   for index, chord in all_chords {
+    invariant are_on(spans, fitted)
+
     start = fitted.starts[index]
     for press in chord.presses {
+      invariant are_on(spans, fitted)
+
       // A key stops sounding when it's struck again.
       edit places = latest.get_or_insert(press.pitch, [])
       if places.first() is some(first) and spans[first].start < start {
         for place in places {
+          invariant are_on(spans, fitted)
+
           spans[place] = Span { ..spans[place], end: min(spans[place].end, start) }
         }
 
@@ -48,6 +70,13 @@ pub fn place(presses: [Press], meter: Meter, metronome: Metronome) -> List<Span>
       places.push(spans.size)
       spans.push(Span { start, end })
     }
+  }
+
+  prove every a in spans, b in spans { a.divides_like(b, meter) } by {
+    grid.points_divide_alike(fitted, meter, a.start, b.start)
+    grid.points_divide_alike(fitted, meter, a.start, b.end)
+    grid.points_divide_alike(fitted, meter, a.end, b.start)
+    grid.points_divide_alike(fitted, meter, a.end, b.end)
   }
 
   spans
@@ -67,17 +96,31 @@ fn shared_release(chord: Chord, press: Press) -> Int {
 }
 
 fn written_end(start: Int, release: F64, fitted: Grid, meter: Meter) -> Int {
+  proved require fitted.is_for(meter) and every each in fitted.starts { fitted.has_point(each) }
+  proved require fitted.has_point(start) and release.abs() <= max_ticks
+  claim fitted.has_point(result)
+
   tick = grid.floor(release)
   ends = landmarks(tick, fitted, meter).filter(end => may_end_at(end, start, release, meter))
   if ends.min_by(end => (F64(end) - release).abs()) is some(end) { return end }
 
-  step = fitted.release_step(tick)
-  rounded = grid.floor(release / F64(step) + 1.0 - round_up_from) * step
+  rounded = round_release(release, fitted.release_step(tick))
+  proof grid.neighbor_is_point(fitted, tick, rounded)
+  proof grid.next_is_point(fitted, start)
   max(rounded, start + fitted.release_step(start))
+}
+
+fn round_release(release: F64, step: Int) -> Int {
+  proved require release.abs() <= max_ticks and 3 <= step <= 48
+  claim grid.is_next_to(grid.floor(release), result, step)
+
+  grid.floor(release / F64(step) + 1.0 - round_up_from) * step
 }
 
 // The beats and the starts of chords on either side of a tick.
 fn landmarks(tick: Int, fitted: Grid, meter: Meter) -> List<Int> {
+  claim every each in result { each % meter.beat_ticks() == 0 or fitted.starts.has(each) }
+
   beat = tick - tick.floor_mod(meter.beat_ticks())
   var ticks: List<Int> = [beat, beat + meter.beat_ticks()]
   next = fitted.starts.partition_point(start => start <= tick)

@@ -12,7 +12,9 @@ spec fn Event.agrees_with(self, text: [u8]) -> Bool {
 }
 
 spec fn are_in_order(events: [Event]) -> Bool {
-  every j in 0..events.size, i in 0..j { events[i].line < events[j].line }
+  every j in 0..events.size, i in 0..j {
+    events[i].line < events[j].line and events[i].time <= events[j].time
+  }
 }
 
 // An event can't be taken for a blank line, a comment or a setting.
@@ -40,7 +42,9 @@ spec fn are_presses_of(presses: [Press], events: [Event], count: Int) -> Bool {
     and (every press in presses {
       any i in 0..count { events[i].starts(press) }
     })
-    and every j in 0..presses.size, i in 0..j { presses[i].line < presses[j].line }
+    and every j in 0..presses.size, i in 0..j {
+      presses[i].line < presses[j].line and presses[i].down <= presses[j].down
+    }
 }
 
 // Whether the pedal doesn't come up between two lines.
