@@ -1,4 +1,6 @@
 // Writes one voice's notes as measures of chords and rests, with ties where a note has to be cut.
+part proofs/measures
+
 import ./meter { Meter, ticks_per_whole }
 import ./notes { Note }
 import ./values { Slot, Value }
@@ -38,8 +40,13 @@ pub spec fn heads_due(all_notes: [Note], note: Note, tick: Int) -> Int {
   if note.span.start <= tick < note.span.end { all_notes.count(other => other == note) } else { 0 }
 }
 
+pub spec fn is_writable(voice: [Note], meter: Meter) -> Bool {
+  every a in voice, b in voice { a.span.divides_like(b.span, meter) }
+}
+
 // Writes the measure that starts at a tick. The notes may be anywhere in the piece.
 pub fn write(voice: [Note], start: Int, meter: Meter) -> Measure {
+  proved require is_writable(voice, meter) and start % meter.beat_ticks() == 0
   claim result.is_full(start, meter)
   claim every note: Note, tick: Int {
     if start <= tick < start + meter.measure_ticks() {
@@ -58,21 +65,16 @@ pub fn write(voice: [Note], start: Int, meter: Meter) -> Measure {
         == if start <= tick < at { heads_due(voice, note, tick) } else { 0 }
     }
 
+    invariant is_on_division(nearby, at, meter)
+
     sounding = nearby.filter(note => note.span.start <= at < note.span.end)
-    slot = Slot {
-      offset: at - start,
-      is_rest: sounding.is_empty(),
-      is_triplet: is_in_triplet(nearby, at, meter),
+    value = next_value(nearby, start, at, sounding.is_empty(), meter)
+    prove every note: Note, tick: Int {
+      if at <= tick < at + value.ticks {
+        sounding.count(other => other == note) == heads_due(voice, note, tick)
+      }
     }
 
-    var until = next_change(nearby, at, end)
-
-    // A triplet takes its whole beat, so a plain value has to stop where that begins.
-    if not slot.is_triplet and is_in_triplet(nearby, until, meter) {
-      until = beat_start(until, meter)
-    }
-
-    value = values.longest(until - at, slot, meter)
     items.push(Item { start: at, value, notes: sounding })
     at += value.ticks
   }
@@ -80,12 +82,40 @@ pub fn write(voice: [Note], start: Int, meter: Meter) -> Measure {
   Measure { items }
 }
 
+// The value to write at a tick, in the measure that begins at `start`.
+fn next_value(voice: [Note], start: Int, at: Int, is_rest: Bool, meter: Meter) -> Value {
+  proved require is_writable(voice, meter) and is_on_division(voice, at, meter)
+  proved require start % meter.beat_ticks() == 0 and start <= at < start + meter.measure_ticks()
+  claim result.ticks > 0 and at + result.ticks <= start + meter.measure_ticks()
+  claim is_steady(voice, at, at + result.ticks) and is_on_division(voice, at + result.ticks, meter)
+
+  slot = Slot { offset: at - start, is_rest, is_triplet: is_in_triplet(voice, at, meter) }
+  var until = next_change(voice, at, start + meter.measure_ticks())
+  proof barline_is_on_beat(start, at, meter)
+  prove is_on_division(voice, until, meter) by { edges_are_on_division(voice, meter) }
+
+  // A triplet takes its whole beat, so a plain value has to stop where that begins.
+  if not slot.is_triplet and is_in_triplet(voice, until, meter) { until = beat_start(until, meter) }
+
+  proof leaves_room(voice, at, until, meter)
+  value = values.longest(until - at, slot, meter)
+  prove is_on_division(voice, at + value.ticks, meter) by {
+    if slot.is_triplet {
+      triplet_ends_on_division(voice, at, value.ticks, meter)
+    } else {
+      plain_ends_on_division(voice, at, at + value.ticks, until, meter)
+    }
+  }
+
+  value
+}
+
 // The first tick after `at` on which a note starts or ends, or `limit` if that's sooner.
 fn next_change(voice: [Note], at: Int, limit: Int) -> Int {
   claim result <= limit
-  claim every note in voice {
-    not (at < note.span.start < result) and not (at < note.span.end < result)
-  }
+  claim result == limit
+    or (result > at and any note in voice { result == note.span.start or result == note.span.end })
+  claim is_steady(voice, at, result)
 
   var next = limit
   for note in voice {
@@ -100,6 +130,8 @@ fn beat_start(tick: Int, meter: Meter) -> Int { tick - tick.floor_mod(meter.beat
 
 // Whether a note starts or ends, within this tick's beat, where no straight value could reach.
 fn is_in_triplet(voice: [Note], tick: Int, meter: Meter) -> Bool {
+  claim result == has_triplet(voice, tick.floor_div(meter.beat_ticks()), meter)
+
   beat = beat_start(tick, meter)
   voice.any(note => [note.span.start, note.span.end].any(edge => {
     beat_start(edge, meter) == beat and edge % Value.thirty_second.ticks != 0

@@ -24,6 +24,8 @@ spec fn is_filled(voice: [Measure], extent: Extent) -> Bool {
 
 spec fn Extent.barline(self, index: Int) -> Int { @start + index * @meter.measure_ticks() }
 
+spec fn Extent.starts_on_beat(self) -> Bool { @start % @meter.beat_ticks() == 0 }
+
 spec fn Extent.is_in_measure(self, tick: Int, index: Int) -> Bool {
   0 <= index < @measure_count and @barline(index) <= tick < @barline(index) + @meter.measure_ticks()
 }
@@ -69,6 +71,7 @@ pub spec fn Score.flags_all(self, all_notes: [Note], reach: Int) -> Bool {
 }
 
 pub fn lay_out(all_notes: [Note], meter: Meter, reach: Reach) -> Score {
+  proved require notes.are_writable(all_notes, meter)
   claim result.shows(all_notes, meter)
   claim result.flags_all(all_notes, reach)
   claim every note in all_notes { result.has_head_for(note) } by {
@@ -86,6 +89,7 @@ pub fn lay_out(all_notes: [Note], meter: Meter, reach: Reach) -> Score {
 // With no notes, there's one measure.
 fn extent_of(all_notes: [Note], meter: Meter) -> Extent {
   claim result.meter == meter and result.measure_count >= 1
+  claim result.starts_on_beat()
   claim every note in all_notes { result.covers(note) }
 
   first_tick = all_notes.map(note => note.span.start).min() else 0
@@ -96,6 +100,7 @@ fn extent_of(all_notes: [Note], meter: Meter) -> Extent {
 
 fn write_staff(all_notes: [Note], hand: Hand, extent: Extent, reach: Reach) -> Staff {
   require extent.measure_count >= 1
+  proved require notes.are_writable(all_notes, extent.meter) and extent.starts_on_beat()
   claim result.shows(all_notes, hand, extent)
   claim stretches.flags_all(result.stretches, all_notes, hand, reach)
 
@@ -123,6 +128,7 @@ fn write_staff(all_notes: [Note], hand: Hand, extent: Extent, reach: Reach) -> S
 
 fn write_voice(voice: [Note], extent: Extent) -> List<Measure> {
   require extent.measure_count >= 1
+  proved require measures.is_writable(voice, extent.meter) and extent.starts_on_beat()
   claim is_filled(result, extent)
   claim every note: Note, index: Int, tick: Int {
     if extent.is_in_measure(tick, index) {

@@ -25,8 +25,16 @@ pub data Slot { offset: Int, is_rest: Bool, is_triplet: Bool }
 
 // Returns the longest value that takes at most `room` ticks and reads well in this slot.
 pub fn longest(room: Int, slot: Slot, meter: Meter) -> Value {
+  spec shortest = if slot.is_triplet { Value.triplet_sixteenth } else { Value.thirty_second }
+  proved require slot.offset >= 0 and slot.offset % shortest.ticks == 0 and room >= shortest.ticks
+  claim never panics
   claim 0 < result.ticks <= room
+  claim result.ticks % shortest.ticks == 0
+  claim if slot.is_triplet {
+    slot.offset % meter.beat_ticks() + result.ticks <= meter.beat_ticks()
+  }
 
+  prove Value.all.has(shortest) and suits(shortest, slot, meter)
   Value.all.first_where(value => value.ticks <= room and suits(value, slot, meter))
     else panic("notes start and end on their beat's grid")
 }
