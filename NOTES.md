@@ -27,4 +27,4 @@
 - Measure 1 is the one with the first note, so a count-in is left out and a pickup is filled with rests. A recording with no notes gives one measure of rests.
 - A hand that plays only on the other hand's side of middle C takes the other's clef.
 - `--out` replaces an earlier run's files. If a recording is refused, its earlier score stays.
-- `--out` saves nothing, and exits with 2, if two recordings have the same name apart from folder, extension and case, or if a saved file would replace one of them.
+- `--out` saves nothing, and exits with 2, if two recordings have the same name apart from folder, extension and case, or if a saved file would replace one of them. It does the same if a file would be replaced while the disk can't say which file a recording is, as when its folder is off limits.

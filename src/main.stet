@@ -102,7 +102,7 @@ type Clash { message: Text }
 // Makes the folder, unless a file saved there would replace a recording or another of this run's.
 fn prepare_folder(folder: Path, recordings: [cli.File]) {
   // Names are compared without case, since many disks do.
-  var by_name = Map<Text, Text>(), inputs = Set<(Int, Int)>()
+  var by_name = Map<Text, Text>(), inputs = Set<(Int, Int)>(), unseen: io.Error? = none
   for file in recordings {
     name = unicode.name_key(exercise_name(file.text()))
     if by_name.get(name) is some(other) {
@@ -111,15 +111,24 @@ fn prepare_folder(folder: Path, recordings: [cli.File]) {
 
     by_name[name] = file.text()
 
-    // A recording that can't be looked at is reported when its turn comes to be read.
-    found = io.stat(file.path()) catch _ { continue }
+    found = io.stat(file.path()) catch e {
+      unseen = e
+      continue
+    }
+
     if found is some(stat) { inputs.add((stat.device, stat.inode)) }
   }
 
   for file in recordings {
     for path in [score_path(folder, file), report_path(folder, file)] {
-      if io.stat(path) is some(stat) and inputs.has((stat.device, stat.inode)) {
+      stat = io.stat(path) else continue
+      if inputs.has((stat.device, stat.inode)) {
         fail Clash { message: "{path.display()} is a recording, and would be overwritten" }
+      }
+
+      // Any file could be a recording that we couldn't look at.
+      if unseen is some(e) {
+        fail Clash { message: "can't tell whether {path.display()} is a recording: {e.unquoted()}" }
       }
     }
   }

@@ -149,3 +149,45 @@ test "whatever fails, a score is whole and has its report" with scenarios {
     expect read_file("week1/third.txt") == recorded
   })
 }
+
+test "whatever fails, a recording isn't overwritten" with scenarios {
+  with_tool(() => {
+    victim = each("week1/scale.abc", "week1/third.report.txt")
+    write_file(victim, recorded)
+    simulate(() => {
+      _ = start_command("--reach 12 --out week1 week1/third.txt ./{victim}").wait_for_exit(1h)
+    })
+
+    expect read_file(victim) == recorded
+  })
+}
+
+test "a recording that can't be looked at isn't overwritten" with scenarios {
+  with_tool(() => {
+    write_file("week1/scale.abc", recorded)
+    simulate(replay: "error(FileInfo.stat, 2, failed(other))", () => {
+      result = run_command("--reach 12 --out week1 week1/third.txt ./week1/scale.abc")
+      expect result.exit_code == 2
+      expect result.stderr.starts_with(
+        "notate: can't tell whether week1/scale.abc is a recording: ./week1/scale.abc: "
+      )
+    })
+
+    expect read_file("week1/scale.abc") == recorded and read_file("week1/third.abc") is none
+  })
+}
+
+test "one that can't be looked at doesn't hold up a run that replaces nothing" with scenarios {
+  with_tool(() => {
+    write_file("private/scale.txt", recorded)
+    scenarios.main_host().edit_disk(disk => { disk.denied = ["private", "private/scale.txt"] })
+    expect run_command("--reach 12 --out scores private/scale.txt week1/third.txt")
+      == CommandResult {
+        exit_code: 1,
+        stdout: "third: {expected_summary}\n",
+        stderr: "notate: private/scale.txt: access is denied\n",
+      }
+
+    expect run_command("--reach 12 --out scores private/scale.txt week1/third.txt").exit_code == 2
+  })
+}
