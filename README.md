@@ -16,7 +16,7 @@ Give it as many recordings as you like. It prints the scores on standard output 
 | `--slip MS` | A touch shorter than this is dropped as a slip. The default is 40. |
 | `--shift MS` | A note that moves by this much or more is reported. The default is 60. |
 
-It exits with 1 if a recording was unreadable or had a mistake (the others are still converted), with 2 for a wrong command line, and with 3 if output couldn't be written. Flags and dropped notes aren't errors.
+It exits with 1 if a recording was unreadable, had a mistake, or was stopped by a bug or a lack of memory (the others are still converted), with 2 for a wrong command line, and with 3 if output couldn't be written. Flags and dropped notes aren't errors.
 
 ## A recording
 A recording is UTF-8 text. Settings have a name and a colon. Events are in order of time, and begin with their time in milliseconds. A line that starts with `#` is a comment.

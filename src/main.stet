@@ -3,10 +3,12 @@ import cli
 import io
 import printf
 import system
+import tasks
 import unicode
 import ./exercise { Exercise, Limits }
 import ./hands { Reach }
 import ./meter { Ms }
+import ./recording { InvalidRecording }
 
 type Recordings = List<cli.File> where it.size > 0
 type ShiftMs = Int where 1 <= it <= 86_400_000
@@ -72,9 +74,22 @@ type BadRecording { message: Text }
 
 fn convert_file(file: cli.File, number: Int, limits: Limits) -> Exercise {
   text = io.read_text(file.path()) catch e { fail BadRecording { message: "{e.unquoted()}" } }
-  exercise.convert(text, exercise_name(file.text()), number, limits) catch invalid {
-    place = if invalid.line is some(line) { "{file.text()}:{line}" } else { "{file.text()}" }
-    fail BadRecording { message: "{place}: {invalid.problem.message}" }
+  name = exercise_name(file.text())
+  contain(file.text(), () => exercise.convert(text, name, number, limits))
+}
+
+// Runs a conversion by itself, so that a panic or a lack of memory loses only that recording.
+fn contain(path: Str, convert: concurrent fn() -> Exercise fails InvalidRecording) -> Exercise {
+  tasks.isolated(convert) catch e {
+    fail BadRecording {
+      message: match e {
+        InvalidRecording(invalid) => {
+          place = if invalid.line is some(line) { "{path}:{line}" } else { "{path}" }
+          "{place}: {invalid.problem.message}"
+        }
+        tasks.StopReport(stop) => "{path}: its conversion was stopped: {stop}"
+      },
+    }
   }
 }
 

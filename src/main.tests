@@ -1,4 +1,5 @@
 // These tests run the real main on a simulated machine.
+import sim
 import server/scenarios { CommandResult, read_file, run_command, start_command, write_file }
 
 const recorded = """
@@ -68,6 +69,13 @@ test "a bad recording is named, and the others are still converted" with scenari
           """,
       }
   })
+}
+
+test "a panic in a conversion counts as a bad recording" {
+  sim.allow_panics(1)
+  expect contain("a.txt", () => panic("a bug")) fails BadRecording {
+    message: "a.txt: its conversion was stopped: the work panicked",
+  }
 }
 
 test "the reach and a recording have to be given" with scenarios {

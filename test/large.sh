@@ -31,3 +31,12 @@ test "$(grep -o '(3' scores/four_hours.abc | wc -l)" -eq 24000
 printf 'tempo: 120\nmeter: 4/4\n0 down C4\n86400000 up C4\n' > day.txt
 "$PROGRAM" --reach 12 --out scores day.txt > out
 grep -qx 'day: 43,200 measures from 1 key press: 1 written, 0 dropped.' out
+
+# These 5 million measures don't fit in memory, and the next recording is converted all the same.
+printf 'tempo: 600\nmeter: 1/8\nclick: dotted-half\n0 down C4\n86400000 up C4\n' > endless.txt
+code=0
+STET_MEMORY=64M "$PROGRAM" --reach 12 --out scores endless.txt exercise.txt > out 2> err || code=$?
+test "$code" = 1
+grep -qx 'notate: endless.txt: its conversion was stopped: the work ran out of memory' err
+echo 'exercise: 16 measures from 256 key presses: 256 written, 0 dropped.' | diff - out
+test ! -e scores/endless.abc
