@@ -35,6 +35,30 @@ const exit_bad_usage: u8 = 2
 const exit_output_lost: u8 = 3
 
 fn main() -> u8 {
+  // Each recording is converted with the limits that the teacher gave.
+  claim before convert_file(_, _, given) {
+    any cli.read<Options>(_, _, _, _, _) returned asked {
+      given.reach == asked.reach and given.slip_ms == asked.slip and given.shift_ms == asked.shift
+    }
+  }
+
+  // Nothing is saved until the folder has been checked for clashes with all of the recordings.
+  claim never uses files except [files.read, io.make_folders, save]
+  claim before save(_, into, _) {
+    any cli.read<Options>(_, _, _, _, _) returned asked {
+      any prepare_folder(checked, all) returned _ {
+        identical(checked, into) and identical(all, asked.recordings)
+      }
+    }
+  }
+
+  // What's saved under a recording's name is its own conversion.
+  claim before save(saved, _, source) {
+    last convert_file(read_from, _, _) returned made
+      and identical(read_from, source)
+      and identical(made, saved)
+  }
+
   options = cli.read<Options>("notate") catch e { return cli.report(e) }
   if options.out is some(folder) {
     prepare_folder(folder.path(), options.recordings) catch e {
@@ -73,6 +97,10 @@ fn main() -> u8 {
 type BadRecording { message: Text }
 
 fn convert_file(file: cli.File, number: Int, limits: Limits) -> Exercise {
+  claim before exercise.convert(contents, _, _, given) {
+    given == limits and any io.read_text(_, _) returned found { found == contents }
+  }
+
   text = io.read_text(file.path()) catch e { fail BadRecording { message: "{e.unquoted()}" } }
   name = exercise_name(file.text())
   contain(file.text(), () => exercise.convert(text, name, number, limits))
@@ -153,6 +181,12 @@ fn prepare_folder(folder: Path, recordings: [cli.File]) {
 
 // The report goes first, so that a run that's cut short leaves no new score without its report.
 fn save(converted: Exercise, folder: Path, file: cli.File) {
+  claim never uses files except [io.save]
+  claim before io.save(path, contents, _) {
+    (identical(path, report_path(folder, file)) and contents == converted.report)
+      or (identical(path, score_path(folder, file)) and contents == converted.abc)
+  }
+
   io.save(report_path(folder, file), converted.report)
   io.save(score_path(folder, file), converted.abc)
   io.write_stdout("{exercise_name(file.text())}: {converted.summary}\n")
