@@ -73,6 +73,7 @@ pub fn assign(presses: [Press], reach: Reach) -> List<Hand> {
 fn advance(beam: [Candidate], chord: Chord, reach: Reach) -> List<Candidate> {
   rising = chord.presses.sorted_by(press => press.pitch)
   var candidates = List<Candidate>()
+  candidates.reserve(beam.size * (rising.size + 1))
   for previous, before in beam {
     for left_count in 0..=rising.size {
       left = before.left.after(chord, rising[..left_count])
@@ -91,7 +92,7 @@ fn advance(beam: [Candidate], chord: Chord, reach: Reach) -> List<Candidate> {
     }
   }
 
-  candidates.sort_by(candidate => candidate.effort)
+  candidates.sort_by_int(candidate => candidate.effort)
   var kept = List<Candidate>()
   for candidate in take candidates {
     if kept.size == beam_width { break }
@@ -112,7 +113,7 @@ fn Posture.after(self, chord: Chord, struck: [Press]) -> Posture {
   Posture {
     center: if struck.is_empty() { @center } else { (lowest(struck) + highest(struck)) / 2 },
     keys,
-    free_at: keys.map(press => press.up).max() else @free_at,
+    free_at: keys.max_by(press => press.up)?.up else @free_at,
   }
 }
 
