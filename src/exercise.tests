@@ -246,6 +246,36 @@ test "the report has just the large shifts of starts and releases" (
   expect section(report_on(text, style), "Timing shifts of {style.shift_ms} ms") == expected
 }
 
+test "the report names each wide chord in the ABC, and sums it all up" (
+  style: Style,
+  count: Count,
+  seed: u64,
+) {
+  text = improvise(style, count, seed).text
+  written = Written(text, style)
+  converted = convert(text, "Random", 1, limits_for(style))
+  tune = abc_reader.read_tune(converted.abc, false)
+  expected = too_wide(tune.sounds, style.reach).sorted_by(wide => wide.1).map(((is_left, time)) => {
+    down = tune.sounds.filter(sound => sound.is_left == is_left and sound.start <= time < sound.end)
+    keys = down.map(sound => sound.pitch).sorted()
+    (low, high) = (keys[0], keys[keys.size - 1])
+    hand = if is_left { "left" } else { "right" }
+    names = "{style.key.pitch_name(low)} to {style.key.pitch_name(high)}"
+    "{written.position(written.start + time)}: {hand} hand, {names}, {high - low} semitones"
+  })
+
+  expect section(converted.report, "Wider than the reach of {style.reach} ") == expected
+
+  var totals: List<Int> = [
+    tune.measure_lengths[0].size,
+    count,
+    tune.sounds.size,
+    count - tune.sounds.size,
+  ]
+  if expected.size > 0 { totals.push(expected.size) }
+  expect converted.summary.replace(",", "").words().filter_map(word => word.to_int()) == totals
+}
+
 test "the report has all the pedaling" (style: Style, count: Count, seed: u64) {
   Improvisation { text, pedalings, .. } = improvise(style, count, seed)
   written = Written(text, style)
