@@ -65,6 +65,10 @@ test "an accidental lasts to the barline, and is restated wherever readers could
   expect right_hand("A0:0-48 C8:48-96") == "A,,,,4 c'''4 |]"
 }
 
+test "an accidental in the staff's other voice is canceled" {
+  expect right_hand("F#4:0-96 F5:48-96") == "z4 =f4 |] / ^F8 |]"
+}
+
 test "a wide chord is flagged once, in the voice that strikes" {
   expect right_hand("C4:0-96 E5:0-96") == `"^reach"[Ce]8 |]`
   expect right_hand("C4:0-48 E5:0-96") == `"^reach"e8 |] / C4 z4 |]`
@@ -78,4 +82,5 @@ test "a hand that stays across middle C changes its clef" {
 
 test "a title can't start a comment or another field" {
   expect tune([], title: "練習 100%\nK:G").contains("T:練習 100\\% K:G\n")
+  expect tune([], title: `R&B \u`).contains(`T:R\&B \\u`)
 }

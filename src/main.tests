@@ -47,6 +47,27 @@ test "the score goes to standard output, and the report to standard error" with 
   })
 }
 
+test "by default, a slip is under 40 ms and a large shift is from 60 ms" with scenarios {
+  with_tool(() => {
+    write_file(
+      "limits.txt",
+      """
+        tempo: 100
+        meter: 4/4
+        59 down C4
+        99 up C4
+        660 down D4
+        1200 up D4
+        1200 down E4
+        1239 up E4
+        """,
+    )
+    report = run_command("--reach 12 limits.txt").stderr
+    expect report.contains("2 written, 1 dropped") and report.contains("E4 was touched for 39 ms")
+    expect report.count("was played") == 1 and report.contains("D4 was played 60 ms late")
+  })
+}
+
 test "the limits can be changed" with scenarios {
   with_tool(() => {
     expect run_command("--reach 12 --shift 50 week1/third.txt").stderr.contains("50 ms late")
@@ -122,6 +143,15 @@ test "two recordings with one name are refused before anything is saved" with sc
     }
 
     expect read_file("scores/third.abc") is none
+  })
+}
+
+test "names that differ only in an accented letter's case or encoding clash too" with scenarios {
+  with_tool(() => {
+    other = each("Étude.txt", "e\u{301}tude.txt")
+    for name in ["étude.txt", other] { write_file(name, recorded) }
+    expect run_command("--reach 12 --out scores étude.txt {other}").exit_code == 2
+    expect read_file("scores/étude.abc") is none
   })
 }
 

@@ -65,6 +65,11 @@ test "a release and a press of one key in the same millisecond may come in eithe
   expect times(recording) == [(60, 0, 500), (60, 500, 900)] and recording.repairs.is_empty()
 }
 
+test "a release that's a millisecond after a repeated press is that press's own" {
+  expect times(parse(settings + "0 down C4\n500 down C4\n501 up C4"))
+    == [(60, 0, 500), (60, 500, 501)]
+}
+
 fn refusal(text: Str) -> InvalidRecording? {
   _ = parse(text) catch invalid { return invalid }
   none
