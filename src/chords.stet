@@ -17,11 +17,6 @@ pub spec fn are_in_time_order(all_chords: [Chord]) -> Bool {
   every j in 0..all_chords.size, i in 0..j { all_chords[i].mean() <= all_chords[j].mean() }
 }
 
-proof fn mean_is_between(chord: Chord, low: Int, high: Int) {
-  require every press in chord.presses { low <= press.down <= high }
-  claim low <= chord.mean() <= high
-}
-
 // Splits the presses, which are in order of time, into consecutive chords. A lone note is a chord
 // of one. A chord may be rolled, but all of its keys have to be down together, which tells it from
 // a fast run.
@@ -39,8 +34,6 @@ pub fn gather(presses: [Press]) -> List<Chord> {
     chords.push(Chord { presses: presses[first..end] })
     prove if recording.are_in_time_order(presses) {
       presses[first].down <= chords[chords.size - 1].mean() <= presses[end - 1].down
-    } by {
-      mean_is_between(chords[chords.size - 1], presses[first].down, presses[end - 1].down)
     }
 
     first = end

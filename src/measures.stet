@@ -65,6 +65,7 @@ pub fn write(voice: [Note], start: Int, meter: Meter) -> Measure {
         == if start <= tick < at { heads_due(voice, note, tick) } else { 0 }
     }
 
+    // This is why another value can always be found.
     invariant is_on_division(nearby, at, meter)
 
     sounding = nearby.filter(note => note.span.start <= at < note.span.end)

@@ -102,7 +102,6 @@ fn draft(recording: Recording, reach: Reach, slip_ms: Ms) -> List<Note> {
       occurrences(right, each) + occurrences(left, each) == occurrences(meant[..index], each)
     }
 
-    invariant are_in_time_order(right) and are_in_time_order(left)
     invariant every each in right, i in index..meant.size { each.down <= meant[i].down }
     invariant every each in left, i in index..meant.size { each.down <= meant[i].down }
 

@@ -120,7 +120,6 @@ pub fn parse(text: Str) -> Recording {
       1 <= event.line <= index and event.agrees_with(lines[event.line - 1])
     }
 
-    invariant are_in_order(events)
     invariant every i in 0..index {
       if is_event(lines[i], "down") or is_event(lines[i], "pedal") {
         any event in events { event.line == i + 1 }
@@ -237,8 +236,6 @@ fn Recording.pair_up(edit self, events: [Event]) {
         edit places = held.get_or_insert(key, [])
         if not is_released_at_once(events[index..], key) {
           for place in places {
-            invariant are_presses_of(@presses, events, index)
-
             @presses[place].up = time
             @repairs.push(Repair { line: @presses[place].line, gap: :pressed_again(key) })
           }
@@ -270,11 +267,7 @@ fn Recording.pair_up(edit self, events: [Event]) {
 
   last = events.last() else return
   for key, places in held {
-    invariant are_presses_of(@presses, events, events.size)
-
     for place in places {
-      invariant are_presses_of(@presses, events, events.size)
-
       @presses[place].up = last.time
       @repairs.push(Repair { line: @presses[place].line, gap: :never_released(key) })
     }

@@ -52,14 +52,10 @@ pub fn place(presses: [Press], meter: Meter, metronome: Metronome) -> List<Span>
 
     start = fitted.starts[index]
     for press in chord.presses {
-      invariant are_on(spans, fitted)
-
       // A key stops sounding when it's struck again.
       edit places = latest.get_or_insert(press.pitch, [])
       if places.first() is some(first) and spans[first].start < start {
         for place in places {
-          invariant are_on(spans, fitted)
-
           spans[place] = Span { ..spans[place], end: min(spans[place].end, start) }
         }
 
@@ -72,6 +68,7 @@ pub fn place(presses: [Press], meter: Meter, metronome: Metronome) -> List<Span>
     }
   }
 
+  // Every start and end is a point of the one grid.
   prove every a in spans, b in spans { a.divides_like(b, meter) } by {
     grid.points_divide_alike(fitted, meter, a.start, b.start)
     grid.points_divide_alike(fitted, meter, a.start, b.end)

@@ -34,6 +34,7 @@ pub fn longest(room: Int, slot: Slot, meter: Meter) -> Value {
     slot.offset % meter.beat_ticks() + result.ticks <= meter.beat_ticks()
   }
 
+  // The shortest value will always do.
   prove Value.all.has(shortest) and suits(shortest, slot, meter)
   Value.all.first_where(value => value.ticks <= room and suits(value, slot, meter))
     else panic("notes start and end on their beat's grid")

@@ -14,9 +14,6 @@ proof fn no_press_is_lost(converted: Exercise, played: Recording, lines: [Str]) 
     is_on_a_staff(converted.piece, press.line, lines[press.line - 1])
       or is_listed_as_dropped(converted.report, press.line)
   } by {
-    prove played.presses.count(other => other == press) > 0
     prove converted.transcription.mentions(press) > 0
-    prove converted.transcription.notes.any(note => note.press == press)
-      or converted.transcription.dropped.any(each => each.press == press)
   }
 }

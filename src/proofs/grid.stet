@@ -49,8 +49,6 @@ pub proof fn next_is_point(fitted: Grid, point: Int) {
   require fitted.has_point(point)
   claim fitted.has_point(point + fitted.release_step(point))
 
-  prove fitted.beat_ticks % fitted.release_step(point) == 0
-
   neighbor_is_point(fitted, point, point + fitted.release_step(point))
 }
 

@@ -10,9 +10,6 @@ proof fn shown_note_has_head(piece: Score, all_notes: [Note], meter: Meter, note
   staff = if note.hand == :right { piece.right } else { piece.left }
   prove piece.extent.is_in_measure(tick, index)
   prove heads_due(all_notes, note, tick) > 0
-  prove heads_for(staff.upper[index].items, note, tick)
-      + heads_for(staff.lower[index].items, note, tick)
-    > 0
   counted_head_exists(staff.upper[index].items, note, tick)
   counted_head_exists(staff.lower[index].items, note, tick)
 }
