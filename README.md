@@ -79,15 +79,21 @@ Its report is:
       dynamics, with velocities from 56 to 84
 
 ## What's proved and what's tested
-These are proved of every score as it's laid out in memory, before it's written as ABC:
-- Every voice fills each measure exactly.
-- Each key press that was read becomes just one note or is dropped, and no note is made up.
-- Each note is in the score for exactly its written length, on its hand's staff, and the score holds nothing else.
-- Whenever a hand strikes a key while it has down another that's beyond the reach, that moment is flagged.
-- The letter, accidental and octave chosen for a pitch add up to that pitch, in every key.
+These are proved of every conversion that finishes. The claims on `convert`, in src/exercise.stet, join the stages, from the recording's text to the score in memory and the report's text.
 
-It's checked on every run, and not proved, that a note value can be found for each place. The program would stop rather than write a wrong measure.
+| What's proved | Where the proof stops, and tests take over |
+|-|-|
+| Each `down` line is read as one key press, with the pitch and time that it gives, and there are no other presses. Each `pedal down` line starts or continues a pedaling. | Finding each release, reading the settings, and which recordings are accepted. |
+| Each press becomes just one note at its pitch, or is listed in the report as dropped. No note is made up. | |
+| A press is dropped as a slip just when it's shorter than `--slip`. Any other dropped press has a note of its key on the written moment that it was given. No two notes strike one key on one moment. | That the moment given to a dropped press is near the time at which it was played. |
+| Every voice fills each measure exactly, and a note value can always be found for each place. Each note is on its hand's staff for exactly its written length, and the score holds nothing else. | Writing that score as ABC, with its header, lengths and ties. |
+| Whenever a hand strikes a key while it has down another that's beyond the reach, that moment is flagged in the score. | Printing the flag in the ABC, and listing it in the report. |
+| The letter, accidental and octave chosen for a pitch add up to that pitch, in every key. | Which accidentals the ABC prints. |
+| The report has a line for every slip, every pedaling, and every large shift of a note's start or release. It gives the recording's line number and the milliseconds. | That line's measure, beat and pitch name, the heading that it's under, the length of each kind of click, and that nothing extra is listed. |
+| Recordings are converted with the limits on the command line. Nothing is saved until the check for clashing files has passed, and what's saved under a recording's name is its own score and report. | That the check finds every clash, that everything does get saved or printed, and the exit codes. |
 
-The rest is only tested: reading recordings, passing each stage's result to the next, the ABC text (with its ties, accidentals and flags), the report, and saving files. The tests convert random playing, read the ABC back with a separate reader, and check the measures, pitches, ties, flags, dropped presses and shifted starts. No other program's ABC reader has been tried.
+It isn't proved that a conversion always finishes. Indexes, overflow and a few assumptions in the search for hands and rhythms are checked at run time. If such a check fails, or the conversion reaches the memory limit, that recording is reported and the others are still converted, which is tested. The limit is the machine's or the container's memory, or `STET_MEMORY` if that's set, as in `STET_MEMORY=1G`.
+
+The tests convert random playing and pedaling, with random settings and limits. They read the ABC back, header and all, with a separate reader, and check the measures, pitches, ties and flags. They compare the report's wide chords, dropped presses, shifts and pedaling with a model, line for line. Saving is tested on a simulated disk that fails. No other program's ABC reader has been tried.
 
 Rhythms, chords, hands and voices are informed guesses. They're tested on examples and on unsteady playing, but they can be wrong, most of all when the hands cross or share a range. Look over a score before students get it.
