@@ -29,6 +29,12 @@ test "a chord that's let go raggedly ends together, but a held key doesn't join 
   expect spans("C4:0-2400 E4:0-480 G4:0-590") == "0-96 0-24 0-24"
 }
 
+test "a melody moves on, or rests, while a key that was struck with it is held" {
+  expect spans("E4:0-2400 G4:0-1830 A4:1800-2400") == "0-96 0-72 72-96"
+  expect spans("E4:0-1200 G4:0-910 A4:900-1200") == "0-48 0-36 36-48"
+  expect spans("E4:0-9600 G4:0-7230") == "0-384 0-288"
+}
+
 test "a key ends when it's struck again" {
   expect spans("C4:0-100 C4:150-290 C4:300-600") == "0-6 6-12 12-24"
 }
