@@ -1,3 +1,4 @@
+import random
 import ./playing { play }
 
 // Returns the spans in ticks, as in "0-24 24-48". A quarter note lasts 600 ms and 24 ticks.
@@ -41,4 +42,43 @@ test "a key ends when it's struck again" {
 
 test "a key that's struck twice on one tick has two spans that start together" {
   expect spans("C4:0-10 C4:20-600") == "0-12 0-24"
+}
+
+type HeldBeats = Int where 2 <= it <= 16
+
+// What a melody does at the end of a held note, and for how many ticks.
+table Ending     | ticks: Int | is_rest: Bool {
+  together       | 0          | true
+  eighth_rest    | 12         | true
+  quarter_rest   | 24         | true
+  sixteenth      | 6          | false
+  triplet_eighth | 8          | false
+  eighth         | 12         | false
+  quarter        | 24         | false
+}
+
+test "holding a key under a melody changes the rhythm of neither" (
+  beats: HeldBeats,
+  ending: Ending,
+  seed: u64,
+) {
+  var rng = random.new(seed)
+  end = 600 * beats
+  change = end - 25 * ending.ticks
+  held = "E4:0-{end + rng.between(-10, 10)}"
+  var melody = "G4:0-{change + rng.between(-10, 10)}"
+  if not ending.is_rest { melody.add(" A4:{change}-{end}") }
+  melody.add(" B4:{end}-{end + 600}")
+  expect spans("{held} {melody}") == "0-{24 * beats} {spans(melody)}"
+}
+
+type HeldMs = Int where 400 <= it <= 10_000
+type RaggedMs = Int where 0 <= it <= 100
+
+test "keys that come up within a moment end together, wherever that is" (
+  first: HeldMs,
+  spread: RaggedMs,
+) {
+  written = spans("C4:0-{first} E4:0-{first + spread}")
+  expect written.words().first() == written.words().last()
 }
