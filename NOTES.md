@@ -22,6 +22,7 @@
 - Each hand has its own division of each beat, down to thirty-seconds or triplet sixteenths. A beat is the meter's lower number, even in 6/8, and a triplet never spans two beats.
 - A key that's struck twice on one written moment becomes one note, and the second press is listed as dropped. The note has the hand and the length of the longer one.
 - Small gaps and legato overlaps are closed. A detached note becomes a short note and a rest, with no staccato dot.
+- A chord that's let go raggedly ends together. But a key keeps its own length if it comes up about half a counted beat before the others, or a quarter of their length, or as the hand strikes its next note.
 - A shift is rounded to whole milliseconds before it's compared with a limit, and a half rounds toward late.
 - A release counts as a large shift only if it moves by `--shift` and also by a quarter of the written note.
 - A hand has at most two voices. The second appears only if it's needed, and has invisible rests in its empty measures.

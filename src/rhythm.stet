@@ -2,7 +2,7 @@
 // much less exact, so each is drawn to a nearby start or beat where it can be.
 import ./chords { Chord }
 import ./grid { Grid }
-import ./meter { Meter, Metronome, max_ticks }
+import ./meter { Meter, Metronome, Ms, max_ticks }
 import ./pitch { Pitch }
 import ./recording { Press }
 
@@ -31,8 +31,10 @@ const max_overlap_of_beat = 0.4
 // Players let go early more often than late, so a release rounds up from this share of a step.
 const round_up_from = 0.35
 
-// A key comes up with the rest of its chord if it was down for this share of their time.
-const min_share_of_chord = 0.75
+// A key can come up with the rest of its chord if it's early by no more than both this share of
+// their time and this share of a pulse. The second is under a half, which would be a real rest.
+const max_ragged_of_chord = 0.25
+const max_ragged_of_pulse = 0.45
 
 // Returns a span for each press. The presses are in order of time.
 pub fn place(presses: [Press], meter: Meter, metronome: Metronome) -> List<Span> {
@@ -62,7 +64,8 @@ pub fn place(presses: [Press], meter: Meter, metronome: Metronome) -> List<Span>
         places.clear()
       }
 
-      end = written_end(start, metronome.ticks_at(shared_release(chord, press)), fitted, meter)
+      release = shared_release(chord, press, fitted, meter, metronome)
+      end = written_end(start, metronome.ticks_at(release), fitted, meter)
       places.push(spans.size)
       spans.push(Span { start, end })
     }
@@ -80,16 +83,32 @@ pub fn place(presses: [Press], meter: Meter, metronome: Metronome) -> List<Span>
 }
 
 // The last release among the chord's keys that come up at about the same time as this one.
-fn shared_release(chord: Chord, press: Press) -> Int {
-  struck = chord.time()
-  releases = chord.presses.map(other => Int(other.up)).sorted()
+fn shared_release(
+  chord: Chord,
+  press: Press,
+  fitted: Grid,
+  meter: Meter,
+  metronome: Metronome,
+) -> Ms {
+  struck = metronome.ticks_at(chord.time())
+  releases = chord.presses.map(other => other.up).sorted()
   var together = releases[releases.size - 1]
   for release in reverse releases {
     if release < press.up { break }
-    if F64(release - struck) < min_share_of_chord * F64(together - struck) { together = release }
+    (early, late) = (metronome.ticks_at(release), metronome.ticks_at(together))
+    if not is_ragged(struck, early, late, fitted, meter) { together = release }
   }
 
   together
+}
+
+// Whether two releases in a chord were meant as one. They weren't if the early one is nearer to
+// another of the hand's starts, since that's a line moving on while the other key is held.
+fn is_ragged(struck: F64, early: F64, late: F64, fitted: Grid, meter: Meter) -> Bool {
+  spread = late - early
+  spread <= max_ragged_of_chord * (late - struck)
+    and spread <= max_ragged_of_pulse * F64(meter.pulse().ticks)
+    and starts_around(grid.floor(early), fitted).all(start => spread <= (F64(start) - early).abs())
 }
 
 fn written_end(start: Int, release: F64, fitted: Grid, meter: Meter) -> Int {
@@ -119,7 +138,13 @@ fn landmarks(tick: Int, fitted: Grid, meter: Meter) -> List<Int> {
   claim every each in result { each % meter.beat_ticks() == 0 or fitted.starts.has(each) }
 
   beat = tick - tick.floor_mod(meter.beat_ticks())
-  var ticks: List<Int> = [beat, beat + meter.beat_ticks()]
+  [beat, beat + meter.beat_ticks()] + starts_around(tick, fitted)
+}
+
+fn starts_around(tick: Int, fitted: Grid) -> List<Int> {
+  claim every each in result { fitted.starts.has(each) }
+
+  var ticks = List<Int>()
   next = fitted.starts.partition_point(start => start <= tick)
   if next > 0 { ticks.push(fitted.starts[next - 1]) }
   if next < fitted.starts.size { ticks.push(fitted.starts[next]) }
