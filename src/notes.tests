@@ -37,3 +37,12 @@ test "one hand can play triplets against the other's eighths" {
   expect summary("E5:0-190 F5:200-390 G5:400-590 C3:0-290 G3:300-590")
     == "right 76 0-8, right 77 8-16, right 79 16-24, left 48 0-12, left 55 12-24"
 }
+
+fn starts(played: Recording) -> List<Int> {
+  transcribe(played, 12, 40).notes.sorted_by(note => note.press.line).map(note => note.span.start)
+}
+
+test "a chord that's rolled up through both hands is written on one moment" {
+  expect starts(recording_of("C3:0-2400 E3:40-2400 G3:80-2400 C4:120-2400 E4:160-2400 G4:200-2400"))
+    == [0, 0, 0, 0, 0, 0]
+}
