@@ -1,3 +1,4 @@
+import random
 import ./playing { recording_of }
 
 fn summary(text: Str, slip_ms: Ms = 40) -> Text {
@@ -45,4 +46,48 @@ fn starts(played: Recording) -> List<Int> {
 test "a chord that's rolled up through both hands is written on one moment" {
   expect starts(recording_of("C3:0-2400 E3:40-2400 G3:80-2400 C4:120-2400 E4:160-2400 G4:200-2400"))
     == [0, 0, 0, 0, 0, 0]
+}
+
+type KeyCount = Int where 2 <= it <= 8
+type UsualTempo = Int where 40 <= it <= 180
+
+test "a held chord is written on one moment, however it's rolled" (
+  count: KeyCount,
+  tempo: UsualTempo,
+  seed: u64,
+) {
+  var rng = random.new(seed), keys = "C3 E3 G3 C4 E4 G4 C5 E5".words().list()
+  if rng.below(2) == 0 { rng.shuffle(edit keys) }
+  var text = "", time = 0
+  for key in keys[..count] {
+    text.add(" {key}:{time}-3000")
+    time += rng.between(0, 45)
+  }
+
+  var played = recording_of(text)
+  played.metronome.tempo = tempo
+  written = starts(played)
+  expect written == List.filled(count, written[0])
+}
+
+test "three notes against four keep their own moments, though they're as close as a chord's" (
+  tempo: UsualTempo,
+) {
+  var text = "", meant = List<Int>()
+  for (keys, step) in [("C5 D5 E5 F5 G5", 6), ("C3 D3 E3 F3", 8)] {
+    for index, key in keys.words().list() {
+      start = index * step
+      text.add(" {key}:{2500 * start / tempo}-{2500 * (start + step) / tempo}")
+      meant.push(start)
+    }
+  }
+
+  var played = recording_of(text)
+  played.metronome.tempo = tempo
+  expect starts(played) == meant
+}
+
+test "a quick legato run isn't a rolled chord, though the other hand strikes between its notes" {
+  run = "C5:0-85 D5:75-160 E5:150-235 F5:225-310 G5:300-600 A5:600-1200"
+  expect starts(recording_of("{run} C3:35-1200")) == [0, 3, 6, 9, 12, 24, 0]
 }
