@@ -18,7 +18,8 @@
 - A recording is refused if it has a time past 24 hours (which stops a mistyped time from making an endless score), an event out of order, a key that a piano lacks, a tempo outside 1 to 600, or a meter other than 1 to 32 beats over 2, 4 or 8.
 - A key with no release ends at its next press, or else with the recording's last event. A release with no press is ignored. The report lists both.
 - A second `pedal down` while the pedal is down is ignored. The pedal never lengthens a note.
-- Keys make a chord if each comes within 45 ms of the one before, and all are down together.
+- A hand's keys make a chord if each comes within 45 ms of the one before, and all are down together. A chord is placed by the average time of its keys.
+- A chord may be rolled through both hands in the same way. If that takes over 45 ms, and all of its keys are then held for over 120 ms, both hands go by the whole chord's time.
 - Each hand has its own division of each beat, down to thirty-seconds or triplet sixteenths. A beat is the meter's lower number, even in 6/8, and a triplet never spans two beats.
 - A key that's struck twice on one written moment becomes one note, and the second press is listed as dropped. The note has the hand and the length of the longer one.
 - Small gaps and legato overlaps are closed. A detached note becomes a short note and a rest, with no staccato dot.

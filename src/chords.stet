@@ -17,17 +17,34 @@ pub spec fn are_in_time_order(all_chords: [Chord]) -> Bool {
   every j in 0..all_chords.size, i in 0..j { all_chords[i].mean() <= all_chords[j].mean() }
 }
 
+// Whether each chord's keys are in order of time, and come after those of the chords before it.
+spec fn follow_on(all_chords: [Chord]) -> Bool {
+  (every chord in all_chords { recording.are_in_time_order(chord.presses) })
+    and every j in 0..all_chords.size, i in 0..j {
+      all_chords[i].last_down() <= all_chords[j].first_down()
+    }
+}
+
+fn Chord.first_down(self) -> Ms { @presses[0].down }
+
+fn Chord.last_down(self) -> Ms { @presses[@presses.size - 1].down }
+
 // Splits the presses, which are in order of time, into consecutive chords. A lone note is a chord
 // of one. A chord may be rolled, but all of its keys have to be down together, which tells it from
 // a fast run.
 pub fn gather(presses: [Press]) -> List<Chord> {
-  claim if recording.are_in_time_order(presses) { are_in_time_order(result) }
+  claim if recording.are_in_time_order(presses) { are_in_time_order(result) and follow_on(result) }
 
   var chords = List<Chord>(), first = 0
   for end in 1..=presses.size {
     invariant if recording.are_in_time_order(presses) {
       are_in_time_order(chords)
         and every chord in chords, i in first..presses.size { chord.mean() <= presses[i].down }
+    }
+
+    invariant if recording.are_in_time_order(presses) {
+      follow_on(chords)
+        and every chord in chords, i in first..presses.size { chord.last_down() <= presses[i].down }
     }
 
     if presses.get(end) is some(next) and joins(presses[first..end], next) { continue }
@@ -51,6 +68,37 @@ pub fn Chord.time(self) -> Ms {
   claim result == @mean()
 
   @presses.sum(press => press.down) / @presses.size
+}
+
+// Returns the presses with each rolled chord's keys going down together, at the chord's time.
+pub fn unroll(presses: [Press]) -> List<Press> {
+  proved require recording.are_in_time_order(presses)
+  claim recording.are_in_time_order(result)
+
+  all_chords = gather(presses)
+  var unrolled = List<Press>()
+  for index, chord in all_chords {
+    invariant recording.are_in_time_order(unrolled)
+    invariant every press in unrolled, i in index..all_chords.size {
+      press.down <= all_chords[i].first_down()
+    }
+
+    prove chord.first_down() <= chord.mean() <= chord.last_down()
+    unrolled += if chord.is_rolled() {
+      chord.presses.map(press => Press { ..press, down: chord.time() })
+    } else {
+      copy chord.presses
+    }
+  }
+
+  unrolled
+}
+
+// Whether the keys go down one after another, and are then all held. Quick notes in two hands can
+// be as close as that, but they aren't held.
+fn Chord.is_rolled(self) -> Bool {
+  last = @last_down()
+  last - @first_down() > max_gap_ms and @presses.all(press => is_held_past(press, last))
 }
 
 // Whether a key is deliberately kept down past a time, and isn't just slow to come up.

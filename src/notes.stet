@@ -5,6 +5,7 @@ import ./meter { Meter, Ms }
 import ./pitch { Pitch }
 import ./recording { Press, Recording, are_in_time_order }
 import ./rhythm { Span }
+import ./chords
 
 // A note's pitch is its press's.
 pub data Note { press: Press, hand: Hand, span: Span }
@@ -83,6 +84,13 @@ pub fn transcribe(recording: Recording, reach: Reach, slip_ms: Ms) -> Transcript
 
 fn is_slip(press: Press, slip_ms: Ms) -> Bool { press.up - press.down < slip_ms }
 
+// A press as it was played, which the report needs, and as the rhythm is to read it.
+type Strike { press: Press, unrolled: Press }
+
+spec fn strikes_of(strikes: [Strike], press: Press) -> Int {
+  strikes.count(strike => strike.press == press)
+}
+
 // Gives a hand and a span to each press that isn't a slip.
 fn draft(recording: Recording, reach: Reach, slip_ms: Ms) -> List<Note> {
   proved require are_in_time_order(recording.presses)
@@ -96,36 +104,50 @@ fn draft(recording: Recording, reach: Reach, slip_ms: Ms) -> List<Note> {
 
   meant = recording.presses.filter(press => not is_slip(press, slip_ms))
   assigned = hands.assign(meant, reach)
-  var right = List<Press>(), left = List<Press>()
+
+  // A roll may pass through both hands, so it's undone before each is given its own rhythm.
+  unrolled = chords.unroll(meant)
+  var right = List<Strike>(), left = List<Strike>()
   for index, press in meant {
     invariant every each: Press {
-      occurrences(right, each) + occurrences(left, each) == occurrences(meant[..index], each)
+      strikes_of(right, each) + strikes_of(left, each) == occurrences(meant[..index], each)
     }
 
-    invariant every each in right, i in index..meant.size { each.down <= meant[i].down }
-    invariant every each in left, i in index..meant.size { each.down <= meant[i].down }
+    invariant every each in right, i in index..unrolled.size {
+      each.unrolled.down <= unrolled[i].down
+    }
 
+    invariant every each in left, i in index..unrolled.size {
+      each.unrolled.down <= unrolled[i].down
+    }
+
+    strike = Strike { press, unrolled: unrolled[index] }
     match assigned[index] {
-      :right => right.push(press)
-      :left => left.push(press)
+      :right => right.push(strike)
+      :left => left.push(strike)
     }
   }
 
   draft_hand(:right, right, recording) + draft_hand(:left, left, recording)
 }
 
-fn draft_hand(hand: Hand, presses: [Press], recording: Recording) -> List<Note> {
-  proved require are_in_time_order(presses)
+fn draft_hand(hand: Hand, strikes: [Strike], recording: Recording) -> List<Note> {
+  proved require are_in_time_order(strikes.map(strike => strike.unrolled))
   claim are_writable(result, recording.meter)
   claim every press: Press {
-    result.count(note => note.press == press) == occurrences(presses, press)
+    result.count(note => note.press == press) == strikes_of(strikes, press)
   }
 
-  claim every note in result { note.hand == hand and presses.has(note.press) }
+  claim every note in result {
+    note.hand == hand and any strike in strikes { strike.press == note.press }
+  }
 
-  spans = rhythm.place(presses, recording.meter, recording.metronome)
+  spans = rhythm.place(strikes.map(strike => strike.unrolled), recording.meter, recording.metronome)
   var drafts = List<Note>()
-  for index, press in presses { drafts.push(Note { press, hand, span: spans[index] }) }
+  for index, strike in strikes {
+    drafts.push(Note { press: strike.press, hand, span: spans[index] })
+  }
+
   drafts
 }
 
