@@ -40,3 +40,12 @@ test "$code" = 1
 grep -qx 'notate: endless.txt: its conversion was stopped: the work ran out of memory' err
 echo 'exercise: 16 measures from 256 key presses: 256 written, 0 dropped.' | diff - out
 test ! -e scores/endless.abc
+
+# A file that's too big to read, such as a video among the recordings, doesn't end the run either.
+# It's sparse, so it takes no room on the disk.
+truncate -s 200M lesson.mov
+code=0
+STET_MEMORY=64M "$PROGRAM" --reach 12 --out scores lesson.mov exercise.txt > out 2> err || code=$?
+test "$code" = 1
+grep -qx 'notate: lesson.mov: its conversion was stopped: the work ran out of memory' err
+echo 'exercise: 16 measures from 256 key presses: 256 written, 0 dropped.' | diff - out
