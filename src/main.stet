@@ -34,6 +34,9 @@ const exit_bad_recording: u8 = 1
 const exit_bad_usage: u8 = 2
 const exit_output_lost: u8 = 3
 
+// A file may be of any size, so it's read only where a lack of memory can't end the run.
+claim before io.read_text(_, _) inside contain { true }
+
 fn main() -> u8 {
   // Each recording is converted with the limits that the teacher gave.
   claim before convert_file(_, _, given) {
