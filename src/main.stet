@@ -104,13 +104,15 @@ fn convert_file(file: cli.File, number: Int, limits: Limits) -> Exercise {
     given == limits and any io.read_text(_, _) returned found { found == contents }
   }
 
-  text = io.read_text(file.path()) catch e { fail BadRecording { message: "{e.unquoted()}" } }
   name = exercise_name(file.text())
-  contain(file.text(), () => exercise.convert(text, name, number, limits))
+  contain(file.text(), () => exercise.convert(io.read_text(file.path()), name, number, limits))
 }
 
-// Runs a conversion by itself, so that a panic or a lack of memory loses only that recording.
-fn contain(path: Str, convert: concurrent fn() -> Exercise fails InvalidRecording) -> Exercise {
+// Reads and converts a recording by itself, so that a panic or a lack of memory loses no other.
+fn contain(
+  path: Str,
+  convert: concurrent fn() -> Exercise fails InvalidRecording | io.Error,
+) -> Exercise {
   tasks.isolated(convert) catch e {
     fail BadRecording {
       message: match e {
@@ -118,6 +120,7 @@ fn contain(path: Str, convert: concurrent fn() -> Exercise fails InvalidRecordin
           place = if invalid.line is some(line) { "{path}:{line}" } else { "{path}" }
           "{place}: {invalid.problem.message}"
         }
+        io.Error(error) => "{error.unquoted()}"
         tasks.StopReport(stop) => "{path}: its conversion was stopped: {stop}"
       },
     }
