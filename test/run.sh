@@ -18,3 +18,8 @@ code=0
 "$PROGRAM" --reach 12 --out scores waltz.txt || code=$?
 test "$code" = 2
 diff "$examples/waltz.txt" scores/waltz.abc
+
+# A report that can't be printed is lost output, as a score would be.
+code=0
+"$PROGRAM" --reach 12 "$examples/waltz.txt" > out 2> /dev/full || code=$?
+test "$code" = 3
