@@ -5,6 +5,7 @@ import printf
 import system
 import tasks
 import unicode
+import unix { Stderr }
 import ./exercise { Exercise, Limits }
 import ./hands { Reach }
 import ./meter { Ms }
@@ -61,6 +62,9 @@ fn main() -> u8 {
       and identical(read_from, source)
       and identical(made, saved)
   }
+
+  // Output that's lost is never passed over.
+  claim if (print failed io.Error) or (save failed io.Error) { result == 3 }
 
   options = cli.read<Options>("notate") catch e { return cli.report(e) }
   if options.out is some(folder) {
@@ -136,6 +140,14 @@ fn exercise_name(path: Str) -> Text {
 
 // A blank line ends a tune, so the scores of several recordings make one ABC file.
 fn print(converted: Exercise) {
+  claim if succeeds {
+    any io.write_stdout(score) returned _ { score == converted.abc + "\n" }
+  }
+
+  claim if succeeds {
+    any Stderr.write(report) returned :done { report == converted.report + "\n" }
+  }
+
   io.write_stdout(converted.abc + "\n")
   io.print_error(converted.report)
 }
@@ -191,6 +203,14 @@ fn save(converted: Exercise, folder: Path, file: cli.File) {
   claim before io.save(path, contents, _) {
     (identical(path, report_path(folder, file)) and contents == converted.report)
       or (identical(path, score_path(folder, file)) and contents == converted.abc)
+  }
+
+  claim if succeeds {
+    any io.save(_, contents, _) returned _ { contents == converted.report }
+  }
+
+  claim if succeeds {
+    any io.save(_, contents, _) returned _ { contents == converted.abc }
   }
 
   io.save(report_path(folder, file), converted.report)
