@@ -149,7 +149,9 @@ fn print(converted: Exercise) {
   }
 
   io.write_stdout(converted.abc + "\n")
-  io.print_error(converted.report)
+  if Stderr.write(converted.report + "\n") is :failed(reason) {
+    fail io.Error { path: "standard error", reason }
+  }
 }
 
 fn score_path(folder: Path, file: cli.File) -> Path { "{folder}/{exercise_name(file.text())}.abc" }
