@@ -23,3 +23,10 @@ diff "$examples/waltz.txt" scores/waltz.abc
 code=0
 "$PROGRAM" --reach 12 "$examples/waltz.txt" > out 2> /dev/full || code=$?
 test "$code" = 3
+
+# Scores keep their recordings' names, even in Big5. These are 音階 and 左手.
+for name in "$(printf '\255\265\266\245')" "$(printf '\245\252\244\342')"; do
+  cp "$examples/waltz.txt" "$name.txt"
+  "$PROGRAM" --reach 12 --out big5 "$name.txt"
+  diff "$examples/waltz.abc" "big5/$name.abc"
+done
