@@ -119,6 +119,20 @@ test "an exercise is named after its file" {
   expect exercise_name("a.b/scale") == "scale" and exercise_name(".scale") == ".scale"
 }
 
+test "a recording's name is kept exactly, whatever bytes it has" (bytes: List<u8>) {
+  stem = system.decode_file_name(concat(["a", bytes.filter(byte => byte != '/')]))
+  expect exercise_name("week1/{stem}.txt") == stem
+}
+
+test "a name can't send codes to the terminal" with scenarios {
+  with_tool(() => {
+    write_file("a\u{1b}c.txt", recorded)
+    result = run_command("--reach 12 {each("", "--out scores ")}a\u{1b}c.txt")
+    shown = result.stdout + result.stderr
+    expect result.exit_code == 0 and shown.contains("a\u{fffd}c") and not shown.contains("\u{1b}")
+  })
+}
+
 const expected_summary = "1 measure from 2 key presses: 2 written, 0 dropped."
 
 test "--out saves a score and a report for each good recording" with scenarios {
