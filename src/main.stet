@@ -108,7 +108,7 @@ fn convert_file(file: cli.File, number: Int, limits: Limits) -> Exercise {
     given == limits and any io.read_text(_, _) returned found { found == contents }
   }
 
-  name = exercise_name(file.text())
+  name = shown_name(file)
   contain(file.text(), () => exercise.convert(io.read_text(file.path()), name, number, limits))
 }
 
@@ -135,8 +135,11 @@ fn contain(
 fn exercise_name(path: Str) -> Text {
   name = path.cut_last('/').1 else path
   stem = name.cut_last('.').0
-  printf.replace_control_chars(if stem.is_empty() { name } else { stem })
+  if stem.is_empty() { name } else { stem }
 }
+
+// Two names may look alike once they're safe to print, so this mustn't name a file.
+fn shown_name(file: cli.File) -> Text { printf.replace_control_chars(exercise_name(file.text())) }
 
 // A blank line ends a tune, so the scores of several recordings make one ABC file.
 fn print(converted: Exercise) {
@@ -217,7 +220,7 @@ fn save(converted: Exercise, folder: Path, file: cli.File) {
 
   io.save(report_path(folder, file), converted.report)
   io.save(score_path(folder, file), converted.abc)
-  io.write_stdout("{exercise_name(file.text())}: {converted.summary}\n")
+  io.write_stdout("{shown_name(file)}: {converted.summary}\n")
 }
 
 fn complain(exit_code: u8, message: Str) -> u8 {
