@@ -105,7 +105,9 @@ type BadRecording { message: Text }
 
 fn convert_file(file: cli.File, number: Int, limits: Limits) -> Exercise {
   claim before exercise.convert(contents, _, _, given) {
-    given == limits and any io.read_text(_, _) returned found { found == contents }
+    given == limits and any io.read_text(path, _) returned found {
+      identical(path, file.path()) and found == contents
+    }
   }
 
   name = shown_name(file)
