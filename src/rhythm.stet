@@ -73,10 +73,10 @@ pub fn place(presses: [Press], meter: Meter, metronome: Metronome) -> List<Span>
 
   // Every start and end is a point of the one grid.
   prove every a in spans, b in spans { a.divides_like(b, meter) } by {
-    grid.points_divide_alike(fitted, meter, a.start, b.start)
-    grid.points_divide_alike(fitted, meter, a.start, b.end)
-    grid.points_divide_alike(fitted, meter, a.end, b.start)
-    grid.points_divide_alike(fitted, meter, a.end, b.end)
+    grid.points_divide_alike(fitted, meter, a.start, b.start)  // Two starts,
+    grid.points_divide_alike(fitted, meter, a.start, b.end)    // a start and an end,
+    grid.points_divide_alike(fitted, meter, a.end, b.start)    // the reverse,
+    grid.points_divide_alike(fitted, meter, a.end, b.end)      // and two ends.
   }
 
   spans
