@@ -5,6 +5,13 @@
 - **Which notation library does the app use?** We write ABC, a text notation that libraries such as abcjs draw.
 - **Does a held note count toward the reach?** We say that it does, since the hand has to span it. So a "chord" is all that one hand has down at once in the written score, in any voice.
 - **What is a brief touch, or a large shift?** We chose under 40 ms and from 60 ms, without real recordings to go by. Both are options.
+- **Should a key with no release ever be a slip?** If a recording stops just after its last chord is struck, those keys last under 40 ms, so they're dropped, and the report says so. They could be written to the end of the measure instead.
+- **Is a quarter of the note the right limit for reporting a release?** It keeps the report short, but an eighth rest at the end of a whole note's time is closed without a word. The limit could also be capped at half a beat.
+- **Should rhythms follow the counted beat, and not the meter's lower number?** In 6/8, a dotted half that's held for 88% of its time gets an eighth rest. In 2/2, two eighths and a triplet can't share a beat, so the triplet is written straight.
+- **How much overlap is legato?** We close up to half of the note. Sixteenths at 120 that overlap by 70 ms become two voices of eighths.
+- **Does a rolled chord start on the beat, or straddle it?** We go by its average time, so a slow roll that starts on a fast beat is written late. We could go by its first key.
+- **Whose release should the report give for a bounced key?** It gives the first press's, so it can say "released early" of a note that the second press held to its end.
+- **Should `--out` pass over its own reports?** A second `--out . *.txt` takes them for recordings, and stops with 2 so as not to overwrite them.
 
 ## Rules that must always hold
 1. Every voice fills each measure exactly.

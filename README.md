@@ -14,7 +14,7 @@ Give it as many recordings as you like. It prints the scores on standard output 
 | `--reach SEMITONES` | The widest chord for one hand. An octave is 12. This is required. |
 | `--out FOLDER` | Where to save the scores and reports. |
 | `--slip MS` | A touch shorter than this is dropped as a slip. The default is 40. |
-| `--shift MS` | A note that moves by this much or more is reported. The default is 60. |
+| `--shift MS` | A start that moves by this much or more is a large shift, and is reported. A release also has to move by a quarter of the written note. The default is 60. |
 
 It exits with 1 if a recording was unreadable, had a mistake, or was stopped by a bug or a lack of memory (the others are still converted), with 2 for a wrong command line, and with 3 if output couldn't be written. Flags and dropped notes aren't errors.
 
@@ -79,20 +79,20 @@ Its report is:
       dynamics, with velocities from 56 to 84
 
 ## What's proved and what's tested
-These are proved of every conversion that finishes. The claims on `convert`, in src/exercise.stet, join the stages, from the recording's text to the score in memory and the report's text.
+These are proved of every conversion that finishes. The claims on `convert`, in src/exercise.stet, join the stages, from the recording's text to the score in memory and the report's text. Writing that score as ABC is only tested: its header, pitches, accidentals, lengths, ties and flags.
 
 | What's proved | Where the proof stops, and tests take over |
 |-|-|
 | Each `down` line is read as one key press, with the pitch and time that it gives, and there are no other presses. Each `pedal down` line starts or continues a pedaling. | Finding each release, reading the settings, and which recordings are accepted. |
 | Each press becomes just one note at its pitch, or is listed in the report as dropped. No note is made up. | |
 | A press is dropped as a slip just when it's shorter than `--slip`. Any other dropped press has a note of its key on the written moment that it was given. No two notes strike one key on one moment. | That the moment given to a dropped press is near the time at which it was played. |
-| Every voice fills each measure exactly, and a note value can always be found for each place. Each note is on its hand's staff for exactly its written length, and the score holds nothing else. | Writing that score as ABC, with its header, lengths and ties. |
-| Whenever a hand strikes a key while it has down another that's beyond the reach, that moment is flagged in the score. | Printing the flag in the ABC, and listing it in the report. |
-| The letter, accidental and octave chosen for a pitch add up to that pitch, in every key. | Which accidentals the ABC prints. |
+| Every voice fills each measure exactly, and a note value can always be found for each place. Each note is on its hand's staff for exactly its written length, and the score holds nothing else. | That the written rhythm is the one that was meant. |
+| Wherever the score has a hand strike a key while it holds another that's beyond the reach, that moment is flagged. | Listing it in the report, and that nothing else is flagged. |
+| The letter, accidental and octave chosen for a pitch add up to that pitch, in every key. | |
 | The report has a line for every slip, every pedaling, and every large shift of a note's start or release. It gives the recording's line number and the milliseconds. | That line's measure, beat and pitch name, the heading that it's under, the length of each kind of click, and that nothing extra is listed. |
-| Recordings are converted with the limits on the command line. Nothing is saved until the check for clashing files has passed, and what's saved under a recording's name is its own score and report. | That the check finds every clash, that everything does get saved or printed, and the exit codes. |
+| Recordings are converted with the limits on the command line. Nothing is saved until the check for clashing files has passed. If saving or printing a score or its report fails, the exit code is 3. | That the check finds every clash, that each recording's own score and report come out under its name, and the other exit codes. |
 
-It isn't proved that a conversion always finishes. Indexes, overflow and a few assumptions in the search for hands and rhythms are checked at run time. If such a check fails, or the conversion reaches the memory limit, that recording is reported and the others are still converted, which is tested. The limit is the machine's or the container's memory, or `STET_MEMORY` if that's set, as in `STET_MEMORY=1G`.
+It isn't proved that a conversion always finishes. Indexes, overflow and a few assumptions in the search for hands and rhythms are checked at run time. If such a check fails, or reading or converting a recording reaches the memory limit, that recording is reported and the others are still converted, which is tested. The limit is the machine's or the container's memory, or `STET_MEMORY` if that's set, as in `STET_MEMORY=1G`.
 
 The tests convert random playing and pedaling, with random settings and limits. They read the ABC back, header and all, with a separate reader, and check the measures, pitches, ties and flags. They compare the report's wide chords, dropped presses, shifts and pedaling with a model, line for line. Saving is tested on a simulated disk that fails. No other program's ABC reader has been tried.
 
