@@ -1,17 +1,10 @@
 # Notes
 
 ## Open questions about the spec
-- **What do the recordings look like?** SPEC.md names no format. We read plain text, with one press, release or pedal movement to a line. MIDI files would have to be converted first.
-- **Which notation library does the app use?** We write ABC, a text notation that libraries such as abcjs draw.
-- **Does a held note count toward the reach?** We say that it does, since the hand has to span it. So a "chord" is all that one hand has down at once in the written score, in any voice.
-- **What is a brief touch, or a large shift?** We chose under 40 ms and from 60 ms, without real recordings to go by. Both are options.
 - **Should a key with no release ever be a slip?** If a recording stops just after its last chord is struck, those keys last under 40 ms, so they're dropped, and the report says so. They could be written to the end of the measure instead.
 - **Is a quarter of the note the right limit for reporting a release?** It keeps the report short, but an eighth rest at the end of a whole note's time is closed without a word. The limit could also be capped at half a beat.
-- **Should rhythms follow the counted beat, and not the meter's lower number?** In 6/8, a dotted half that's held for 88% of its time gets an eighth rest. In 2/2, two eighths and a triplet can't share a beat, so the triplet is written straight.
 - **How much overlap is legato?** We close up to half of the note. Sixteenths at 120 that overlap by 70 ms become two voices of eighths.
-- **Does a rolled chord start on the beat, or straddle it?** We go by its average time, so a slow roll that starts on a fast beat is written late. We could go by its first key.
 - **Whose release should the report give for a bounced key?** It gives the first press's, so it can say "released early" of a note that the second press held to its end.
-- **Should `--out` pass over its own reports?** A second `--out . *.txt` takes them for recordings, and stops with 2 so as not to overwrite them.
 
 ## Rules that must always hold
 1. Every voice fills each measure exactly.
@@ -21,13 +14,16 @@
 5. None of the recordings given to a run is overwritten, and one exercise's score never replaces another's in the same run.
 
 ## Other rules
+- Recordings are text, so a MIDI file has to be converted first. Scores are ABC.
+- A held note counts toward the reach. So a "chord" is all that one hand has down at once in the written score, in any voice.
+- By default, a slip is under 40 ms and a large shift is from 60 ms.
 - The tempo, meter and key hold for the whole exercise.
 - A recording is refused if it has a time past 24 hours (which stops a mistyped time from making an endless score), an event out of order, a key that a piano lacks, a tempo outside 1 to 600, or a meter other than 1 to 32 beats over 2, 4 or 8.
 - A key with no release ends at its next press, or else with the recording's last event. A release with no press is ignored. The report lists both.
 - A second `pedal down` while the pedal is down is ignored. The pedal never lengthens a note.
-- A hand's keys make a chord if each comes within 45 ms of the one before, and all are down together. A chord is placed by the average time of its keys.
+- A hand's keys make a chord if each comes within 45 ms of the one before, and all are down together. A chord is placed by the average time of its keys, even if it's rolled.
 - A chord may be rolled through both hands in the same way. If that takes over 45 ms, and all of its keys are then held for over 120 ms, both hands go by the whole chord's time.
-- Each hand has its own division of each beat, down to thirty-seconds or triplet sixteenths. A beat is the meter's lower number, even in 6/8, and a triplet never spans two beats.
+- Each hand has its own division of each beat, down to thirty-seconds or triplet sixteenths. A beat is the meter's lower number, also in 6/8 and 2/2, and a triplet never spans two beats.
 - A key that's struck twice on one written moment becomes one note, and the second press is listed as dropped. The note has the hand and the length of the longer one.
 - Small gaps and legato overlaps are closed. A detached note becomes a short note and a rest, with no staccato dot.
 - A chord that's let go raggedly ends together. But a key keeps its own length if it comes up about half a counted beat before the others, or a quarter of their length, or as the hand strikes its next note.
@@ -37,4 +33,5 @@
 - Measure 1 is the one with the first note, so a count-in is left out and a pickup is filled with rests. A recording with no notes gives one measure of rests.
 - A hand that plays only on the other hand's side of middle C takes the other's clef.
 - `--out` replaces an earlier run's files. If a recording is refused, its earlier score stays.
+- `--out` never passes over a file that it's given, even one of its own reports.
 - `--out` saves nothing, and exits with 2, if two recordings have the same name apart from folder, extension and case, or if a saved file would replace one of them. It does the same if a file would be replaced while the disk can't say which file a recording is, as when its folder is off limits.

@@ -78,6 +78,12 @@ Its report is:
       unevenness of up to 15 ms in 13 notes
       dynamics, with velocities from 56 to 84
 
+## Limits
+- A beat is the meter's lower number, so in 6/8 it's an eighth. A slightly short note there may get a rest.
+- Eighths and a triplet can't share a beat of 2/2. They do fit in 4/4 with `click: half`.
+- A rolled chord goes by the average time of its keys, so a slow roll may be written late.
+- Scores are best saved apart from the recordings. `--out` never passes over a file that it's given, so a second `--out . *.txt` takes the first run's reports for recordings, and stops with 2 so as not to overwrite them.
+
 ## What's proved and what's tested
 These are proved of every conversion that finishes. The claims on `convert`, in src/exercise.stet, join the stages, from the recording's text to the score in memory and the report's text. Writing that score as ABC is only tested: its header, pitches, accidentals, lengths, ties and flags.
 
