@@ -75,6 +75,50 @@ test "the limits can be changed" with scenarios {
   })
 }
 
+// Runs the command on these events, which have commas between them and start on line 3. Expects
+// these lines of music, and this report below its title.
+fn check_conversion(tempo: Int, time_signature: Str, events: Str, music: [Str], report: Str) {
+  write_file("x.txt", "tempo: {tempo}\nmeter: {time_signature}\n{events.replace(", ", "\n")}\n")
+  ran = run_command("--reach 12 x.txt")
+  expect ran.exit_code == 0
+  expect ran.stdout.cut_text("K:C\n").1 == "{music.join("\n")}\n\n"
+  expect ran.stderr == "x\n{report}\n\n"
+}
+
+test "a rest that's closed at the end of a long note is reported" with scenarios {
+  with_tool(() => {
+    check_conversion(
+      60,
+      "4/4",
+      "0 down C5, 3500 up C5, 4000 down D5, 7950 up D5",
+      ["[V:RH1] c8 | d8 |]", "[V:LH1] z8 | z8 |]"],
+      """
+        2 measures from 2 key presses: 2 written, 0 dropped.
+
+        Timing shifts of 60 ms or more:
+          measure 1, beat 1 (line 3): C5 was released 500 ms early
+        """,
+    )
+  })
+}
+
+test "a long note's release is reported from a dotted sixteenth up" with scenarios {
+  with_tool(() => {
+    check_conversion(
+      60,
+      "4/4",
+      "0 down C5, 3626 up C5, 4000 down D5, 7625 up D5, 8000 down E5, 11950 up E5",
+      ["[V:RH1] c8 | d8 | e8 |]", "[V:LH1] z8 | z8 | z8 |]"],
+      """
+        3 measures from 3 key presses: 3 written, 0 dropped.
+
+        Timing shifts of 60 ms or more:
+          measure 2, beat 1 (line 5): D5 was released 375 ms early
+        """,
+    )
+  })
+}
+
 test "a bad recording is named, and the others are still converted" with scenarios {
   with_tool(() => {
     expect run_command("--reach 12 bad.txt missing.txt empty.txt week1/third.txt")
