@@ -238,7 +238,8 @@ test "the report has just the large shifts of starts and releases" (
 
     end = style.lateness(note.press.up, note.span.end)
     quarter_of_note = ((note.span.end - note.span.start) * 15_000).ceil_div(style.rate())
-    if end.abs() >= max(style.shift_ms, quarter_of_note) {
+    dotted_sixteenth = (9 * 60_000).ceil_div(style.rate())
+    if end.abs() >= max(style.shift_ms, min(quarter_of_note, dotted_sixteenth)) {
       expected.push("{subject} was released {shift_text(end)}")
     }
   }

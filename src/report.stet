@@ -61,9 +61,10 @@ spec fn start_entry(note: Note, metronome: Metronome, shift_ms: Int) -> Entry? {
 
 spec fn release_entry(note: Note, metronome: Metronome, shift_ms: Int) -> Entry? {
   ms = metronome.shift(note.press.up, note.span.end)
-  is_under_a_quarter =
-    ms.abs() * metronome.tempo * metronome.click.ticks < (note.span.end - note.span.start) * 15_000
-  if -shift_ms < ms < shift_ms or is_under_a_quarter { return none }
+  moved = ms.abs() * metronome.tempo * metronome.click.ticks  // A tick is 60,000 of these.
+  is_under_a_quarter = moved < (note.span.end - note.span.start) * 15_000
+  is_under_a_dotted_sixteenth = moved < 9 * 60_000
+  if ms.abs() < shift_ms or (is_under_a_quarter and is_under_a_dotted_sixteenth) { return none }
   shift_entry(note.press.line, "released", ms)
 }
 

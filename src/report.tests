@@ -1,3 +1,4 @@
+import ./meter { Meter }
 import ./playing { recording_of }
 
 fn report_on(played: Recording) -> Text {
@@ -66,4 +67,17 @@ test "wide chords, slips, pedaling, lost events and dynamics are all listed" {
       dynamics, with velocities from 50 to 90
 
     """
+}
+
+type Eighths = Int where 1 <= it <= 64
+
+test "an eighth rest is written or reported, after any note in any meter" (
+  time_signature: Meter,
+  length: Eighths,
+) {
+  (up, next) = (300 * length, 300 * (length + 1))
+  var played = recording_of("C5:0-{up} D5:{next}-{next + 600}")
+  played.meter = time_signature
+  has_rest = notes.transcribe(played, 12, 40).notes[0].span.end == 12 * length
+  expect has_rest != report_on(played).contains("C5 was released")
 }
