@@ -2,7 +2,6 @@
 
 ## Open questions about the spec
 - **Should a key with no release ever be a slip?** If a recording stops just after its last chord is struck, those keys last under 40 ms, so they're dropped, and the report says so. They could be written to the end of the measure instead.
-- **Is a quarter of the note the right limit for reporting a release?** It keeps the report short, but an eighth rest at the end of a whole note's time is closed without a word. The limit could also be capped at half a beat.
 - **How much overlap is legato?** We close up to half of the note. Sixteenths at 120 that overlap by 70 ms become two voices of eighths.
 - **Whose release should the report give for a bounced key?** It gives the first press's, so it can say "released early" of a note that the second press held to its end.
 
@@ -28,7 +27,7 @@
 - Small gaps and legato overlaps are closed. A detached note becomes a short note and a rest, with no staccato dot.
 - A chord that's let go raggedly ends together. But a key keeps its own length if it comes up about half a counted beat before the others, or a quarter of their length, or as the hand strikes its next note.
 - A shift is rounded to whole milliseconds before it's compared with a limit, and a half rounds toward late.
-- A release counts as a large shift only if it moves by `--shift` and also by a quarter of the written note.
+- A release is a large shift if it moves, either way, by at least `--shift`, and also by at least the smaller of a quarter of the written note and a dotted sixteenth. This holds in every meter.
 - A hand has at most two voices. The second appears only if it's needed, and has invisible rests in its empty measures.
 - Measure 1 is the one with the first note, so a count-in is left out and a pickup is filled with rests. A recording with no notes gives one measure of rests.
 - A hand that plays only on the other hand's side of middle C takes the other's clef.

@@ -6,6 +6,7 @@ import ./meter { Metronome, Ms, ms_per_minute }
 import ./notes { Dropped, Note, Transcription }
 import ./recording { Pedaling, Press, Recording }
 import ./score { Score }
+import ./values { Value }
 
 // A start or a release that moves by `shift_ms` or more is a large shift.
 pub data Report {
@@ -154,7 +155,7 @@ fn Report.shifts(self) -> List<Text> {
     if start.abs() >= @shift_ms { lines.push(@shift_line(note, "played", start)) }
 
     end = metronome.lateness(note.press.up, note.span.end)
-    if end.abs() >= @shift_ms and is_much_of_note(end.abs(), note, metronome) {
+    if end.abs() >= @shift_ms and is_noticeable(end.abs(), note, metronome) {
       lines.push(@shift_line(note, "released", end))
     }
   }
@@ -163,9 +164,10 @@ fn Report.shifts(self) -> List<Text> {
 }
 
 // No one holds a note for exactly its value, so a release is listed only if it also moves by a
-// quarter of the written note.
-fn is_much_of_note(ms: Int, note: Note, metronome: Metronome) -> Bool {
-  4 * ms * metronome.ticks_per_minute() >= (note.span.end - note.span.start) * ms_per_minute
+// quarter of the written note, or by a dotted sixteenth.
+fn is_noticeable(ms: Int, note: Note, metronome: Metronome) -> Bool {
+  quarter_ticks = min(note.span.end - note.span.start, 4 * Value.dotted_sixteenth.ticks)
+  4 * ms * metronome.ticks_per_minute() >= quarter_ticks * ms_per_minute
 }
 
 fn Report.shift_line(self, note: Note, verb: Str, ms: Int) -> Text {
