@@ -119,6 +119,43 @@ test "a long note's release is reported from a dotted sixteenth up" with scenari
   })
 }
 
+test "a bounced key that's held to its end has no shift" with scenarios {
+  with_tool(() => {
+    check_conversion(
+      60,
+      "4/4",
+      "0 down C5, 42 up C5, 50 down C5, 1980 up C5, 2000 down D5, 3980 up D5",
+      ["[V:RH1] c4 d4 |]", "[V:LH1] z8 |]"],
+      """
+        1 measure from 3 key presses: 2 written, 1 dropped.
+
+        Dropped:
+          measure 1, beat 1 (line 5): C5 was struck again too soon to be written twice
+        """,
+    )
+  })
+}
+
+test "a bounced key's last release is reported on its first press's line" with scenarios {
+  with_tool(() => {
+    check_conversion(
+      60,
+      "4/4",
+      "0 down C5, 42 up C5, 50 down C5, 3550 up C5, 4000 down D5, 7950 up D5",
+      ["[V:RH1] c8 | d8 |]", "[V:LH1] z8 | z8 |]"],
+      """
+        2 measures from 3 key presses: 2 written, 1 dropped.
+
+        Dropped:
+          measure 1, beat 1 (line 5): C5 was struck again too soon to be written twice
+
+        Timing shifts of 60 ms or more:
+          measure 1, beat 1 (line 3): C5 was released 450 ms early
+        """,
+    )
+  })
+}
+
 test "a bad recording is named, and the others are still converted" with scenarios {
   with_tool(() => {
     expect run_command("--reach 12 bad.txt missing.txt empty.txt week1/third.txt")
