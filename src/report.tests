@@ -81,3 +81,26 @@ test "an eighth rest is written or reported, after any note in any meter" (
   has_rest = notes.transcribe(played, 12, 40).notes[0].span.end == 12 * length
   expect has_rest != report_on(played).contains("C5 was released")
 }
+
+type Bounces = Int where 1 <= it <= 3
+type ReleaseMs = Int where 500 <= it <= 30_000
+
+// The tempo is slow enough for every bounce to fall on the one written moment.
+test "a key that bounces has the same shifts as one that's struck cleanly" (
+  bounces: Bounces,
+  up: ReleaseMs,
+) {
+  var bounced = "", down = 0
+  for _ in 0..bounces {
+    bounced.add("C5:{down}-{down + 42} ")
+    down += 50
+  }
+
+  shifts = ["C5:0-{up}", "{bounced}C5:{down}-{up}"].map(text => {
+    var played = recording_of(text)
+    played.metronome.tempo = 20
+    "{report_on(played).cut_text("Timing shifts").1 else ""}"
+  })
+
+  expect shifts[0] == shifts[1]
+}
