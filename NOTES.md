@@ -3,13 +3,12 @@
 ## Open questions about the spec
 - **Should a key with no release ever be a slip?** If a recording stops just after its last chord is struck, those keys last under 40 ms, so they're dropped, and the report says so. They could be written to the end of the measure instead.
 - **How much overlap is legato?** We close up to half of the note. Sixteenths at 120 that overlap by 70 ms become two voices of eighths.
-- **Whose release should the report give for a bounced key?** It gives the first press's, so it can say "released early" of a note that the second press held to its end.
 
 ## Rules that must always hold
 1. Every voice fills each measure exactly.
 2. Each key press becomes one note or tied group at the same pitch, or is listed as dropped.
 3. No chord in one hand exceeds the teacher's reach without being flagged.
-4. Every large timing shift, discarded pedaling and slip is in the report.
+4. Every large timing shift, discarded pedaling and slip is in the report. Each release that's listed is measured from when that note's key last came up.
 5. None of the recordings given to a run is overwritten, and one exercise's score never replaces another's in the same run.
 
 ## Other rules
@@ -23,7 +22,7 @@
 - A hand's keys make a chord if each comes within 45 ms of the one before, and all are down together. A chord is placed by the average time of its keys, even if it's rolled.
 - A chord may be rolled through both hands in the same way. If that takes over 45 ms, and all of its keys are then held for over 120 ms, both hands go by the whole chord's time.
 - Each hand has its own division of each beat, down to thirty-seconds or triplet sixteenths. A beat is the meter's lower number, also in 6/8 and 2/2, and a triplet never spans two beats.
-- A key that's struck twice on one written moment becomes one note, and the second press is listed as dropped. The note has the hand and the length of the longer one.
+- A key that's struck more than once on one written moment becomes one note, and the later presses are listed as dropped. The note has the start and the line number of the first press, the hand and the length of the longest, and the release of the last.
 - Small gaps and legato overlaps are closed. A detached note becomes a short note and a rest, with no staccato dot.
 - A chord that's let go raggedly ends together. But a key keeps its own length if it comes up about half a counted beat before the others, or a quarter of their length, or as the hand strikes its next note.
 - A shift is rounded to whole milliseconds before it's compared with a limit, and a half rounds toward late.

@@ -236,7 +236,7 @@ test "the report has just the large shifts of starts and releases" (
     start = style.lateness(note.press.down, note.span.start)
     if start.abs() >= style.shift_ms { expected.push("{subject} was played {shift_text(start)}") }
 
-    end = style.lateness(note.press.up, note.span.end)
+    end = style.lateness(note.release, note.span.end)
     quarter_of_note = ((note.span.end - note.span.start) * 15_000).ceil_div(style.rate())
     dotted_sixteenth = (9 * 60_000).ceil_div(style.rate())
     if end.abs() >= max(style.shift_ms, min(quarter_of_note, dotted_sixteenth)) {

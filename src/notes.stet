@@ -7,8 +7,9 @@ import ./recording { Press, Recording, are_in_time_order }
 import ./rhythm { Span }
 import ./chords
 
-// A note's pitch is its press's.
-pub data Note { press: Press, hand: Hand, span: Span }
+// A note's pitch is its press's. If it stands for several presses, `press` is the first, and
+// `release` is when the key last came up.
+pub data Note { press: Press, release: Ms, hand: Hand, span: Span }
 
 pub type Reason = slip | repeated_too_fast
 
@@ -60,6 +61,12 @@ spec fn is_heard(own: Note, written: [Note]) -> Bool {
   }
 }
 
+// Whether a note's release is the last among the presses on its key and moment.
+spec fn has_last_release(note: Note, drafts: [Note]) -> Bool {
+  (any own in drafts { coincide(note, own) and own.press.up == note.release })
+    and every own in drafts { not coincide(note, own) or own.press.up <= note.release }
+}
+
 // A press that's shorter than `slip_ms` is a slip.
 pub fn transcribe(recording: Recording, reach: Reach, slip_ms: Ms) -> Transcription {
   proved require are_in_time_order(recording.presses)
@@ -75,6 +82,7 @@ pub fn transcribe(recording: Recording, reach: Reach, slip_ms: Ms) -> Transcript
   }
 
   claim are_distinct(result.notes)
+  claim every note in result.notes { has_last_release(note, drafts) }
 
   var transcription = merge_repeats(draft(recording, reach, slip_ms))
   slips = recording.presses.filter(press => is_slip(press, slip_ms))
@@ -100,7 +108,9 @@ fn draft(recording: Recording, reach: Reach, slip_ms: Ms) -> List<Note> {
       == if is_slip(press, slip_ms) { 0 } else { occurrences(recording.presses, press) }
   }
 
-  claim every note in result { not is_slip(note.press, slip_ms) }
+  claim every note in result {
+    not is_slip(note.press, slip_ms) and note.release == note.press.up
+  }
 
   meant = recording.presses.filter(press => not is_slip(press, slip_ms))
   assigned = hands.assign(meant, reach)
@@ -139,21 +149,24 @@ fn draft_hand(hand: Hand, strikes: [Strike], recording: Recording) -> List<Note>
   }
 
   claim every note in result {
-    note.hand == hand and any strike in strikes { strike.press == note.press }
+    note.hand == hand
+      and note.release == note.press.up
+      and any strike in strikes { strike.press == note.press }
   }
 
   spans = rhythm.place(strikes.map(strike => strike.unrolled), recording.meter, recording.metronome)
   var drafts = List<Note>()
   for index, strike in strikes {
-    drafts.push(Note { press: strike.press, hand, span: spans[index] })
+    drafts.push(Note { press: strike.press, release: strike.press.up, hand, span: spans[index] })
   }
 
   drafts
 }
 
 // Writes one note wherever a key is struck more than once on a tick, whichever hands struck it. It
-// stands for the first press, and has the hand and the span of the longest.
+// stands for the first press, and has the hand and span of the longest, and the last release.
 fn merge_repeats(drafts: [Note]) -> Transcription {
+  proved require every own in drafts { own.release == own.press.up }
   claim every press: Press {
     result.mentions(press) == drafts.count(note => note.press == press)
   }
@@ -171,6 +184,7 @@ fn merge_repeats(drafts: [Note]) -> Transcription {
   }
 
   claim are_distinct(result.notes) and every own in drafts { is_heard(own, result.notes) }
+  claim every note in result.notes { has_last_release(note, drafts) }
 
   var written = List<Note>(), dropped = List<Dropped>()
   var places = Map<(Pitch, Int), Int>()  // Where in `written` each key and start is.
@@ -186,6 +200,7 @@ fn merge_repeats(drafts: [Note]) -> Transcription {
     }
 
     invariant every i in 0..index { is_heard(drafts[i], written) }
+    invariant every each in written { has_last_release(each, drafts[..index]) }
     invariant every each in written {
       any own in drafts { own.press == each.press }
     }
@@ -208,7 +223,7 @@ fn merge_repeats(drafts: [Note]) -> Transcription {
       }
 
       longest = if note.span.end > rival.span.end { note } else { rival }
-      written[place] = Note { ..longest, press: first }
+      written[place] = Note { ..longest, press: first, release: max(note.release, rival.release) }
       dropped.push(Dropped { press: second, reason: :repeated_too_fast })
     } else {
       places[strike] = written.size

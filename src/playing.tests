@@ -31,5 +31,10 @@ pub fn recording_of(text: Str) -> Recording {
 
 // Reads one hand's notes, such as "C4:0-24 E4:24-48", whose times are in ticks.
 pub fn notes_of(text: Str, hand: Hand = :right) -> List<Note> {
-  play(text).map(press => Note { press, hand, span: Span { start: press.down, end: press.up } })
+  play(text).map(press => Note {
+    press,
+    release: press.up,
+    hand,
+    span: Span { start: press.down, end: press.up },
+  })
 }
