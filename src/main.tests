@@ -156,6 +156,51 @@ test "a bounced key's last release is reported on its first press's line" with s
   })
 }
 
+test "a last chord that's still down is written to the end of its measure" with scenarios {
+  with_tool(() => {
+    check_conversion(
+      60,
+      "4/4",
+      "0 down D5, 980 up D5, 1000 down B4, 1980 up B4, 2000 down C5, 2010 down E5, 2020 down G5",
+      ["[V:RH1] d2 B2 [ceg]4 |]", "[V:LH1] z8 |]"],
+      """
+        1 measure from 5 key presses: 5 written, 0 dropped.
+
+        Gaps in the recording:
+          line 7: C5 was still down when the recording stopped
+          line 8: E5 was still down when the recording stopped
+          line 9: G5 was still down when the recording stopped
+
+        Also removed:
+          unevenness of up to 20 ms in 2 notes
+        """,
+    )
+  })
+}
+
+test "a key that's still down isn't lengthened if its hand starts a later note" with scenarios {
+  with_tool(() => {
+    check_conversion(
+      60,
+      "3/4",
+      "0 down G2, 0 down E5, 980 up E5, 1000 down D5, 1980 up D5, 2000 down B4, 2900 up G2, "
+        + "2970 down C3, 3020 down C5",
+      ["[V:RH1] e2 d2 B2 | c6 |]", "[V:LH1] G,,6 | C,6 |]"],
+      """
+        2 measures from 6 key presses: 6 written, 0 dropped.
+
+        Gaps in the recording:
+          line 8: B4 was still down when the recording stopped
+          line 10: C3 was still down when the recording stopped
+          line 11: C5 was still down when the recording stopped
+
+        Also removed:
+          unevenness of up to 30 ms in 2 notes
+        """,
+    )
+  })
+}
+
 test "a bad recording is named, and the others are still converted" with scenarios {
   with_tool(() => {
     expect run_command("--reach 12 bad.txt missing.txt empty.txt week1/third.txt")
