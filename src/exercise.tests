@@ -92,6 +92,8 @@ fn draw_moves(count: Count, seed: u64) -> List<Move> {
   moves.sorted_by(move => move.time)
 }
 
+const first_event_line = 6
+
 fn improvise(style: Style, count: Count, seed: u64) -> Improvisation {
   var text = "tempo: {style.tempo}\nmeter: {style.meter.beats}/{style.meter.unit}\n"
   text.add("key: {style.key.name()}\n")
@@ -99,7 +101,7 @@ fn improvise(style: Style, count: Count, seed: u64) -> Improvisation {
   text.add(if style.downbeat is some(downbeat) { "downbeat: {downbeat}\n" } else { "\n" })
   var presses = List<(Int, Int, Int)>(), pedalings = List<Pedaling>(), is_pedal_down = false
   for index, move in draw_moves(count, seed) {
-    line = index + 6
+    line = index + first_event_line
     direction = if move.is_down { "down" } else { "up" }
     if move.key is some(key) {
       text.add("{move.time} {direction} {key}\n")
@@ -314,6 +316,59 @@ test "a press is dropped only as a slip, or into a note of its key" (
   }
 
   expect section(report_on(text, style), "Dropped") == expected
+}
+
+// The line and pitch of each press that's the last thing its key does.
+fn left_down(moves: [Move]) -> List<(Int, Int)> {
+  var found = List<(Int, Int)>()
+  for index, move in moves {
+    key = move.key else continue
+    if move.is_down and moves[index + 1..].all(later => later.key != key) {
+      found.push((index + first_event_line, key))
+    }
+  }
+
+  found
+}
+
+test "a key that's left down is listed as that, and never as a slip or as released" (
+  style: Style,
+  count: Count,
+  seed: u64,
+  slip_ms: Ms,
+) {
+  text = improvise(style, count, seed).text
+  told = convert(text, "Random", 1, Limits { ..limits_for(style), slip_ms }).report
+  for (line, key) in left_down(draw_moves(count, seed)) {
+    name = style.key.pitch_name(key)
+    expect not told.contains("(line {line}): {name} was touched")
+    expect not told.contains("(line {line}): {name} was released")
+    expect section(told, "Gaps")
+      .has("line {line}: {name} was still down when the recording stopped")
+  }
+}
+
+type KeyCount = Int where 1 <= it <= 8
+type UsualTempo = Int where 40 <= it <= 180
+
+test "a last chord is written whole, however it's rolled and however soon the recorder stops" (
+  count: KeyCount,
+  tempo: UsualTempo,
+  seed: u64,
+) {
+  var rng = random.new(seed), keys = "C3 E3 G3 C4 E4 G4 C5 E5".words().list()
+  if rng.below(2) == 0 { rng.shuffle(edit keys) }
+  var text = "tempo: {tempo}\nmeter: 4/4\n", time = rng.below(3) * 60_000 / tempo
+  for key in keys[..count] {
+    text.add("{time} down {key}\n")
+    time += rng.between(0, 45)
+  }
+
+  if rng.below(2) == 0 { text.add("{time + rng.below(100)} pedal down\n") }
+  converted = convert(text, "Chord", 1, Limits { reach: 12, slip_ms: 40, shift_ms: 60 })
+  spans = abc_reader.read_tune(converted.abc, false).sounds.map(sound => (sound.start, sound.end))
+  expect spans.size == count
+  expect spans == List.filled(count, (spans[0].0, 96))
 }
 
 test "no key is struck twice at once, or by a hand that holds it" (
