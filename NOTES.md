@@ -1,7 +1,6 @@
 # Notes
 
 ## Open questions about the spec
-- **Should a key with no release ever be a slip?** If a recording stops just after its last chord is struck, those keys last under 40 ms, so they're dropped, and the report says so. They could be written to the end of the measure instead.
 - **How much overlap is legato?** We close up to half of the note. Sixteenths at 120 that overlap by 70 ms become two voices of eighths.
 
 ## Rules that must always hold
@@ -10,6 +9,7 @@
 3. No chord in one hand exceeds the teacher's reach without being flagged.
 4. Every large timing shift, discarded pedaling and slip is in the report. Each release that's listed is measured from when that note's key last came up.
 5. None of the recordings given to a run is overwritten, and one exercise's score never replaces another's in the same run.
+6. A key that's still down when the recording stops is never dropped as a slip.
 
 ## Other rules
 - Recordings are text, so a MIDI file has to be converted first. Scores are ABC.
@@ -17,10 +17,11 @@
 - By default, a slip is under 40 ms and a large shift is from 60 ms.
 - The tempo, meter and key hold for the whole exercise.
 - A recording is refused if it has a time past 24 hours (which stops a mistyped time from making an endless score), an event out of order, a key that a piano lacks, a tempo outside 1 to 600, or a meter other than 1 to 32 beats over 2, 4 or 8.
-- A key with no release ends at its next press, or else with the recording's last event. A release with no press is ignored. The report lists both.
+- A key with no release ends at its next press, which counts as its release. A release with no press is ignored. The report lists both.
+- A key that's still down ends with the recording's last event. If its hand starts no later note in the score, it's then lengthened to the end of that measure, unless it ends on a bar line. The report lists it, and gives it no release shift.
 - A second `pedal down` while the pedal is down is ignored. The pedal never lengthens a note.
 - A hand's keys make a chord if each comes within 45 ms of the one before, and all are down together. A chord is placed by the average time of its keys, even if it's rolled.
-- A chord may be rolled through both hands in the same way. If that takes over 45 ms, and all of its keys are then held for over 120 ms, both hands go by the whole chord's time.
+- A chord may be rolled through both hands in the same way. If that takes over 45 ms, and all of its keys are then held for over 120 ms, both hands go by the whole chord's time. In a roll, a key that's still down at the end counts as held.
 - Each hand has its own division of each beat, down to thirty-seconds or triplet sixteenths. A beat is the meter's lower number, also in 6/8 and 2/2, and a triplet never spans two beats.
 - A key that's struck more than once on one written moment becomes one note, and the later presses are listed as dropped. The note has the start and the line number of the first press, the hand and the length of the longest, and the release of the last.
 - Small gaps and legato overlaps are closed. A detached note becomes a short note and a rest, with no staccato dot.

@@ -13,7 +13,7 @@ Give it as many recordings as you like. It prints the scores on standard output 
 |-|-|
 | `--reach SEMITONES` | The widest chord for one hand. An octave is 12. This is required. |
 | `--out FOLDER` | Where to save the scores and reports. |
-| `--slip MS` | A touch shorter than this is dropped as a slip. The default is 40. |
+| `--slip MS` | A touch shorter than this is dropped as a slip, but never a key that's still down when the recording stops. The default is 40. |
 | `--shift MS` | A start that moves by this much or more is a large shift, and is reported. A release also has to move by a quarter of the written note or a dotted sixteenth, whichever is less. The default is 60. |
 
 It exits with 1 if a recording was unreadable, had a mistake, or was stopped by a bug or a lack of memory (the others are still converted), with 2 for a wrong command line, and with 3 if output couldn't be written. Flags and dropped notes aren't errors.

@@ -60,7 +60,8 @@ pub fn gather(presses: [Press]) -> List<Chord> {
 }
 
 fn joins(chord: [Press], next: Press) -> Bool {
-  next.down - chord[chord.size - 1].down <= max_gap_ms and chord.all(press => press.up > next.down)
+  next.down - chord[chord.size - 1].down <= max_gap_ms
+    and chord.all(press => press.is_still_down or press.up > next.down)
 }
 
 // When the chord was struck, on average.
@@ -98,7 +99,12 @@ pub fn unroll(presses: [Press]) -> List<Press> {
 // be as close as that, but they aren't held.
 fn Chord.is_rolled(self) -> Bool {
   last = @last_down()
-  last - @first_down() > max_gap_ms and @presses.all(press => is_held_past(press, last))
+  last - @first_down() > max_gap_ms and @is_held_through(last)
+}
+
+// A key that's still down counts as held, however soon the recording stops.
+pub fn Chord.is_held_through(self, time: Ms) -> Bool {
+  @presses.all(press => press.is_still_down or is_held_past(press, time))
 }
 
 // Whether a key is deliberately kept down past a time, and isn't just slow to come up.

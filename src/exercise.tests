@@ -238,7 +238,8 @@ test "the report has just the large shifts of starts and releases" (
     start = style.lateness(note.press.down, note.span.start)
     if start.abs() >= style.shift_ms { expected.push("{subject} was played {shift_text(start)}") }
 
-    end = style.lateness(note.release, note.span.end)
+    release = note.release else continue
+    end = style.lateness(release, note.span.end)
     quarter_of_note = ((note.span.end - note.span.start) * 15_000).ceil_div(style.rate())
     dotted_sixteenth = (9 * 60_000).ceil_div(style.rate())
     if end.abs() >= max(style.shift_ms, min(quarter_of_note, dotted_sixteenth)) {
@@ -300,7 +301,7 @@ test "a press is dropped only as a slip, or into a note of its key" (
   for press in recording.parse(text).presses {
     tick = style.nearest_tick(press.down)
     subject = written.subject(press, tick)
-    if press.up - press.down < style.slip_ms {
+    if not press.is_still_down and press.up - press.down < style.slip_ms {
       expected.push("{subject} was touched for {press.up - press.down} ms, and taken for a slip")
     } else if not written.notes.any(note => note.press == press) {
       expected.push("{subject} was struck again too soon to be written twice")

@@ -140,9 +140,7 @@ fn Beat.cost(self, division: Division, metronome: Metronome) -> F64 {
 }
 
 // Whether two chords may be the halves of one, since the first is held on through the second.
-fn is_rolled(earlier: Chord, later: Chord) -> Bool {
-  earlier.presses.all(press => chords.is_held_past(press, later.time()))
-}
+fn is_rolled(earlier: Chord, later: Chord) -> Bool { earlier.is_held_through(later.time()) }
 
 // The ticks between the points at which a note may end, in the beat that holds a tick. A straight
 // beat can always be halved, so that a detached note is followed by a rest.

@@ -6,10 +6,11 @@ import ./pitch { Pitch }
 import ./recording { Press, Recording, are_in_time_order }
 import ./rhythm { Span }
 import ./chords
+import ./endings
 
 // A note's pitch is its press's. If it stands for several presses, `press` is the first, and
-// `release` is when the key last came up.
-pub data Note { press: Press, release: Ms, hand: Hand, span: Span }
+// `release` is when the key last came up, or none if it's still down when the recording ends.
+pub data Note { press: Press, release: Ms?, hand: Hand, span: Span }
 
 pub type Reason = slip | repeated_too_fast
 
@@ -31,10 +32,14 @@ pub spec fn Transcription.accounts_for(self, presses: [Press]) -> Bool {
   every press: Press { @mentions(press) == occurrences(presses, press) }
 }
 
-// Whether a press is taken for a slip just when it's shorter than the limit.
+spec fn comes_up_within(press: Press, ms: Int) -> Bool {
+  not press.is_still_down and press.up - press.down < ms
+}
+
+// Whether a press is taken for a slip just when its key comes up sooner than the limit.
 pub spec fn Transcription.has_right_slips(self, slip_ms: Int) -> Bool {
-  (every note in @notes { note.press.up - note.press.down >= slip_ms }) and every each in @dropped {
-    (each.reason == :slip) == (each.press.up - each.press.down < slip_ms)
+  (every note in @notes { not comes_up_within(note.press, slip_ms) }) and every each in @dropped {
+    (each.reason == :slip) == comes_up_within(each.press, slip_ms)
   }
 }
 
@@ -63,11 +68,15 @@ spec fn is_heard(own: Note, written: [Note]) -> Bool {
 
 // Whether a note's release is the last among the presses on its key and moment.
 spec fn has_last_release(note: Note, drafts: [Note]) -> Bool {
-  (any own in drafts { coincide(note, own) and own.press.up == note.release })
-    and every own in drafts { not coincide(note, own) or own.press.up <= note.release }
+  (any own in drafts { coincide(note, own) and own.press.release() == note.release })
+    and every own in drafts {
+      if coincide(note, own) and note.release is some(up) {
+        not own.press.is_still_down and own.press.up <= up
+      }
+    }
 }
 
-// A press that's shorter than `slip_ms` is a slip.
+// A press that's shorter than `slip_ms` is a slip, unless the recording cut it short.
 pub fn transcribe(recording: Recording, reach: Reach, slip_ms: Ms) -> Transcription {
   proved require are_in_time_order(recording.presses)
   claim are_writable(result.notes, recording.meter)
@@ -85,12 +94,15 @@ pub fn transcribe(recording: Recording, reach: Reach, slip_ms: Ms) -> Transcript
   claim every note in result.notes { has_last_release(note, drafts) }
 
   var transcription = merge_repeats(draft(recording, reach, slip_ms))
+  transcription.notes = endings.settle(transcription.notes, recording.meter)
   slips = recording.presses.filter(press => is_slip(press, slip_ms))
   transcription.dropped += slips.map(press => Dropped { press, reason: :slip })
   transcription
 }
 
-fn is_slip(press: Press, slip_ms: Ms) -> Bool { press.up - press.down < slip_ms }
+fn is_slip(press: Press, slip_ms: Ms) -> Bool {
+  press.release() is some(up) and up - press.down < slip_ms
+}
 
 // A press as it was played, which the report needs, and as the rhythm is to read it.
 type Strike { press: Press, unrolled: Press }
@@ -109,7 +121,7 @@ fn draft(recording: Recording, reach: Reach, slip_ms: Ms) -> List<Note> {
   }
 
   claim every note in result {
-    not is_slip(note.press, slip_ms) and note.release == note.press.up
+    not is_slip(note.press, slip_ms) and note.release == note.press.release()
   }
 
   meant = recording.presses.filter(press => not is_slip(press, slip_ms))
@@ -150,14 +162,19 @@ fn draft_hand(hand: Hand, strikes: [Strike], recording: Recording) -> List<Note>
 
   claim every note in result {
     note.hand == hand
-      and note.release == note.press.up
+      and note.release == note.press.release()
       and any strike in strikes { strike.press == note.press }
   }
 
   spans = rhythm.place(strikes.map(strike => strike.unrolled), recording.meter, recording.metronome)
   var drafts = List<Note>()
   for index, strike in strikes {
-    drafts.push(Note { press: strike.press, release: strike.press.up, hand, span: spans[index] })
+    drafts.push(Note {
+      press: strike.press,
+      release: strike.press.release(),
+      hand,
+      span: spans[index],
+    })
   }
 
   drafts
@@ -166,7 +183,7 @@ fn draft_hand(hand: Hand, strikes: [Strike], recording: Recording) -> List<Note>
 // Writes one note wherever a key is struck more than once on a tick, whichever hands struck it. It
 // stands for the first press, and has the hand and span of the longest, and the last release.
 fn merge_repeats(drafts: [Note]) -> Transcription {
-  proved require every own in drafts { own.release == own.press.up }
+  proved require every own in drafts { own.release == own.press.release() }
   claim every press: Press {
     result.mentions(press) == drafts.count(note => note.press == press)
   }
@@ -223,7 +240,12 @@ fn merge_repeats(drafts: [Note]) -> Transcription {
       }
 
       longest = if note.span.end > rival.span.end { note } else { rival }
-      written[place] = Note { ..longest, press: first, release: max(note.release, rival.release) }
+      written[place] = Note {
+        ..longest,
+        press: first,
+        release: later_release(note.release, rival.release),
+      }
+
       dropped.push(Dropped { press: second, reason: :repeated_too_fast })
     } else {
       places[strike] = written.size
@@ -233,3 +255,6 @@ fn merge_repeats(drafts: [Note]) -> Transcription {
 
   Transcription { notes: written, dropped }
 }
+
+// There's none if either press is still down.
+fn later_release(a: Ms?, b: Ms?) -> Ms? { max(try a, try b) }

@@ -7,7 +7,8 @@ import ./rhythm { Span }
 
 pub fn named(name: Str) -> Pitch { pitch.parse_pitch(name) else panic("{name} is a pitch") }
 
-// Reads presses such as "C4:0-480 E4:500-980", and puts them in order of time.
+// Reads presses such as "C4:0-480 E4:500-980", and puts them in order of time. In "C4:0-480...",
+// the key is still down when the recording ends at 480.
 pub fn play(text: Str) -> List<Press> {
   var presses = List<Press>()
   for word in text.words() {
@@ -17,7 +18,8 @@ pub fn play(text: Str) -> List<Press> {
       line: presses.size + 1,
       pitch: named(name),
       down: down.to_int() else panic("{down} is a time"),
-      up: up.to_int() else panic("{up} is a time"),
+      up: up.trim_suffix("...").to_int() else panic("{up} is a time"),
+      is_still_down: up.ends_with("..."),
     })
   }
 
@@ -33,7 +35,7 @@ pub fn recording_of(text: Str) -> Recording {
 pub fn notes_of(text: Str, hand: Hand = :right) -> List<Note> {
   play(text).map(press => Note {
     press,
-    release: press.up,
+    release: press.release(),
     hand,
     span: Span { start: press.down, end: press.up },
   })

@@ -8,7 +8,19 @@ import ./pitch { Key, Pitch }
 pub type Velocity = Int where 1 <= it <= 127
 
 // `line` is where the key went down in the recording, which tells each press from all the others.
-pub data Press { line: Int, pitch: Pitch, down: Ms, up: Ms, velocity: Velocity? = none }
+// If the key is still down when the recording ends, `up` is the time of the last event.
+pub data Press {
+  line: Int,
+  pitch: Pitch,
+  down: Ms,
+  up: Ms,
+  is_still_down: Bool = false,
+  velocity: Velocity? = none,
+}
+
+pub fn Press.release(self) -> Ms? {
+  if @is_still_down { none } else { @up }
+}
 
 // `up` is none if the recording ends with the pedal down.
 pub data Pedaling { line: Int, down: Ms, up: Ms? }
@@ -269,6 +281,7 @@ fn Recording.pair_up(edit self, events: [Event]) {
   for key, places in held {
     for place in places {
       @presses[place].up = last.time
+      @presses[place].is_still_down = true
       @repairs.push(Repair { line: @presses[place].line, gap: :never_released(key) })
     }
   }

@@ -118,9 +118,10 @@ test "each down line is one press, in any order of events" (moves: List<(Bool, B
   }
 }
 
-// Takes one key's times and whether it goes down at each. A press lasts until the key's next event.
-fn model_releases(take events: List<(Int, Bool)>, last_time: Int) -> List<Int> {
-  var releases = List<Int>()
+// Takes one key's times and whether it goes down at each. A press lasts until the key's next event,
+// and is still down if there's none.
+fn model_releases(take events: List<(Int, Bool)>, last_time: Int) -> List<(Int, Bool)> {
+  var releases = List<(Int, Bool)>()
   for index in 0..events.size {
     (time, is_down) = events[index]
     is_held = index > 0 and events[index - 1].1
@@ -129,7 +130,9 @@ fn model_releases(take events: List<(Int, Bool)>, last_time: Int) -> List<Int> {
     }
 
     if events[index].1 {
-      releases.push(if events.get(index + 1) is some(next) { next.0 } else { last_time })
+      releases.push(
+        if events.get(index + 1) is some(next) { (next.0, false) } else { (last_time, true) }
+      )
     }
   }
 
@@ -144,8 +147,8 @@ test "each press gets its release, in any order of events" (moves: List<(Bool, B
     if is_c { events.push((time, is_down)) }
   }
 
-  expect parse(text).presses.filter(press => press.pitch == 60).map(press => Int(press.up))
-    == model_releases(events, time)
+  presses = parse(text).presses.filter(press => press.pitch == 60)
+  expect presses.map(press => (Int(press.up), press.is_still_down)) == model_releases(events, time)
 }
 
 test "a damaged recording is read or refused" (position: u16, new_byte: u8?) {

@@ -61,7 +61,7 @@ spec fn start_entry(note: Note, metronome: Metronome, shift_ms: Int) -> Entry? {
 }
 
 spec fn release_entry(note: Note, metronome: Metronome, shift_ms: Int) -> Entry? {
-  ms = metronome.shift(note.release, note.span.end)
+  ms = metronome.shift(try note.release, note.span.end)
   moved = ms.abs() * metronome.tempo * metronome.click.ticks  // A tick is 60,000 of these.
   is_under_a_quarter = moved < (note.span.end - note.span.start) * 15_000
   is_under_a_dotted_sixteenth = moved < 9 * 60_000
@@ -154,7 +154,8 @@ fn Report.shifts(self) -> List<Text> {
     start = @start_shift(note)
     if start.abs() >= @shift_ms { lines.push(@shift_line(note, "played", start)) }
 
-    end = metronome.lateness(note.release, note.span.end)
+    release = note.release else continue
+    end = metronome.lateness(release, note.span.end)
     if end.abs() >= @shift_ms and is_noticeable(end.abs(), note, metronome) {
       lines.push(@shift_line(note, "released", end))
     }
@@ -199,8 +200,7 @@ fn Report.repairs(self) -> List<Text> {
     what = match repair.gap {
       :pressed_again(pitch) =>
         "{key.pitch_name(pitch)} has no release, so it ends at its next press"
-      :never_released(pitch) =>
-        "{key.pitch_name(pitch)} has no release, so it ends with the recording"
+      :never_released(pitch) => "{key.pitch_name(pitch)} was still down when the recording stopped"
       :stray_release(pitch) => "{key.pitch_name(pitch)} comes up without having gone down"
       :stray_pedal_up => "the pedal comes up without having gone down"
     }

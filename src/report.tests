@@ -60,7 +60,7 @@ test "wide chords, slips, pedaling, lost events and dynamics are all listed" {
       after the last measure (line 14): the pedal was held to the end
 
     Gaps in the recording:
-      line 7: E5 has no release, so it ends with the recording
+      line 7: E5 was still down when the recording stopped
       line 13: D4 comes up without having gone down
 
     Also removed:

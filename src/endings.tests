@@ -1,0 +1,38 @@
+import ./playing { recording_of }
+
+// Returns the spans in ticks, in the order in which the keys are given. A tick lasts 25 ms.
+fn spans(text: Str, downbeat: meter.Ms = 0) -> Text {
+  var played = recording_of(text)
+  played.metronome.downbeat = downbeat
+  written = notes.transcribe(played, 12, 40).notes.sorted_by(note => note.press.line)
+  written.map(note => "{note.span.start}-{note.span.end}").join(" ")
+}
+
+test "a key that's still down fills the measure in which the recording ends" {
+  expect spans("C5:600-600...") == "24-96"
+  expect spans("C5:600-3000...") == "24-192"
+  expect spans("C5:2380-2380...") == "96-192"
+  expect spans("C5:600-600...", downbeat: 4800) == "-168--96"
+}
+
+test "a key that's still down stays as it is if it ends on a barline" {
+  expect spans("C5:0-{each(2350, 2400, 2450)}...") == "0-96"
+}
+
+test "only a later note of its own hand keeps a key from being lengthened" {
+  expect spans("C5:0-1200... E5:600-1200") == "0-48 24-48"
+  expect spans("C3:0-1200... E5:600-1200") == "0-96 24-48"
+  expect spans("C5:0-1200... E5:1190-1200") == "0-96"
+}
+
+test "a key of the last chord that came up isn't lengthened with the others" {
+  expect spans("C5:0-600 E5:0-600...") == "0-24 0-96"
+}
+
+test "a bounced key is lengthened if its last press is still down" {
+  expect spans("C5:580-622 C5:625-625...") == "24-96"
+}
+
+test "a slow roll is still one chord if the recording ends with its last key" {
+  expect spans("C5:550-650... E5:600-650... G5:650-650...") == "24-96 24-96 24-96"
+}
