@@ -201,6 +201,44 @@ test "a key that's still down isn't lengthened if its hand starts a later note" 
   })
 }
 
+test "a quick legato run is one line, and its late releases are reported" with scenarios {
+  with_tool(() => {
+    check_conversion(
+      120,
+      "4/4",
+      "0 down C5, 125 down D5, 195 up C5, 250 down E5, 320 up D5, 375 down F5, 445 up E5, "
+        + "500 down G5, 570 up F5, 625 down F5, 695 up G5, 750 down E5, 820 up F5, "
+        + "875 down D5, 945 up E5, 1000 down C5, 1070 up D5, 1980 up C5",
+      ["[V:RH1] c/2d/2e/2f/2 g/2f/2e/2d/2 c4 |]", "[V:LH1] z8 |]"],
+      """
+        1 measure from 9 key presses: 9 written, 0 dropped.
+
+        Timing shifts of 60 ms or more:
+          measure 1, beat 1 (line 3): C5 was released 70 ms late
+          measure 1, beat 1 (line 4): D5 was released 70 ms late
+          measure 1, beat 1 (line 6): E5 was released 70 ms late
+          measure 1, beat 1 (line 8): F5 was released 70 ms late
+          measure 1, beat 2 (line 10): G5 was released 70 ms late
+          measure 1, beat 2 (line 12): F5 was released 70 ms late
+          measure 1, beat 2 (line 14): E5 was released 70 ms late
+          measure 1, beat 2 (line 16): D5 was released 70 ms late
+        """,
+    )
+  })
+}
+
+test "a key that's held through the next quick note keeps its length" with scenarios {
+  with_tool(() => {
+    check_conversion(
+      120,
+      "2/4",
+      "0 down C5, 125 down E5, 245 up C5, 245 up E5, 250 down G5, 490 up G5, 500 down E5, 990 up E5",
+      ["[V:RH1] z/2e/2g e2 |]", "[V:RH2] cz z2 |]", "[V:LH1] z4 |]"],
+      "1 measure from 4 key presses: 4 written, 0 dropped.",
+    )
+  })
+}
+
 test "a bad recording is named, and the others are still converted" with scenarios {
   with_tool(() => {
     expect run_command("--reach 12 bad.txt missing.txt empty.txt week1/third.txt")
