@@ -1,3 +1,4 @@
+import random
 import ./playing { recording_of }
 
 // Returns the spans in ticks, in the order in which the keys are given. A tick lasts 25 ms.
@@ -35,4 +36,31 @@ test "a bounced key is lengthened if its last press is still down" {
 
 test "a slow roll is still one chord if the recording ends with its last key" {
   expect spans("C5:550-650... E5:600-650... G5:650-650...") == "24-96 24-96 24-96"
+}
+
+// At each of these, a sixteenth is longer than the longest overlap.
+type RunTempo = Int where 60 <= it <= 180
+
+test "a run of notes or thirds is one line, with any overlaps of up to 80 ms" (
+  tempo: RunTempo,
+  in_thirds: Bool,
+  seed: u64,
+) {
+  var rng = random.new(seed), text = "", meant = List<Span>()
+  step = [6, 8, 12][rng.below(3)]
+  count = 48 / step + 1
+  for index in 0..count {
+    is_last = index == count - 1
+    span = Span { start: index * step, end: if is_last { 96 } else { (index + 1) * step } }
+    third = ["C5 E5", "D5 F5", "E5 G5", "D5 F5"][index % 4].words().list()
+    for key in third.first_items(if in_thirds { 2 } else { 1 }) {
+      text.add(" {key}:{2500 * span.start / tempo}-{2500 * span.end / tempo + rng.between(1, 80)}")
+      meant.push(span)
+    }
+  }
+
+  var played = recording_of(text)
+  played.metronome.tempo = tempo
+  written = notes.transcribe(played, 12, 40).notes
+  expect written.map(note => note.span) == meant and written.all(note => note.hand == :right)
 }
