@@ -1,7 +1,7 @@
 # Notes
 
 ## Open questions about the spec
-- **How much overlap is legato?** We close up to half of the note. Sixteenths at 120 that overlap by 70 ms become two voices of eighths.
+There are none.
 
 ## Rules that must always hold
 1. Every voice fills each measure exactly.
@@ -25,6 +25,7 @@
 - Each hand has its own division of each beat, down to thirty-seconds or triplet sixteenths. A beat is the meter's lower number, also in 6/8 and 2/2, and a triplet never spans two beats.
 - A key that's struck more than once on one written moment becomes one note, and the later presses are listed as dropped. The note has the start and the line number of the first press, the hand and the length of the longest, and the release of the last.
 - Small gaps and legato overlaps are closed. A detached note becomes a short note and a rest, with no staccato dot.
+- A key that comes up after the first key of its hand's next written note or chord goes down, but by no more than 80 ms as played, always ends where that note starts. The other keys of its chord keep their lengths.
 - A chord that's let go raggedly ends together. But a key keeps its own length if it comes up about half a counted beat before the others, or a quarter of their length, or as the hand strikes its next note.
 - A shift is rounded to whole milliseconds before it's compared with a limit, and a half rounds toward late.
 - A release is a large shift if it moves, either way, by at least `--shift`, and also by at least the smaller of a quarter of the written note and a dotted sixteenth. This holds in every meter.

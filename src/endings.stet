@@ -5,6 +5,9 @@ import ./meter { Meter }
 import ./notes { Note }
 import ./rhythm { Span }
 
+// A key that comes up this soon after its hand's next note is struck was played legato.
+const max_overlap_ms = 80
+
 spec fn follows(later: Note, note: Note) -> Bool {
   later.hand == note.hand and later.span.start > note.span.start
 }
@@ -14,6 +17,19 @@ spec fn is_left_sounding(note: Note, written: [Note]) -> Bool {
   note.release is none and every other in written { not follows(other, note) }
 }
 
+// Whether `next` is the first key to go down in the hand's next written note or chord.
+spec fn is_next(next: Note, note: Note, written: [Note]) -> Bool {
+  follows(next, note) and every other in written {
+    not follows(other, note)
+      or next.span.start < other.span.start
+      or (next.span.start == other.span.start and next.press.down <= other.press.down)
+  }
+}
+
+spec fn is_legato_into(next: Note, note: Note, written: [Note]) -> Bool {
+  is_next(next, note, written) and note.release is some(up) and 1 <= up - next.press.down <= 80
+}
+
 // Whether `settled` is one of the written notes, with the end that it should have.
 spec fn is_settled(settled: Note, note: Note, written: [Note], meter: Meter) -> Bool {
   end = settled.span.end
@@ -21,16 +37,22 @@ spec fn is_settled(settled: Note, note: Note, written: [Note], meter: Meter) -> 
     and settled.span.start == note.span.start
     and if is_left_sounding(note, written) {
       end % meter.measure_ticks() == 0 and 0 <= end - note.span.end < meter.measure_ticks()
+    } else if any next in written { is_legato_into(next, note, written) } {
+      any next in written { is_next(next, note, written) and end == next.span.start }
     } else {
       end == note.span.end
     }
 }
 
+pub spec fn are_settled(settled: [Note], written: [Note], meter: Meter) -> Bool {
+  settled.size == written.size
+    and every i, note in written { is_settled(settled[i], note, written, meter) }
+}
+
 pub fn settle(written: [Note], meter: Meter) -> List<Note> {
   proved require notes.are_writable(written, meter)
   claim notes.are_writable(result, meter)
-  claim result.size == written.size
-  claim every i, note in written { is_settled(result[i], note, written, meter) }
+  claim are_settled(result, written, meter)
 
   (right, left) = (in_order(written, :right), in_order(written, :left))
   written.map(note => {
@@ -40,17 +62,17 @@ pub fn settle(written: [Note], meter: Meter) -> List<Note> {
 }
 
 fn in_order(written: [Note], hand: Hand) -> List<Note> {
-  written.filter(note => note.hand == hand).sorted_by(note => note.span.start)
+  written.filter(note => note.hand == hand).sorted_by(note => (note.span.start, note.press.down))
 }
 
 fn next_after(note: Note, own: [Note]) -> Note? {
   own.get(own.partition_point(other => other.span.start <= note.span.start))
 }
 
-fn settled_end(note: Note, next: Note?, meter: Meter) -> Int {
-  if note.release is none and next is none {
-    note.span.end.ceil_div(meter.measure_ticks()) * meter.measure_ticks()
-  } else {
-    note.span.end
+fn settled_end(note: Note, following: Note?, meter: Meter) -> Int {
+  match (note.release, following) {
+    (none, none) => note.span.end.ceil_div(meter.measure_ticks()) * meter.measure_ticks()
+    (some(up), some(next)) if 0 < up - next.press.down <= max_overlap_ms => next.span.start
+    else => note.span.end
   }
 }

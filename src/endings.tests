@@ -38,6 +38,36 @@ test "a slow roll is still one chord if the recording ends with its last key" {
   expect spans("C5:550-650... E5:600-650... G5:650-650...") == "24-96 24-96 24-96"
 }
 
+test "an overlap is closed up to 80 ms, or beyond that if it's little of the note" {
+  expect spans("C5:0-230 D5:150-300 E5:300-600") == "0-6 6-12 12-24"
+  expect spans("C5:0-231 D5:150-300 E5:300-600") == "0-12 6-12 12-24"
+  expect spans("C5:0-700 D5:600-1200") == "0-24 24-48"
+}
+
+test "an overlap is measured from when the next note was played" {
+  expect spans("C5:0-250 D5:170-300 E5:300-600") == "0-6 6-12 12-24"
+  expect spans("C5:0-230 D5:130-300 E5:300-600") == "0-12 6-12 12-24"
+}
+
+test "an overlap with a rolled chord is measured from its first key" {
+  rolled = "D5:150-600 F5:175-600 A5:200-600 G5:600-1200"
+  expect spans("C5:0-230 {rolled}") == "0-6 6-24 6-24 6-24 24-48"
+  expect spans("C5:0-231 {rolled}") == "0-12 6-24 6-24 6-24 24-48"
+}
+
+test "neither the other hand nor a slip ends a note" {
+  expect spans("C3:0-230 D5:150-300 E5:300-600") == "0-12 6-12 12-24"
+  expect spans("C5:0-230 D5:150-170 E5:300-600") == "0-12 12-24"
+}
+
+test "a key that's still down hasn't come up, so it isn't legato" {
+  expect spans("C5:0-230... D5:150-230...") == "0-12 6-96"
+}
+
+test "a bounced key's overlap is measured to its last release" {
+  expect spans("C5:580-622 C5:625-830 D5:750-900 E5:900-1200") == "24-30 30-36 36-48"
+}
+
 // At each of these, a sixteenth is longer than the longest overlap.
 type RunTempo = Int where 60 <= it <= 180
 

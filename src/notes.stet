@@ -84,12 +84,14 @@ pub fn transcribe(recording: Recording, reach: Reach, slip_ms: Ms) -> Transcript
   claim result.has_right_slips(slip_ms)
 
   // A press that's dropped and isn't a slip is still heard, on the moment that the rhythm gave it.
+  // After that, only the end of a legato note or of a key that's still down may move.
   spec drafts = draft(recording, reach, slip_ms)
+  spec merged = merge_repeats(drafts).notes
   claim every each in result.dropped {
-    each.reason == :slip
-      or any own in drafts { own.press == each.press and is_heard(own, result.notes) }
+    each.reason == :slip or any own in drafts { own.press == each.press and is_heard(own, merged) }
   }
 
+  claim endings.are_settled(result.notes, merged, recording.meter)
   claim are_distinct(result.notes)
   claim every note in result.notes { has_last_release(note, drafts) }
 
