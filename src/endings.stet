@@ -1,5 +1,7 @@
 // Settles the ends that depend on a hand's next note in the score. That's only known once repeated
 // presses have been merged, since merging can take a note from one hand and give it to the other.
+part proofs/endings
+
 import ./hands { Hand }
 import ./meter { Meter }
 import ./notes { Note }
@@ -17,13 +19,14 @@ spec fn is_left_sounding(note: Note, written: [Note]) -> Bool {
   note.release is none and every other in written { not follows(other, note) }
 }
 
+spec fn is_no_later(a: Note, b: Note) -> Bool {
+  a.span.start < b.span.start or (a.span.start == b.span.start and a.press.down <= b.press.down)
+}
+
 // Whether `next` is the first key to go down in the hand's next written note or chord.
 spec fn is_next(next: Note, note: Note, written: [Note]) -> Bool {
-  follows(next, note) and every other in written {
-    not follows(other, note)
-      or next.span.start < other.span.start
-      or (next.span.start == other.span.start and next.press.down <= other.press.down)
-  }
+  follows(next, note)
+    and every other in written { not follows(other, note) or is_no_later(next, other) }
 }
 
 spec fn is_legato_into(next: Note, note: Note, written: [Note]) -> Bool {
@@ -55,17 +58,42 @@ pub fn settle(written: [Note], meter: Meter) -> List<Note> {
   claim are_settled(result, written, meter)
 
   (right, left) = (in_order(written, :right), in_order(written, :left))
-  written.map(note => {
+  var settled = List<Note>()
+  for index, note in written {
+    invariant settled.size == index
+    invariant every i in 0..index { is_settled(settled[i], written[i], written, meter) }
+
     next = next_after(note, if note.hand == :right { right } else { left })
-    Note { ..note, span: Span { ..note.span, end: settled_end(note, next, meter) } }
-  })
+    prove if next is some(first) {
+      written.has(first) and is_next(first, note, written)
+    } else {
+      every other in written { not follows(other, note) }
+    }
+
+    settled.push(Note { ..note, span: Span { ..note.span, end: settled_end(note, next, meter) } })
+    prove is_settled(settled[index], note, written, meter)
+  }
+
+  proof stay_writable(settled, written, meter)
+  settled
 }
 
 fn in_order(written: [Note], hand: Hand) -> List<Note> {
+  claim are_in_order(result)
+  claim every note in result { note.hand == hand and written.has(note) }
+  claim every note in written { note.hand != hand or result.has(note) }
+
   written.filter(note => note.hand == hand).sorted_by(note => (note.span.start, note.press.down))
 }
 
 fn next_after(note: Note, own: [Note]) -> Note? {
+  proved require are_in_order(own) and every other in own { other.hand == note.hand }
+  claim if result is some(next) {
+    own.has(next) and is_next(next, note, own)
+  } else {
+    every other in own { not follows(other, note) }
+  }
+
   own.get(own.partition_point(other => other.span.start <= note.span.start))
 }
 
