@@ -91,11 +91,13 @@ These are proved of every conversion that finishes. The claims on `convert`, in 
 |-|-|
 | Each `down` line is read as one key press, with the pitch and time that it gives, and there are no other presses. Each `pedal down` line starts or continues a pedaling. | Finding each release, reading the settings, and which recordings are accepted. |
 | Each press becomes just one note at its pitch, or is listed in the report as dropped. No note is made up. | |
-| A press is dropped as a slip just when it's shorter than `--slip`. Any other dropped press has a note of its key on the written moment that it was given. No two notes strike one key on one moment. | That the moment given to a dropped press is near the time at which it was played. |
+| A press is dropped as a slip just when it ends sooner than `--slip`, and never if no later line moves its key. Any other dropped press has a note of its key on the written moment that it was given. No two notes strike one key on one moment. | That the moment given to a dropped press is near the time at which it was played. |
+| A note's release is the last among the presses that became that note, and it has none if one of them is still down. | |
+| A key that comes up at most 80 ms after the first key of its hand's next written note or chord goes down ends where that starts. A key that's still down, with no later note in its hand, ends on the first bar line from where it would have ended. | Where it would have ended, and where every other note ends. |
 | Every voice fills each measure exactly, and a note value can always be found for each place. Each note is on its hand's staff for exactly its written length, and the score holds nothing else. | That the written rhythm is the one that was meant. |
 | Wherever the score has a hand strike a key while it holds another that's beyond the reach, that moment is flagged. | Listing it in the report, and that nothing else is flagged. |
 | The letter, accidental and octave chosen for a pitch add up to that pitch, in every key. | |
-| The report has a line for every slip, every pedaling, and every large shift of a note's start or release. It gives the recording's line number and the milliseconds. | That line's measure, beat and pitch name, the heading that it's under, the length of each kind of click, and that nothing extra is listed. |
+| The report has a line for every slip, every pedaling, and every large shift of a note's start or release. It gives the recording's line number and the milliseconds. The list of shifts holds nothing else. | That line's measure, beat and pitch name, the heading that it's under, the length of each kind of click, and that no extra slip or pedaling is listed. |
 | Recordings are converted with the limits on the command line. Nothing is saved until the check for clashing files has passed. If saving or printing a score or its report fails, the exit code is 3. | That the check finds every clash, that each recording's own score and report come out under its name, and the other exit codes. |
 
 It isn't proved that a conversion always finishes. Indexes, overflow and a few assumptions in the search for hands and rhythms are checked at run time. If such a check fails, or reading or converting a recording reaches the memory limit, that recording is reported and the others are still converted, which is tested. The limit is the machine's or the container's memory, or `STET_MEMORY` if that's set, as in `STET_MEMORY=1G`.

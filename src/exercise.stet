@@ -75,6 +75,13 @@ pub fn convert(text: Str, name: Str, number: Int, limits: Limits) -> Exercise {
     no_press_is_lost(result, recording.parse(text), recording.lines_of(text))
   }
 
+  // A key that's still down when the recording stops is never dropped as a slip.
+  claim if succeeds {
+    every each in result.transcription.dropped {
+      each.reason != :slip or not each.press.is_left_down(recording.lines_of(text))
+    }
+  }
+
   Limits { reach, slip_ms, shift_ms } = limits
   played = recording.parse(text)
   title = played.title else name

@@ -85,6 +85,15 @@ pub spec fn is_press_of(line: [u8], key: Int, time: Int) -> Bool {
   is_event(line, "down") and parsed_int(words[0]) == time and pitch.midi_number(words[2]) == key
 }
 
+spec fn moves_key(line: [u8], key: Int) -> Bool {
+  (is_event(line, "down") or is_event(line, "up")) and pitch.midi_number(words_of(line)[2]) == key
+}
+
+// Whether no later line presses or releases this press's key.
+pub spec fn Press.is_left_down(self, lines: [Str]) -> Bool {
+  every i, line in lines { i + 1 <= @line or not moves_key(line, @pitch) }
+}
+
 spec fn moves_pedal(line: [u8], direction: [u8]) -> Bool {
   is_event(line, "pedal") and words_of(line)[2] == direction
 }
@@ -124,6 +133,11 @@ pub fn parse(text: Str) -> Recording {
   claim if succeeds { result.has_presses_of(lines_of(text)) }
   claim if succeeds { result.has_pedaling_of(lines_of(text)) }
   claim if succeeds { are_in_time_order(result.presses) }
+  claim if succeeds {
+    every press in result.presses {
+      press.is_still_down or not press.is_left_down(lines_of(text))
+    }
+  }
 
   lines = lines_of(text)
   var settings = Settings {}, events = List<Event>()
@@ -231,6 +245,7 @@ fn Recording.pair_up(edit self, events: [Event]) {
   proved require are_in_order(events) and every event in events { event.line >= 1 }
   claim are_presses_of(@presses, events, events.size)
   claim cover_pedal(@pedalings, events, events.size)
+  claim every press in @presses { press.is_still_down or moves_again(press, events) }
 
   // For each key that's down, its places in `presses`. There are two only for an instant, when a
   // repeated key's press is listed before the release that came in the same millisecond.
@@ -240,6 +255,10 @@ fn Recording.pair_up(edit self, events: [Event]) {
     invariant if @pedalings.last() is some(open) and open.up is none {
       (any i in 0..index { events[i].line == open.line })
         and every i in 0..index { events[i].action != :pedal_up or events[i].line < open.line }
+    }
+
+    invariant every i, press in @presses {
+      is_held(held, press.pitch, i) or moves_again(press, events)
     }
 
     Event { line, time, action } = event
@@ -279,6 +298,12 @@ fn Recording.pair_up(edit self, events: [Event]) {
 
   last = events.last() else return
   for key, places in held {
+    invariant every i, press in @presses {
+      press.is_still_down
+        or moves_again(press, events)
+        or (_rest.has(press.pitch) and is_held(held, press.pitch, i))
+    }
+
     for place in places {
       @presses[place].up = last.time
       @presses[place].is_still_down = true

@@ -69,6 +69,11 @@ spec fn release_entry(note: Note, metronome: Metronome, shift_ms: Int) -> Entry?
   shift_entry(note.press.line, "released", ms)
 }
 
+spec fn is_shift_of(line: [u8], note: Note, metronome: Metronome, shift_ms: Int) -> Bool {
+  (start_entry(note, metronome, shift_ms) is some(start) and start.is_in_line(line))
+    or (release_entry(note, metronome, shift_ms) is some(end) and end.is_in_line(line))
+}
+
 // Whether a text has a line for each dropped press, each large shift and each pedaling.
 pub spec fn lists_all(
   text: [u8],
@@ -143,6 +148,10 @@ fn Report.dropped_line(self, each: Dropped) -> Text {
 fn Report.shifts(self) -> List<Text> {
   claim every note in @transcription.notes {
     has_shifts(result, note, @recording.metronome, @shift_ms)
+  }
+
+  claim every line in result {
+    any note in @transcription.notes { is_shift_of(line, note, @recording.metronome, @shift_ms) }
   }
 
   metronome = @recording.metronome

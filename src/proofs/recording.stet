@@ -5,7 +5,7 @@ part of recording
 spec fn Event.agrees_with(self, text: [u8]) -> Bool {
   match @action {
     :key_down(key, _) => is_press_of(text, key, @time)
-    :key_up(_) => is_event(text, "up")
+    :key_up(key) => is_event(text, "up") and moves_key(text, key)
     :pedal_down => moves_pedal(text, "down")
     :pedal_up => moves_pedal(text, "up")
   }
@@ -45,6 +45,18 @@ spec fn are_presses_of(presses: [Press], events: [Event], count: Int) -> Bool {
     and every j in 0..presses.size, i in 0..j {
       presses[i].line < presses[j].line and presses[i].down <= presses[j].down
     }
+}
+
+spec fn moves_again(press: Press, events: [Event]) -> Bool {
+  any event in events {
+    event.line > press.line
+      and event.action is :key_down(key, _) | :key_up(key)
+      and key == press.pitch
+  }
+}
+
+spec fn is_held(held: Map<Pitch, List<Int>>, key: Pitch, place: Int) -> Bool {
+  held.get(key) is some(places) and places.has(place)
 }
 
 // Whether the pedal doesn't come up between two lines.
