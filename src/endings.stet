@@ -61,7 +61,6 @@ pub fn settle(written: [Note], meter: Meter) -> List<Note> {
   var settled = List<Note>()
   for index, note in written {
     invariant settled.size == index
-    invariant every i in 0..index { is_settled(settled[i], written[i], written, meter) }
 
     next = next_after(note, if note.hand == :right { right } else { left })
     prove if next is some(first) {

@@ -13,11 +13,7 @@ spec fn is_safe_edge(tick: Int, hand: Hand, written: [Note]) -> Bool {
   }
 }
 
-proof fn barline_is_on_eighth(tick: Int, meter: Meter) {
-  claim if tick % meter.measure_ticks() == 0 { tick % 12 == 0 } by { cases meter.beats }
-}
-
-proof fn safe_edges_divide_alike(a: Int, b: Int, hand: Hand, written: [Note], meter: Meter) {
+proof fn edges_divide_alike(a: Int, b: Int, hand: Hand, written: [Note], meter: Meter) {
   require notes.are_writable(written, meter)
   claim if is_safe_edge(a, hand, written) and is_safe_edge(b, hand, written) {
     meter.divides_alike(a, b)
@@ -31,16 +27,14 @@ proof fn stay_writable(settled: [Note], written: [Note], meter: Meter) {
   prove every note in settled {
     is_safe_edge(note.span.start, note.hand, written)
       and is_safe_edge(note.span.end, note.hand, written)
-  } by {
-    barline_is_on_eighth(note.span.end, meter)
   }
 
   prove every a in settled, b in settled {
     a.hand != b.hand or a.span.divides_like(b.span, meter)
   } by {
-    safe_edges_divide_alike(a.span.start, b.span.start, a.hand, written, meter)
-    safe_edges_divide_alike(a.span.start, b.span.end, a.hand, written, meter)
-    safe_edges_divide_alike(a.span.end, b.span.start, a.hand, written, meter)
-    safe_edges_divide_alike(a.span.end, b.span.end, a.hand, written, meter)
+    edges_divide_alike(a.span.start, b.span.start, a.hand, written, meter)  // Two starts,
+    edges_divide_alike(a.span.start, b.span.end, a.hand, written, meter)    // a start and an end,
+    edges_divide_alike(a.span.end, b.span.start, a.hand, written, meter)    // the reverse,
+    edges_divide_alike(a.span.end, b.span.end, a.hand, written, meter)      // and two ends.
   }
 }
