@@ -8,6 +8,9 @@ import ./notes { Note }
 import ./stretches { Stretch }
 import ./voices { Voice }
 
+// A long voice is searched once for this many measures' notes, and not once for each measure's.
+const measures_per_batch = 64
+
 // Both voices have the score's number of measures.
 pub data Staff { upper: List<Measure>, lower: List<Measure>, stretches: List<Stretch> }
 
@@ -136,9 +139,27 @@ fn write_voice(voice: [Note], extent: Extent) -> List<Measure> {
     }
   }
 
-  var written = List<Measure>()
+  var written = List<Measure>(), nearby = List<Note>(), batch_end = extent.start
   for index in 0..extent.measure_count {
-    written.push(measures.write(voice, extent.measure_start(index), extent.meter))
+    invariant every note: Note, tick: Int {
+      if extent.barline(index) <= tick < batch_end {
+        heads_due(nearby, note, tick) == heads_due(voice, note, tick)
+      }
+    }
+
+    invariant written.size == index and every note: Note, i: Int, tick: Int {
+      if i < index and extent.is_in_measure(tick, i) {
+        heads_for(written[i].items, note, tick) == heads_due(voice, note, tick)
+      }
+    }
+
+    start = extent.measure_start(index)
+    if extent.measure_start(index + 1) > batch_end {
+      batch_end = extent.measure_start(index + measures_per_batch)
+      nearby = voice.filter(note => note.span.start < batch_end and note.span.end > start)
+    }
+
+    written.push(measures.write(nearby, start, extent.meter))
   }
 
   written
