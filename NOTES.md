@@ -1,7 +1,8 @@
 # Notes
 
 ## Open questions about the spec
-There are none.
+- **Should a key that's still down keep its hand from taking the last note?** If the recording stops within 120 ms of that note, we can't tell a held key from a legato one, and take the hand to be free. So over a held G3, the last note of D4 C4 B3 goes to the left hand. Taking the hand to be busy could send a legato melody's last note to the other hand instead.
+- **Should a quick chord end together if its releases fall on both sides of the 80 ms limit?** We go key by key, so a third that overlaps the next sixteenth by 70 and 90 ms becomes two voices.
 
 ## Rules that must always hold
 1. Every voice fills each measure exactly.
@@ -23,7 +24,7 @@ There are none.
 - A hand's keys make a chord if each comes within 45 ms of the one before, and all are down together. A chord is placed by the average time of its keys, even if it's rolled.
 - A chord may be rolled through both hands in the same way. If that takes over 45 ms, and all of its keys are then held for over 120 ms, both hands go by the whole chord's time. In a roll, a key that's still down at the end counts as held.
 - Each hand has its own division of each beat, down to thirty-seconds or triplet sixteenths. A beat is the meter's lower number, also in 6/8 and 2/2, and a triplet never spans two beats.
-- A key that's struck more than once on one written moment becomes one note, and the later presses are listed as dropped. The note has the start and the line number of the first press, the hand and the length of the longest, and the release of the last.
+- A key that's struck more than once on one written moment becomes one note, and the later presses are listed as dropped. The note has the start and the line number of the first press, the hand and the length of the longest, and the release of the last. A slip is no part of it.
 - Small gaps and legato overlaps are closed. A detached note becomes a short note and a rest, with no staccato dot.
 - A key that comes up after the first key of its hand's next written note or chord goes down, but by no more than 80 ms as played, always ends where that note starts. The other keys of its chord keep their lengths.
 - A chord that's let go raggedly ends together. But a key keeps its own length if it comes up about half a counted beat before the others, or a quarter of their length, or as the hand strikes its next note.

@@ -91,9 +91,9 @@ These are proved of every conversion that finishes. The claims on `convert`, in 
 |-|-|
 | Each `down` line is read as one key press, with the pitch and time that it gives, and there are no other presses. Each `pedal down` line starts or continues a pedaling. | Finding each release, reading the settings, and which recordings are accepted. |
 | Each press becomes just one note at its pitch, or is listed in the report as dropped. No note is made up. | |
-| A press is dropped as a slip just when it ends sooner than `--slip`, and never if no later line moves its key. Any other dropped press has a note of its key on the written moment that it was given. No two notes strike one key on one moment. | That the moment given to a dropped press is near the time at which it was played. |
+| A press is dropped as a slip just when it ends sooner than `--slip`, and never if no later line moves its key. Any other dropped press has a note of its key on the written moment that it was given. No two notes strike one key on one moment. | That a key that came up isn't taken to be still down, and that the moment given to a dropped press is near the time at which it was played. |
 | A note's release is the last among the presses that became that note, and it has none if one of them is still down. | |
-| A key that comes up at most 80 ms after the first key of its hand's next written note or chord goes down ends where that starts. A key that's still down, with no later note in its hand, ends on the first bar line from where it would have ended. | Where it would have ended, and where every other note ends. |
+| A key that comes up at most 80 ms after the first key of its hand's next written note or chord goes down ends where that starts. A key that's still down, with no later note in its hand, ends on the first bar line from where it would have ended. | Where it would have ended, where every other note ends, and that the score's bar lines are counted from the downbeat. |
 | Every voice fills each measure exactly, and a note value can always be found for each place. Each note is on its hand's staff for exactly its written length, and the score holds nothing else. | That the written rhythm is the one that was meant. |
 | Wherever the score has a hand strike a key while it holds another that's beyond the reach, that moment is flagged. | Listing it in the report, and that nothing else is flagged. |
 | The letter, accidental and octave chosen for a pitch add up to that pitch, in every key. | |
