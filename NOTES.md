@@ -1,8 +1,7 @@
 # Notes
 
 ## Open questions about the spec
-- **Should a key that's still down keep its hand from taking the last note?** If the recording stops within 120 ms of that note, we can't tell a held key from a legato one, and take the hand to be free. So over a held G3, the last note of D4 C4 B3 goes to the left hand. Taking the hand to be busy could send a legato melody's last note to the other hand instead.
-- **Should a quick chord end together if its releases fall on both sides of the 80 ms limit?** We go key by key, so a third that overlaps the next sixteenth by 70 and 90 ms becomes two voices.
+None.
 
 ## Rules that must always hold
 1. Every voice fills each measure exactly.
@@ -11,6 +10,7 @@
 4. Every large timing shift, discarded pedaling and slip is in the report. Each release that's listed is measured from when that note's key last came up.
 5. None of the recordings given to a run is overwritten, and one exercise's score never replaces another's in the same run.
 6. A key that's still down when the recording stops is never dropped as a slip.
+7. Every note with a stated hand is written on that hand's staff, however wide or crossed the result. Rules 1 to 3 hold whatever is stated.
 
 ## Other rules
 - Recordings are text, so a MIDI file has to be converted first. Scores are ABC.
@@ -19,14 +19,17 @@
 - The tempo, meter and key hold for the whole exercise.
 - A recording is refused if it has a time past 24 hours (which stops a mistyped time from making an endless score), an event out of order, a key that a piano lacks, a tempo outside 1 to 600, or a meter other than 1 to 32 beats over 2, 4 or 8.
 - A key with no release ends at its next press, which counts as its release. A release with no press is ignored. The report lists both.
-- A key that's still down ends with the recording's last event. If its hand starts no later note in the score, it's then lengthened to the end of that measure, unless it ends on a bar line. The report lists it, and gives it no release shift.
+- A key that's still down ends with the recording's last event, not counting `hands` events. If its hand starts no later note in the score, it's then lengthened to the end of that measure, unless it ends on a bar line. The report lists it, and gives it no release shift.
 - A second `pedal down` while the pedal is down is ignored. The pedal never lengthens a note.
+- Presses with no stated hand are guessed, with the stated ones taken as given. A slip is dropped even if its hand is stated.
+- If the recording stops within 120 ms of the last note, a hand with a key still down may be guessed to be free for that note. So over a held G3, the last note of D4 C4 B3 goes to the left hand unless it's marked.
 - A hand's keys make a chord if each comes within 45 ms of the one before, and all are down together. A chord is placed by the average time of its keys, even if it's rolled.
 - A chord may be rolled through both hands in the same way. If that takes over 45 ms, and all of its keys are then held for over 120 ms, both hands go by the whole chord's time. In a roll, a key that's still down at the end counts as held.
 - Each hand has its own division of each beat, down to thirty-seconds or triplet sixteenths. A beat is the meter's lower number, also in 6/8 and 2/2, and a triplet never spans two beats.
 - A key that's struck more than once on one written moment becomes one note, and the later presses are listed as dropped. The note has the start and the line number of the first press, the hand and the length of the longest, and the release of the last. A slip is no part of it.
+- If any of those presses has a stated hand, the first such press gives the note its hand instead, and the note counts as stated. It has the length of the longest, as nearly as that hand's rhythm allows.
 - Small gaps and legato overlaps are closed. A detached note becomes a short note and a rest, with no staccato dot.
-- A key that comes up after the first key of its hand's next written note or chord goes down, but by no more than 80 ms as played, always ends where that note starts. The other keys of its chord keep their lengths.
+- A key that comes up after the first key of its hand's next written note or chord goes down, but by no more than 80 ms as played, always ends where that note starts. This goes key by key, so the other keys of its chord keep their lengths, and a third that overlaps the next sixteenth by 70 and 90 ms becomes two voices.
 - A chord that's let go raggedly ends together. But a key keeps its own length if it comes up about half a counted beat before the others, or a quarter of their length, or as the hand strikes its next note.
 - A shift is rounded to whole milliseconds before it's compared with a limit, and a half rounds toward late.
 - A release is a large shift if it moves, either way, by at least `--shift`, and also by at least the smaller of a quarter of the written note and a dotted sixteenth. This holds in every meter.
