@@ -1,5 +1,6 @@
 // Decides which hand played each key. Each chord is split at some pitch, and a beam search looks
-// for the series of splits that takes the least effort.
+// for the series of splits that takes the least effort. A key with a stated hand keeps it,
+// whichever side of the split it's on.
 import ./chords { Chord }
 import ./meter { Ms }
 import ./pitch { middle_c }
@@ -33,8 +34,20 @@ const max_pause_ms = 150
 // it has down. `free_at` is when the last key that it has struck so far comes up.
 type Posture { center: Int? = none, keys: List<Press> = [], free_at: Ms? = none }
 
-// `previous` is a place in the beam for the chord before. Pitches from `split` up go to the right.
-type Choice { previous: Int, split: Int }
+// The keys that have to be guessed go to the right hand from `pitch` up.
+type Split { pitch: Int }
+
+fn Split.hand_for(self, press: Press) -> Hand {
+  claim if press.stated_hand is some(hand) { result == hand }
+
+  press.stated_hand else if press.pitch >= @pitch { :right } else { :left }
+}
+
+// `previous` is a place in the beam for the chord before.
+type Choice { previous: Int, split: Split }
+
+// What each hand strikes of a chord, from low to high.
+type Sharing { split: Split, left: List<Press>, right: List<Press> }
 
 type Candidate { effort: Int, left: Posture, right: Posture, choice: Choice }
 
@@ -46,7 +59,7 @@ pub fn assign(presses: [Press], reach: Reach) -> List<Hand> {
       effort: 0,
       left: Posture {},
       right: Posture {},
-      choice: Choice { previous: 0, split: 0 },
+      choice: Choice { previous: 0, split: Split { pitch: 0 } },
     },
   ]
   var history = List<List<Choice>>()
@@ -58,9 +71,7 @@ pub fn assign(presses: [Press], reach: Reach) -> List<Hand> {
   var hands = List<Hand>(), place = 0
   for index, chord in reverse all_chords {
     choice = history[index][place]
-    for press in reverse chord.presses {
-      hands.push(if press.pitch >= choice.split { :right } else { :left })
-    }
+    for press in reverse chord.presses { hands.push(choice.split.hand_for(press)) }
 
     place = choice.previous
   }
@@ -69,26 +80,34 @@ pub fn assign(presses: [Press], reach: Reach) -> List<Hand> {
   hands
 }
 
+fn sharings(chord: Chord) -> List<Sharing> {
+  rising = chord.presses.sorted_by(press => press.pitch)
+  guessed = rising.filter(press => press.stated_hand is none).map(press => Int(press.pitch))
+  (guessed + [Int.max_value()]).map(lowest => {
+    split = Split { pitch: lowest }
+    Sharing {
+      split,
+      left: rising.filter(press => split.hand_for(press) == :left),
+      right: rising.filter(press => split.hand_for(press) == :right),
+    }
+  })
+}
+
 // Tries each split of the chord after each candidate, and keeps the easiest, in order of effort.
 fn advance(beam: [Candidate], chord: Chord, reach: Reach) -> List<Candidate> {
-  rising = chord.presses.sorted_by(press => press.pitch)
+  ways = sharings(chord)
   var candidates = List<Candidate>()
-  candidates.reserve(beam.size * (rising.size + 1))
+  candidates.reserve(beam.size * ways.size)
   for previous, before in beam {
-    for left_count in 0..=rising.size {
-      left = before.left.after(chord, rising[..left_count])
-      right = before.right.after(chord, rising[left_count..])
+    for way in ways {
+      left = before.left.after(chord, way.left)
+      right = before.right.after(chord, way.right)
       effort = before.effort
-        + strike_effort(:left, before.left, rising[..left_count], left, reach)
-        + strike_effort(:right, before.right, rising[left_count..], right, reach)
+        + strike_effort(:left, before.left, way.left, left, reach)
+        + strike_effort(:right, before.right, way.right, right, reach)
         + if are_crossed(left, right) { effort_to_cross } else { 0 }
-      split = if rising.get(left_count) is some(lowest) {
-        Int(lowest.pitch)
-      } else {
-        Int.max_value()
-      }
-
-      candidates.push(Candidate { effort, left, right, choice: Choice { previous, split } })
+      choice = Choice { previous, split: way.split }
+      candidates.push(Candidate { effort, left, right, choice })
     }
   }
 

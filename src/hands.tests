@@ -1,7 +1,7 @@
-import ./playing { named, play }
+import ./playing { marked, play }
 
 // Plays a step every half second, as in "C3+E4 F4", and returns the hands, as in "LR R". A key
-// such as "C3*4" is held for four steps.
+// such as "C3*4" is held for four steps, and "C3/right" has a stated hand.
 fn hands_for(steps: Str, reach: Reach = 12) -> Text {
   var presses = List<Press>()
   for index, step in steps.words().list() {
@@ -9,7 +9,8 @@ fn hands_for(steps: Str, reach: Reach = 12) -> Text {
       (name, length) = key.cut('*')
       down = 500 * index
       up = down + 500 * ((length else "1").to_int() else panic("{key} has a length")) - 20
-      presses.push(Press { line: presses.size + 1, pitch: named(name), down, up })
+      (number, stated_hand) = marked(name)
+      presses.push(Press { line: presses.size + 1, pitch: number, down, up, stated_hand })
     }
   }
 
@@ -68,4 +69,17 @@ test "an accompaniment keeps its hand under a quicker melody" {
 test "hands that aren't quite together keep their own lines" {
   presses = play("C4:0-290 D4:300-590 B3:350-590 E4:600-890 A3:600-890")
   expect assign(presses, 12) == [:right, :right, :left, :right, :left]
+}
+
+test "a stated hand is kept, however wide or crossed" {
+  expect hands_for("C2/left+C6/left") == "LL"
+  expect hands_for("C2/right+C6/left") == "RL"
+  expect hands_for("C4/right+D4/left+E4/right+F4/left") == "RLRL"
+}
+
+test "the other keys are guessed around the stated ones" {
+  expect hands_for("C4+C6/left") == "RL"
+  expect hands_for("C6/left*3 B3 A3") == "L R R"
+  expect hands_for("C4/right+C5") == "RR"
+  expect hands_for("C4 D4 C4") == "R R R" and hands_for("C4 D4/left C4") == "L L L"
 }

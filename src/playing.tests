@@ -7,6 +7,12 @@ import ./rhythm { Span }
 
 pub fn named(name: Str) -> Pitch { pitch.parse_pitch(name) else panic("{name} is a pitch") }
 
+// Splits a key such as "C4/left" into its pitch and its stated hand.
+pub fn marked(key: Str) -> (Pitch, Hand?) {
+  (name, some(hand)) = key.cut('/') else return (named(key), none)
+  (named(name), Hand.from_name(hand) else panic("{hand} is a hand"))
+}
+
 // Reads presses such as "C4:0-480 E4:500-980", and puts them in order of time. In "C4:0-480...",
 // the key is still down when the recording ends at 480.
 pub fn play(text: Str) -> List<Press> {
@@ -14,12 +20,14 @@ pub fn play(text: Str) -> List<Press> {
   for word in text.words() {
     (name, some(times)) = word.cut(':') else panic("{word} has no times")
     (down, some(up)) = times.cut('-') else panic("{word} has no release")
+    (key, stated_hand) = marked(name)
     presses.push(Press {
       line: presses.size + 1,
-      pitch: named(name),
+      pitch: key,
       down: down.to_int() else panic("{down} is a time"),
       up: up.trim_suffix("...").to_int() else panic("{up} is a time"),
       is_still_down: up.ends_with("..."),
+      stated_hand,
     })
   }
 

@@ -1,6 +1,7 @@
 // Reads a recording: a few settings, and then the key and pedal movements in order of time.
 part proofs/recording
 
+import ./hands { Hand }
 import ./meter { Click, Meter, Metronome, Ms, Tempo }
 import ./pitch { Key, Pitch }
 
@@ -9,6 +10,7 @@ pub type Velocity = Int where 1 <= it <= 127
 
 // `line` is where the key went down in the recording, which tells each press from all the others.
 // If the key is still down when the recording ends, `up` is the time of the last event.
+// `stated_hand` is none if the teacher left the hand to be guessed.
 pub data Press {
   line: Int,
   pitch: Pitch,
@@ -16,6 +18,7 @@ pub data Press {
   up: Ms,
   is_still_down: Bool = false,
   velocity: Velocity? = none,
+  stated_hand: Hand? = none,
 }
 
 pub fn Press.release(self) -> Ms? {
@@ -53,6 +56,8 @@ pub table Problem  | message: Str {
   bad_time         | "a time is a whole number of milliseconds, from 0 to 86400000"
   bad_pitch        | "a pitch is a name from A0 to C8, or a MIDI number from 21 to 108"
   bad_velocity     | "a velocity is a whole number from 1 to 127"
+  bad_last_word    | "after its pitch, a `down` line may have a velocity, and then left or right"
+  hand_on_release  | "an `up` line ends with its pitch: only a `down` line may say left or right"
   out_of_order     | "this event is earlier than the one before it"
   no_tempo         | "there is no tempo, such as `tempo: 90`"
   no_meter         | "there is no meter, such as `meter: 4/4`"
@@ -60,7 +65,7 @@ pub table Problem  | message: Str {
 
 pub data InvalidRecording { line: Int?, problem: Problem }
 
-type Action = key_down(Pitch, Velocity?) | key_up(Pitch) | pedal_down | pedal_up
+type Action = key_down(Pitch, Velocity?, Hand?) | key_up(Pitch) | pedal_down | pedal_up
 type Event { line: Int, time: Ms, action: Action }
 
 type Settings {
@@ -222,15 +227,31 @@ fn parse_velocity(text: Str) -> Velocity? { Velocity.of(try text.to_int()) }
 
 fn read_pitch(text: Str) -> Pitch { pitch.parse_pitch(text) else fail Problem.bad_pitch }
 
+// Reads the words that follow the pitch on a `down` line.
+fn read_touch(words: [Str]) -> (Velocity?, Hand?) {
+  hand = final_hand(words)
+  match words[..words.size - Int(hand is not none)] {
+    [] => (none, hand)
+    [word] if word.to_float() is not none =>
+      (parse_velocity(word) else fail Problem.bad_velocity, hand)
+    else => fail Problem.bad_last_word
+  }
+}
+
+fn final_hand(words: [Str]) -> Hand? { Hand.from_name(try words.last()) }
+
 fn parse_event(line: Int, text: Str) -> Event {
   claim if succeeds { result.line == line and result.agrees_with(text) }
 
   words = text.trim().words().list()
   action: Action = match words {
-    [_, "down", name] => :key_down(read_pitch(name), none)
-    [_, "down", name, velocity] =>
-      :key_down(read_pitch(name), parse_velocity(velocity) else fail Problem.bad_velocity)
+    [_, "down", name, ..] => {
+      key = read_pitch(name)
+      (velocity, hand) = read_touch(words[3..])
+      :key_down(key, velocity, hand)
+    }
     [_, "up", name] => :key_up(read_pitch(name))
+    [_, "up", _, ..] if final_hand(words) is not none => fail Problem.hand_on_release
     [_, "pedal", "down"] => :pedal_down
     [_, "pedal", "up"] => :pedal_up
     else => fail Problem.bad_line
@@ -263,7 +284,7 @@ fn Recording.pair_up(edit self, events: [Event]) {
 
     Event { line, time, action } = event
     match action {
-      :key_down(key, velocity) => {
+      :key_down(key, velocity, stated_hand) => {
         edit places = held.get_or_insert(key, [])
         if not is_released_at_once(events[index..], key) {
           for place in places {
@@ -275,7 +296,7 @@ fn Recording.pair_up(edit self, events: [Event]) {
         }
 
         places.push(@presses.size)
-        @presses.push(Press { line, pitch: key, down: time, up: time, velocity })
+        @presses.push(Press { line, pitch: key, down: time, up: time, velocity, stated_hand })
       }
       :key_up(key) => {
         edit places = held.get_or_insert(key, [])
@@ -318,7 +339,7 @@ fn Recording.pair_up(edit self, events: [Event]) {
 fn is_released_at_once(events: [Event], key: Pitch) -> Bool {
   for event in events[1..] {
     if event.time > events[0].time { break }
-    if event.action is :key_down(other, _) and other == key { break }
+    if event.action is :key_down(other, _, _) and other == key { break }
     if event.action == :key_up(key) { return true }
   }
 

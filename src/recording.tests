@@ -70,6 +70,12 @@ test "a release that's a millisecond after a repeated press is that press's own"
     == [(60, 0, 500), (60, 500, 501)]
 }
 
+test "a down line may end with a hand, after any velocity, for that press alone" {
+  presses = parse(settings + "0 down C6 72 left\n0 down C2 right\n9 down C6 60").presses
+  expect presses.map(press => press.stated_hand) == [:left, :right, none]
+  expect presses.map(press => press.velocity) == [72, none, 60]
+}
+
 fn refusal(text: Str) -> InvalidRecording? {
   _ = parse(text) catch invalid { return invalid }
   none
@@ -89,6 +95,18 @@ test "a mistake is refused with its line" {
     ("0:05 down C4", :bad_time),
     ("5 down C9", :bad_pitch),
     ("5 down C4 0", :bad_velocity),
+    ("5 down C4 7.5", :bad_velocity),
+    ("5 down C4 128 left", :bad_velocity),
+    ("5 down left", :bad_pitch),
+    ("5 down C4 Left", :bad_last_word),
+    ("5 down C4 both", :bad_last_word),
+    ("5 down C4 72 lft", :bad_last_word),
+    ("5 down C4 left 72", :bad_last_word),
+    ("5 down C4 left right", :bad_last_word),
+    ("5 down C4 72 left hand", :bad_last_word),
+    ("5 up C4 left", :hand_on_release),
+    ("5 up C4 64 right", :hand_on_release),
+    ("5 up C4 64", :bad_line),
   ]
   for (text, problem) in cases {
     expect refusal(settings + text) == InvalidRecording { line: 3, problem }

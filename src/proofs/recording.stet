@@ -4,7 +4,7 @@ part of recording
 // Whether an event is what its line says, as far as presses and pedaling go.
 spec fn Event.agrees_with(self, text: [u8]) -> Bool {
   match @action {
-    :key_down(key, _) => is_press_of(text, key, @time)
+    :key_down(key, _, _) => is_press_of(text, key, @time)
     :key_up(key) => is_event(text, "up") and moves_key(text, key)
     :pedal_down => moves_pedal(text, "down")
     :pedal_up => moves_pedal(text, "up")
@@ -25,7 +25,7 @@ proof fn event_starts_with_number(line: [u8]) {
 }
 
 spec fn Event.starts(self, press: Press) -> Bool {
-  @action is :key_down(key, _)
+  @action is :key_down(key, _, _)
     and press.pitch == key
     and press.line == @line
     and press.down == @time
@@ -35,7 +35,7 @@ spec fn Event.starts(self, press: Press) -> Bool {
 spec fn are_presses_of(presses: [Press], events: [Event], count: Int) -> Bool {
   0 <= count <= events.size
     and (every i in 0..count {
-      if events[i].action is :key_down(_, _) {
+      if events[i].action is :key_down(_, _, _) {
         any press in presses { press.line == events[i].line }
       }
     })
@@ -50,7 +50,7 @@ spec fn are_presses_of(presses: [Press], events: [Event], count: Int) -> Bool {
 spec fn moves_again(press: Press, events: [Event]) -> Bool {
   any event in events {
     event.line > press.line
-      and event.action is :key_down(key, _) | :key_up(key)
+      and event.action is :key_down(key, _, _) | :key_up(key)
       and key == press.pitch
   }
 }
