@@ -22,6 +22,7 @@ None.
 - A key that's still down ends with the recording's last event, not counting `hands` events. If its hand starts no later note in the score, it's then lengthened to the end of that measure, unless it ends on a bar line. The report lists it, and gives it no release shift.
 - A second `pedal down` while the pedal is down is ignored. The pedal never lengthens a note.
 - Presses with no stated hand are guessed, with the stated ones taken as given. A slip is dropped even if its hand is stated.
+- A guessed key may join a stated one on the far side of the other hand. Once no stated key is down, a chord's lower keys go to the left hand again.
 - If the recording stops within 120 ms of the last note, a hand with a key still down may be guessed to be free for that note. So over a held G3, the last note of D4 C4 B3 goes to the left hand unless it's marked.
 - A hand's keys make a chord if each comes within 45 ms of the one before, and all are down together. A chord is placed by the average time of its keys, even if it's rolled.
 - A chord may be rolled through both hands in the same way. If that takes over 45 ms, and all of its keys are then held for over 120 ms, both hands go by the whole chord's time. In a roll, a key that's still down at the end counts as held.

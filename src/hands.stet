@@ -32,15 +32,17 @@ const max_pause_ms = 150
 
 // One hand, just after a chord. `center` is the middle of what it last struck, and `keys` is what
 // it has down. `free_at` is when the last key that it has struck so far comes up.
-type Posture { center: Int? = none, keys: List<Press> = [], free_at: Ms? = none }
+// `home` is its last center apart from those at which it was stated to reach over the other hand.
+type Posture { center: Int? = none, home: Int? = none, keys: List<Press> = [], free_at: Ms? = none }
 
-// The keys that have to be guessed go to the right hand from `pitch` up.
-type Split { pitch: Int }
+// The keys that have to be guessed go to the right hand from `pitch` up, or to the left if the
+// hands are crossed.
+type Split { pitch: Int, is_crossed: Bool = false }
 
 fn Split.hand_for(self, press: Press) -> Hand {
   claim if press.stated_hand is some(hand) { result == hand }
 
-  press.stated_hand else if press.pitch >= @pitch { :right } else { :left }
+  press.stated_hand else if (press.pitch >= @pitch) != @is_crossed { :right } else { :left }
 }
 
 // `previous` is a place in the beam for the chord before.
@@ -80,11 +82,11 @@ pub fn assign(presses: [Press], reach: Reach) -> List<Hand> {
   hands
 }
 
-fn sharings(chord: Chord) -> List<Sharing> {
+fn sharings(chord: Chord, is_crossed: Bool) -> List<Sharing> {
   rising = chord.presses.sorted_by(press => press.pitch)
   guessed = rising.filter(press => press.stated_hand is none).map(press => Int(press.pitch))
   (guessed + [Int.max_value()]).map(lowest => {
-    split = Split { pitch: lowest }
+    split = Split { pitch: lowest, is_crossed }
     Sharing {
       split,
       left: rising.filter(press => split.hand_for(press) == :left),
@@ -95,17 +97,18 @@ fn sharings(chord: Chord) -> List<Sharing> {
 
 // Tries each split of the chord after each candidate, and keeps the easiest, in order of effort.
 fn advance(beam: [Candidate], chord: Chord, reach: Reach) -> List<Candidate> {
-  ways = sharings(chord)
+  var ways = sharings(chord, is_crossed: false)
+  if has_stated_key_down(beam[0], chord) { ways += sharings(chord, is_crossed: true) }
   var candidates = List<Candidate>()
   candidates.reserve(beam.size * ways.size)
   for previous, before in beam {
     for way in ways {
-      left = before.left.after(chord, way.left)
-      right = before.right.after(chord, way.right)
+      left = before.left.after(chord, way.left, before.right)
+      right = before.right.after(chord, way.right, before.left)
       effort = before.effort
         + strike_effort(:left, before.left, way.left, left, reach)
         + strike_effort(:right, before.right, way.right, right, reach)
-        + if are_crossed(left, right) { effort_to_cross } else { 0 }
+        + crossing_effort(left, right)
       choice = Choice { previous, split: way.split }
       candidates.push(Candidate { effort, left, right, choice })
     }
@@ -125,16 +128,39 @@ fn advance(beam: [Candidate], chord: Chord, reach: Reach) -> List<Candidate> {
   kept
 }
 
+// Any candidate will do, since they differ only in the keys that were guessed.
+fn has_stated_key_down(before: Candidate, chord: Chord) -> Bool {
+  chord.presses.any(press => press.stated_hand is not none)
+    or (before.left.keys + before.right.keys).any(
+      press => press.stated_hand is not none and chords.is_held_past(press, chord.time())
+    )
+}
+
 // `struck` is this hand's share of the chord, from low to high.
-fn Posture.after(self, chord: Chord, struck: [Press]) -> Posture {
+fn Posture.after(self, chord: Chord, struck: [Press], other: Posture) -> Posture {
   time = chord.time()
   keys = @keys.filter(press => chords.is_held_past(press, time)) + struck
+  center = if struck.is_empty() { @center } else { (lowest(struck) + highest(struck)) / 2 }
+  keeps_home = struck.is_empty() or struck.any(press => reaches_over(press, other))
   Posture {
-    center: if struck.is_empty() { @center } else { (lowest(struck) + highest(struck)) / 2 },
+    center,
+    home: if keeps_home { @home } else { center },
     keys,
     free_at: keys.max_by(press => press.up)?.up else @free_at,
   }
 }
+
+// Whether a key's stated hand has to pass over the other hand to get to it. We know that it did,
+// so that's no effort. Otherwise the keys around it would change hands just to make it easier.
+fn reaches_over(press: Press, other: Posture) -> Bool {
+  match (press.stated_hand, other.center) {
+    (some(:left), some(center)) => press.pitch > center
+    (some(:right), some(center)) => press.pitch < center
+    else => false
+  }
+}
+
+fn Posture.is_reaching_over(self) -> Bool { @center != @home }
 
 fn strike_effort(
   hand: Hand,
@@ -146,8 +172,10 @@ fn strike_effort(
   if struck.is_empty() { return 0 }
 
   var effort = range_effort(hand, struck) + stretch_effort(after.keys, reach)
-  if before.center is some(from) and after.center is some(to) {
-    effort += max((to - from).abs() - free_leap, 0) * effort_per_leapt_semitone
+  if before.center is some(from) and after.center is some(to) and not after.is_reaching_over() {
+    // A hand that has reached over may stay there, or go back.
+    leap = min((to - from).abs(), (to - (before.home else from)).abs())
+    effort += max(leap - free_leap, 0) * effort_per_leapt_semitone
   }
 
   // These keep a line in the hand that has it, and give a second line to the other hand.
@@ -180,6 +208,11 @@ fn stretch_effort(keys: [Press], reach: Reach) -> Int {
   max(span - free_span, 0) * effort_per_stretched_semitone
     + max(keys.size - fingers, 0) * effort_per_missing_finger
     + if span > reach { effort_beyond_reach } else { 0 }
+}
+
+fn crossing_effort(left: Posture, right: Posture) -> Int {
+  is_stated = left.is_reaching_over() or right.is_reaching_over()
+  if are_crossed(left, right) and not is_stated { effort_to_cross } else { 0 }
 }
 
 fn are_crossed(left: Posture, right: Posture) -> Bool {

@@ -83,3 +83,16 @@ test "the other keys are guessed around the stated ones" {
   expect hands_for("C4/right+C5") == "RR"
   expect hands_for("C4 D4 C4") == "R R R" and hands_for("C4 D4/left C4") == "L L L"
 }
+
+test "a hand that's stated to cross over doesn't take the other's line, or lose its own" {
+  expect hands_for("E5 D5 C6/left*4+E5 D5 C5 D5") == "R R LR R R R"
+  expect hands_for("C3 C4+E4+G4 C6/left C4+E4+G4 C3 C4+E4+G4") == "L RRR L RRR L RRR"
+  expect hands_for("C3+E4 G4 E4+G5/left G4 C3+E4 G4") == "LR R RL R LR R"
+  expect hands_for("C5+G3 E3 C3/right*2+G3 E3 C5+G3 E3") == "RL L RL L RL L"
+}
+
+test "a chord may be split between crossed hands, but only while a stated key is down" {
+  expect hands_for("C4+E4+C6/left+E6") == "RRLL"
+  expect hands_for("C3/right*2+C6/left*2 E3+E6") == "RL RL"
+  expect hands_for("C3/right+C6/left E3+E6") == "RL LR"
+}
