@@ -1,5 +1,6 @@
 // Turns each key press into a note or drops it. The hands and the spans come from guesswork, but
 // that only labels the presses, so it can't lose one or change its pitch.
+import ./handovers { Handovers }
 import ./hands { Hand, Reach }
 import ./meter { Meter, Ms }
 import ./pitch { Pitch }
@@ -11,6 +12,8 @@ import ./endings
 // A note's pitch is its press's. If it stands for several presses, `press` is the first, and
 // `release` is when the key last came up, or none if it's still down when the recording ends.
 pub data Note { press: Press, release: Ms?, hand: Hand, span: Span }
+
+pub fn Note.key_and_start(self) -> (Pitch, Int) { (@press.pitch, @span.start) }
 
 pub type Reason = slip | repeated_too_fast
 
@@ -127,14 +130,34 @@ fn draft(recording: Recording, reach: Reach, slip_ms: Ms) -> List<Note> {
   }
 
   meant = recording.presses.filter(press => not is_slip(press, slip_ms))
-  assigned = hands.assign(meant, reach)
+
+  // Handing a press over changes the guesses, so they're made again. Each round has fewer presses.
+  var handed = Handovers()
+  loop {
+    placed = draft_hands(meant.filter(press => not handed.has(press)), handed, recording, reach)
+    following = handed.follow(meant.filter(press => handed.has(press)), placed)
+    drafts = placed + following
+    if not handed.add_strays(drafts) { return drafts }
+  }
+}
+
+fn draft_hands(
+  presses: [Press],
+  handed: Handovers,
+  recording: Recording,
+  reach: Reach,
+) -> List<Note> {
+  proved require are_in_time_order(presses)
+
+  held = presses.map(press => handed.held_on(press))
+  assigned = hands.assign(held, reach)
 
   // A roll may pass through both hands, so it's undone before each is given its own rhythm.
-  unrolled = chords.unroll(meant)
+  unrolled = chords.unroll(held)
   var right = List<Strike>(), left = List<Strike>()
-  for index, press in meant {
+  for index, press in presses {
     invariant every each: Press {
-      strikes_of(right, each) + strikes_of(left, each) == occurrences(meant[..index], each)
+      strikes_of(right, each) + strikes_of(left, each) == occurrences(presses[..index], each)
     }
 
     invariant every each in right, i in index..unrolled.size {
@@ -232,7 +255,7 @@ fn merge_repeats(drafts: [Note]) -> Transcription {
       each.reason == :repeated_too_fast and any own in drafts { own.press == each.press }
     }
 
-    strike = (note.press.pitch, note.span.start)
+    strike = note.key_and_start()
     if places.get(strike) is some(place) {
       rival = written[place]
       (first, second) = if note.press.line < rival.press.line {

@@ -1,0 +1,55 @@
+import ./playing { recording_of }
+
+// Returns the hands and the spans, in the order in which the keys are given. A tick lasts 50 ms.
+fn written(text: Str) -> Text {
+  var played = recording_of(text)
+  played.metronome.tempo = 50
+  notes.transcribe(played, 12, 40).notes
+    .sorted_by(note => note.press.line)
+    .map(note => "{note.hand.name} {note.span.start}-{note.span.end}")
+    .join(", ")
+}
+
+test "a bounced key has the first stated hand, and the length of its longest press" {
+  expect written("C5/left:0-42 C5:45-2390") == "left 0-48"
+  expect written("C5:0-42 C5/left:45-2390") == "left 0-48"
+  expect written("C5/left:0-42 C5/right:45-2390") == "left 0-48"
+  expect written("C3/right:0-42 C3/left:45-2390") == "right 0-48"
+  expect written("C5:1155-1197 C5/left:1200-1242 C5/right:1245-3590") == "left 24-72"
+}
+
+test "a slip doesn't give a note its hand" {
+  expect written("C5/left:0-20 C5:45-2390") == "right 0-48"
+}
+
+test "a key that's handed over while it's still down fills its measure" {
+  expect written("C5/left:0-42 C5/right:45-45...") == "left 0-96"
+}
+
+test "a bounced key ends in its stated hand's rhythm, and not in the other's" {
+  triplets = "E5/right:1200-1590 F5/right:1600-1990 G5/right:2000-2390"
+  eighths = "G4/left:1200-1790 A4/left:1800-2390"
+  others = "right 24-32, right 32-40, right 40-48, left 24-36, left 36-48"
+  expect written("C5/left:0-42 C5/right:45-1600 {triplets} {eighths}") == "left 0-36, {others}"
+  expect written("C5/right:0-42 C5/left:45-1750 {triplets} {eighths}") == "right 0-32, {others}"
+}
+
+test "a press that's handed over leaves no triplet in the hand that lost it" {
+  expect written("A4/left:0-350 B4/left:355-397 B4/right:400-790 C5/left:800-1190 G5/right:0-750")
+    == "left 0-8, left 8-16, left 16-24, right 0-12"
+}
+
+test "the other keys are guessed as if the stated hand had held the bounced one" {
+  expect written("C6/left:0-42 C6/right:45-2390 C4:1200-2390") == "left 0-48, right 24-48"
+}
+
+type ReleaseMs = Int where 90 <= it <= 5000
+
+test "a key that bounces into the other hand is written like one that's struck cleanly" (
+  up: ReleaseMs,
+  is_left: Bool,
+) {
+  (own, other) = if is_left { ("left", "right") } else { ("right", "left") }
+  rest = "E5/right:1200-1590 F5:1600-1990 G5:2000-2390 G4/left:1200-1490 A4:1500-2390"
+  expect written("C5/{own}:0-42 C5/{other}:45-{up} {rest}") == written("C5/{own}:0-{up} {rest}")
+}
