@@ -66,6 +66,6 @@ pub fn Handovers.follow(self, presses: [Press], placed: [Note]) -> List<Note> {
   presses.map(press => {
     line = @leaders.get(press.line) else panic("the press was handed over")
     leader = by_line.get(line) else panic("a leader is only handed over with its followers")
-    Note { ..leader, press, release: press.release() }
+    Note { ..leader, press, release: press.release(), is_stated: press.stated_hand is not none }
   })
 }

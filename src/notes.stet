@@ -11,7 +11,8 @@ import ./endings
 
 // A note's pitch is its press's. If it stands for several presses, `press` is the first, and
 // `release` is when the key last came up, or none if it's still down when the recording ends.
-pub data Note { press: Press, release: Ms?, hand: Hand, span: Span }
+// `is_stated` is whether any of them has a stated hand.
+pub data Note { press: Press, release: Ms?, hand: Hand, is_stated: Bool = false, span: Span }
 
 pub fn Note.key_and_start(self) -> (Pitch, Int) { (@press.pitch, @span.start) }
 
@@ -198,6 +199,7 @@ fn draft_hand(hand: Hand, strikes: [Strike], recording: Recording) -> List<Note>
       press: strike.press,
       release: strike.press.release(),
       hand,
+      is_stated: strike.press.stated_hand is not none,
       span: spans[index],
     })
   }
@@ -269,6 +271,7 @@ fn merge_repeats(drafts: [Note]) -> Transcription {
         ..longest,
         press: first,
         release: later_release(note.release, rival.release),
+        is_stated: note.is_stated or rival.is_stated,
       }
 
       dropped.push(Dropped { press: second, reason: :repeated_too_fast })

@@ -116,7 +116,13 @@ pub fn Report.summary(self) -> Text {
   fates = "{@transcription.notes.size} written, {@transcription.dropped.size} dropped"
   wide = @piece.right.stretches.size + @piece.left.stretches.size
   warning = if wide == 0 { "" } else { " {wide.with_noun("chord is", "chords are")} too wide." }
-  "{measures} from {presses}: {fates}.{warning}"
+  "{measures} from {presses}: {fates}.{warning}{@hand_counts()}"
+}
+
+fn Report.hand_counts(self) -> Text {
+  stated = @transcription.notes.count(note => note.is_stated)
+  if stated == 0 { return "" }
+  " Hands: {stated} stated, {@transcription.notes.size - stated} guessed."
 }
 
 fn Report.stretches(self) -> List<Text> {

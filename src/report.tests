@@ -104,3 +104,15 @@ test "a key that bounces has the same shifts as one that's struck cleanly" (
 
   expect shifts[0] == shifts[1]
 }
+
+test "the summary counts the written notes whose hands were stated, if there are any" {
+  cases = [
+    ("C2/left:0-600 C4/left:0-600 C6:0-600", "1 chord is too wide. Hands: 2 stated, 1 guessed."),
+    ("C5:580-622 C5/right:625-1200", "1 written, 1 dropped. Hands: 1 stated, 0 guessed."),
+    ("C5/right:580-622 C5:625-1200", "1 written, 1 dropped. Hands: 1 stated, 0 guessed."),
+    ("C5/left:0-20 C5:25-600", "1 written, 1 dropped."),
+  ]
+  for (text, ending) in cases {
+    expect report_on(recording_of(text)).lines()[1].ends_with(ending)
+  }
+}
