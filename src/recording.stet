@@ -4,12 +4,13 @@ part proofs/recording
 import ./hands { Hand }
 import ./meter { Click, Meter, Metronome, Ms, Tempo }
 import ./pitch { Key, Pitch }
+import ./plan { Plan }
 
 // How hard a key was struck, as MIDI measures it.
 pub type Velocity = Int where 1 <= it <= 127
 
 // `line` is where the key went down in the recording, which tells each press from all the others.
-// If the key is still down when the recording ends, `up` is the time of the last event.
+// If the key is still down when the recording ends, `up` is when a key or the pedal last moved.
 // `stated_hand` is none if the teacher left the hand to be guessed.
 pub data Press {
   line: Int,
@@ -46,13 +47,15 @@ pub data Recording {
 
 pub table Problem  | message: Str {
   bad_line         | "expected a setting such as `tempo: 90`, or an event such as `500 down C4`"
-  unknown_setting  | "the settings are title, tempo, meter, key, click and downbeat"
+  unknown_setting  | "the settings are title, tempo, meter, key, click, downbeat and hands"
   repeated_setting | "this setting was already given"
+  repeated_hands   | "`hands:` was already given: to change it, use an event such as `4000 hands left`"
   bad_title        | "a title can't be empty or hold control characters"
   bad_tempo        | "a tempo is a whole number of clicks per minute, from 1 to 600"
   bad_meter        | "a meter is 1 to 32 beats over 2, 4 or 8, such as 3/4"
   bad_key          | "a key is written like G, Bb or F#m, and has at most 7 sharps or flats"
   bad_click        | "a click is eighth, quarter, dotted-quarter, half or dotted-half"
+  bad_plan         | "a plan for the hands is right, left, both or split PITCH, such as `split C4`"
   bad_time         | "a time is a whole number of milliseconds, from 0 to 86400000"
   bad_pitch        | "a pitch is a name from A0 to C8, or a MIDI number from 21 to 108"
   bad_velocity     | "a velocity is a whole number from 1 to 127"
@@ -65,7 +68,13 @@ pub table Problem  | message: Str {
 
 pub data InvalidRecording { line: Int?, problem: Problem }
 
-type Action = key_down(Pitch, Velocity?, Hand?) | key_up(Pitch) | pedal_down | pedal_up
+type Action =
+  | key_down(Pitch, Velocity?, Hand?)
+  | key_up(Pitch)
+  | pedal_down
+  | pedal_up
+  | hands(Plan)
+
 type Event { line: Int, time: Ms, action: Action }
 
 type Settings {
@@ -75,6 +84,7 @@ type Settings {
   key: Key? = none,
   click: Click? = none,
   downbeat: Ms? = none,
+  hands: Plan? = none,
 }
 
 spec fn words_of(line: [u8]) -> List<List<u8>> { line.trim().word_list() }
@@ -190,7 +200,7 @@ pub fn parse(text: Str) -> Recording {
     repairs: [],
   }
 
-  recording.pair_up(events)
+  recording.pair_up(events, settings.hands else :both)
   recording
 }
 
@@ -202,6 +212,8 @@ fn Settings.set(edit self, name: Str, value: Str) {
     "key" => set_once(edit @key, pitch.parse_key(value), :bad_key)
     "click" => set_once(edit @click, parse_click(value), :bad_click)
     "downbeat" => set_once(edit @downbeat, parse_time(value), :bad_time)
+    "hands" if @hands is not none => fail Problem.repeated_hands
+    "hands" => set_once(edit @hands, plan.parse_plan(value), :bad_plan)
     else => fail Problem.unknown_setting
   }
 }
@@ -254,14 +266,15 @@ fn parse_event(line: Int, text: Str) -> Event {
     [_, "up", _, ..] if final_hand(words) is not none => fail Problem.hand_on_release
     [_, "pedal", "down"] => :pedal_down
     [_, "pedal", "up"] => :pedal_up
+    [_, "hands", ..] => :hands(plan.from_words(words[2..]) else fail Problem.bad_plan)
     else => fail Problem.bad_line
   }
 
   Event { line, time: parse_time(words[0]) else fail Problem.bad_time, action }
 }
 
-// Gives each press of a key or the pedal its release.
-fn Recording.pair_up(edit self, events: [Event]) {
+// Gives each press of a key or the pedal its release, and each key its stated hand.
+fn Recording.pair_up(edit self, events: [Event], first_plan: Plan) {
   proved require @presses.is_empty() and @pedalings.is_empty()
   proved require are_in_order(events) and every event in events { event.line >= 1 }
   claim are_presses_of(@presses, events, events.size)
@@ -271,6 +284,7 @@ fn Recording.pair_up(edit self, events: [Event]) {
   // For each key that's down, its places in `presses`. There are two only for an instant, when a
   // repeated key's press is listed before the release that came in the same millisecond.
   var held = Map<Pitch, List<Int>>()
+  var current_plan = first_plan
   for index, event in events {
     invariant are_presses_of(@presses, events, index) and cover_pedal(@pedalings, events, index)
     invariant if @pedalings.last() is some(open) and open.up is none {
@@ -284,7 +298,7 @@ fn Recording.pair_up(edit self, events: [Event]) {
 
     Event { line, time, action } = event
     match action {
-      :key_down(key, velocity, stated_hand) => {
+      :key_down(key, velocity, mark) => {
         edit places = held.get_or_insert(key, [])
         if not is_released_at_once(events[index..], key) {
           for place in places {
@@ -296,6 +310,7 @@ fn Recording.pair_up(edit self, events: [Event]) {
         }
 
         places.push(@presses.size)
+        stated_hand = mark else current_plan.hand_for(key)
         @presses.push(Press { line, pitch: key, down: time, up: time, velocity, stated_hand })
       }
       :key_up(key) => {
@@ -314,10 +329,12 @@ fn Recording.pair_up(edit self, events: [Event]) {
       } else {
         @repairs.push(Repair { line, gap: :stray_pedal_up })
       }
+      :hands(next_plan) => current_plan = next_plan
     }
   }
 
-  last = events.last() else return
+  // A change of plan isn't playing, so it doesn't keep a key down.
+  last = events.last_where(event => event.action is not :hands(_)) else return
   for key, places in held {
     invariant every i, press in @presses {
       press.is_still_down

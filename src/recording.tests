@@ -76,6 +76,29 @@ test "a down line may end with a hand, after any velocity, for that press alone"
   expect presses.map(press => press.velocity) == [72, none, 60]
 }
 
+// The lines have commas between them.
+fn stated(lines: Str) -> List<Hand?> {
+  parse(settings + lines.replace(", ", "\n")).presses.map(press => press.stated_hand)
+}
+
+test "the hands setting holds from the start, wherever it's written" {
+  expect stated("0 down B3, 0 down C4, hands: split C4") == [:left, :right]
+  expect stated("0 down C4, 5 hands right, 5 down D4, hands: left") == [:left, :right]
+}
+
+test "a hands event is for the down lines after it, and a line's own hand outranks it" {
+  expect stated("0 down C4, 0 hands left, 0 down D4, 0 down E4 right, 0 down F4")
+    == [none, :left, :right, :left]
+  expect stated("hands: left, 0 down C4, 5 hands both, 9 down D4") == [:left, none]
+}
+
+test "a hands event isn't playing" {
+  expect times(parse(settings + "0 down C4\n500 pedal down\n900 hands left")) == [(60, 0, 500)]
+  expect times(parse(settings + "0 down C4\n5 down C4\n5 hands left\n5 up C4\n9 up C4"))
+    == [(60, 0, 5), (60, 5, 9)]
+  expect parse(settings + "900 hands left") == parse(settings)
+}
+
 fn refusal(text: Str) -> InvalidRecording? {
   _ = parse(text) catch invalid { return invalid }
   none
@@ -107,6 +130,12 @@ test "a mistake is refused with its line" {
     ("5 up C4 left", :hand_on_release),
     ("5 up C4 64 right", :hand_on_release),
     ("5 up C4 64", :bad_line),
+    ("hands:", :bad_plan),
+    ("hands: split H4", :bad_plan),
+    ("5 hands", :bad_plan),
+    ("5 hands left right", :bad_plan),
+    ("-5 hands left", :bad_time),
+    ("hands left", :bad_line),
   ]
   for (text, problem) in cases {
     expect refusal(settings + text) == InvalidRecording { line: 3, problem }
@@ -115,6 +144,10 @@ test "a mistake is refused with its line" {
   expect refusal("tempo: 0") == InvalidRecording { line: 1, problem: :bad_tempo }
   expect refusal("meter: 4/5") == InvalidRecording { line: 1, problem: :bad_meter }
   expect refusal("9 down C4\n8 up C4") == InvalidRecording { line: 2, problem: :out_of_order }
+  expect refusal(each("9 down C4\n8 hands left", "9 hands left\n8 down C4"))
+    == InvalidRecording { line: 2, problem: :out_of_order }
+  expect refusal("hands: both\nhands: both")
+    == InvalidRecording { line: 2, problem: :repeated_hands }
   expect refusal("") == InvalidRecording { line: none, problem: :no_tempo }
   expect refusal("tempo: 90") == InvalidRecording { line: none, problem: :no_meter }
 }

@@ -8,6 +8,7 @@ spec fn Event.agrees_with(self, text: [u8]) -> Bool {
     :key_up(key) => is_event(text, "up") and moves_key(text, key)
     :pedal_down => moves_pedal(text, "down")
     :pedal_up => moves_pedal(text, "up")
+    :hands(_) => is_event(text, "hands")
   }
 }
 

@@ -1,0 +1,37 @@
+// What the teacher states about the hands for a run, a recording or a passage.
+import ./hands { Hand }
+import ./pitch { Pitch }
+
+// A split's own key is the right hand's. With `both`, nothing is stated.
+pub type Plan = both | only(Hand) | split(Pitch)
+
+pub fn Plan.hand_for(self, key: Pitch) -> Hand? {
+  match self {
+    :both => none
+    :only(hand) => hand
+    :split(lowest) => if key >= lowest { Hand.right } else { Hand.left }
+  }
+}
+
+pub fn from_words(words: [Str]) -> Plan? {
+  match words {
+    ["both"] => Plan.both
+    [hand] => Plan.only(try Hand.from_name(hand))
+    ["split", name] => Plan.split(try pitch.parse_pitch(name))
+    else => none
+  }
+}
+
+pub fn parse_plan(text: Str) -> Plan? { from_words(text.words().list()) }
+
+test "a plan is a hand, both hands, or a split at a name or a number" {
+  expect parse_plan("left") == :only(:left) and parse_plan("right") == :only(:right)
+  expect parse_plan("both") == :both
+  expect parse_plan(each("split C#4", "split  Db4", "split\t61")) == :split(61)
+  expect parse_plan(each("", "Left", "left right", "both C4", "C4")) is none
+  expect parse_plan(each("split", "split H4", "split 20", "split 109", "split C4 C5")) is none
+}
+
+test "a split gives its own key to the right hand" {
+  expect Plan.split(60).hand_for(60) == :right and Plan.split(60).hand_for(59) == :left
+}
