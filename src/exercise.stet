@@ -5,11 +5,12 @@ import ./abc { Heading }
 import ./hands { Reach }
 import ./meter { Ms }
 import ./notes { Dropped, Note, Transcription }
+import ./plan { Plan }
 import ./recording { Recording }
 import ./report { Report }
 import ./score { Score }
 
-pub data Limits { reach: Reach, slip_ms: Ms, shift_ms: Ms }
+pub data Limits { reach: Reach, slip_ms: Ms, shift_ms: Ms, plan: Plan = :both }
 
 // `summary` is the report in one line. The last two fields are what the texts were written from.
 pub data Exercise {
@@ -46,10 +47,10 @@ spec fn Exercise.keeps_every_press(self, lines: [Str]) -> Bool {
 // `name` is the title if the recording has none, and `number` is the tune's in the ABC.
 pub fn convert(text: Str, name: Str, number: Int, limits: Limits) -> Exercise {
   // Nothing is refused once it has been read.
-  claim succeeds == (recording.parse(text) succeeds)
+  claim succeeds == (recording.parse(text, limits.plan) succeeds)
 
   // These are rules 1 to 4 of NOTES.md, from the recording's text on.
-  claim if succeeds and recording.parse(text) returns given {
+  claim if succeeds and recording.parse(text, limits.plan) returns given {
     given.has_presses_of(recording.lines_of(text))
       and given.has_pedaling_of(recording.lines_of(text))
       and result.transcription.accounts_for(given.presses)
@@ -60,7 +61,7 @@ pub fn convert(text: Str, name: Str, number: Int, limits: Limits) -> Exercise {
   }
 
   // The notes are `transcribe`'s own, and the ABC is written from their score and the settings.
-  claim if succeeds and recording.parse(text) returns given {
+  claim if succeeds and recording.parse(text, limits.plan) returns given {
     result.transcription == notes.transcribe(given, limits.reach, limits.slip_ms)
       and result.abc == abc.write(result.piece, Heading {
         number,
@@ -72,7 +73,7 @@ pub fn convert(text: Str, name: Str, number: Int, limits: Limits) -> Exercise {
 
   // No key that the teacher pressed goes missing without her being told.
   claim if succeeds { result.keeps_every_press(recording.lines_of(text)) } by {
-    no_press_is_lost(result, recording.parse(text), recording.lines_of(text))
+    no_press_is_lost(result, recording.parse(text, limits.plan), recording.lines_of(text))
   }
 
   // A key that's still down when the recording stops is never dropped as a slip.
@@ -82,8 +83,8 @@ pub fn convert(text: Str, name: Str, number: Int, limits: Limits) -> Exercise {
     }
   }
 
-  Limits { reach, slip_ms, shift_ms } = limits
-  played = recording.parse(text)
+  Limits { reach, slip_ms, shift_ms, .. } = limits
+  played = recording.parse(text, limits.plan)
   title = played.title else name
   transcription = notes.transcribe(played, reach, slip_ms)
   piece = score.lay_out(transcription.notes, played.meter, reach)

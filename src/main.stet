@@ -9,18 +9,30 @@ import unix { Stderr }
 import ./exercise { Exercise, Limits }
 import ./hands { Reach }
 import ./meter { Ms }
+import ./plan { Plan }
 import ./recording { InvalidRecording }
 
 type Recordings = List<cli.File> where it.size > 0
 type ShiftMs = Int where 1 <= it <= 86_400_000
 
 // Writes recorded piano exercises as ABC scores, and reports the detail that was removed.
+//
+// A PLAN says which hand plays. `right` or `left` plays every key, `split PITCH` gives that key and
+// all above it to the right hand and the rest to the left, and with `both` the hands are guessed.
+// Each of these outranks those before it:
+// 1. --hands PLAN         for all the recordings
+// 2. hands: PLAN          a setting, for one recording from its start
+// 3. 4000 hands PLAN      an event, for the `down` lines after it
+// 4. 500 down C6 72 left  `left` or `right` at the end of a `down` line, for that press alone
+//
+// Options:
 data Options {
   recordings: Recordings,
   reach: Reach,         // the widest chord for one hand, where an octave is 12
   out: cli.File?,       // save NAME.abc and NAME.report.txt in this folder, and don't print them
   slip: Ms = 40,        // a touch shorter than this is dropped as a slip
   shift: ShiftMs = 60,  // report a note that moves by this much or more
+  hands: Plan = :both,  // right, left, both, or a split such as "split C4"
 }
 
 Options is cli.Cli {
@@ -28,7 +40,8 @@ Options is cli.Cli {
   reach as "--reach SEMITONES",
   out as "-o --out FOLDER",
   slip as "--slip MS",
-  shift as "--shift MS"
+  shift as "--shift MS",
+  hands as "--hands PLAN"
 }
 
 const exit_bad_recording: u8 = 1
@@ -42,7 +55,10 @@ fn main() -> u8 {
   // Each recording is converted with the limits that the teacher gave.
   claim before convert_file(_, _, given) {
     any cli.read<Options>(_, _, _, _, _) returned asked {
-      given.reach == asked.reach and given.slip_ms == asked.slip and given.shift_ms == asked.shift
+      given.reach == asked.reach
+        and given.slip_ms == asked.slip
+        and given.shift_ms == asked.shift
+        and given.plan == asked.hands
     }
   }
 
@@ -76,7 +92,13 @@ fn main() -> u8 {
     }
   }
 
-  limits = Limits { reach: options.reach, slip_ms: options.slip, shift_ms: options.shift }
+  limits = Limits {
+    reach: options.reach,
+    slip_ms: options.slip,
+    shift_ms: options.shift,
+    plan: options.hands,
+  }
+
   var exit_code: u8 = 0
   for index, file in options.recordings {
     number = if options.out is none { index + 1 } else { 1 }

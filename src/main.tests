@@ -239,6 +239,65 @@ test "a key that's held through the next quick note keeps its length" with scena
   })
 }
 
+// The ABC of an exercise in 4/4 at a tempo of 60. Each staff is a clef and one voice's music.
+fn tune(number: Int, title: Str, right: (Str, Str), left: (Str, Str)) -> Text {
+  "X:{number}\nT:{title}\nM:4/4\nL:1/8\nQ:1/4=60\n%%score \{(RH1) | (LH1)}\n"
+    + "V:RH1 clef={right.0}\nV:LH1 clef={left.0}\nK:C\n[V:RH1] {right.1} |]\n[V:LH1] {left.1} |]\n\n"
+}
+
+// Saves such an exercise. The lines have commas between them.
+fn record(path: Str, lines: Str) {
+  write_file(path, "tempo: 60\nmeter: 4/4\n{lines.replace(", ", "\n")}\n")
+}
+
+fn quarters(keys: Str) -> Text {
+  var lines = List<Text>()
+  for index, key in keys.words().list() {
+    lines.push("{1000 * index} down {key}, {1000 * index + 980} up {key}")
+  }
+
+  lines.join(", ")
+}
+
+test "--hands is for each recording that has no setting of its own" with scenarios {
+  with_tool(() => {
+    record("a.txt", quarters("E4 F4 G4 A4"))
+    record("b.txt", "{quarters("C3 D3 E3 F3")}, hands: right")
+    record("c.txt", "hands: both, {quarters("E4 F4 G4 A4")}")
+    ran = run_command("--reach 12 --hands 'split 67' a.txt b.txt c.txt")
+    summary = "1 measure from 4 key presses: 4 written, 0 dropped."
+    stated = "{summary} Hands: 4 stated, 0 guessed."
+    expect ran == CommandResult {
+      stdout: tune(1, "a", ("treble", "z4 G2 A2"), ("treble", "E2 F2 z4"))
+        + tune(2, "b", ("bass", "C,2 D,2 E,2 F,2"), ("bass", "z8"))
+        + tune(3, "c", ("treble", "E2 F2 G2 A2"), ("bass", "z8")),
+      stderr: "a\n{stated}\n\nb\n{stated}\n\nc\n{summary}\n\n",
+    }
+
+    expect run_command("--reach 12 --hands left --out scores a.txt c.txt")
+      == CommandResult { stdout: "a: {stated}\nc: {summary}\n" }
+  })
+}
+
+test "a wrong --hands converts nothing, and says what's allowed" with scenarios {
+  with_tool(() => {
+    ran = run_command(
+      "--reach 12 --hands {each("up", "''", "split", "'split H4'")} --out scores week1/third.txt"
+    )
+    expect ran.exit_code == 2 and ran.stdout == "" and read_file("scores/third.abc") is none
+    expect ran.stderr.contains(`--hands has to be right, left, both or "split PITCH"`)
+  })
+}
+
+test "--help shows each way to state the hands" with scenarios {
+  with_tool(() => {
+    help = run_command("--help").stdout
+    for form in ["--hands PLAN", "hands: PLAN", "4000 hands PLAN", "C6 72 left", "split PITCH"] {
+      expect help.contains(form)
+    }
+  })
+}
+
 test "a bad recording is named, and the others are still converted" with scenarios {
   with_tool(() => {
     expect run_command("--reach 12 bad.txt missing.txt empty.txt week1/third.txt")

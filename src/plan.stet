@@ -24,6 +24,22 @@ pub fn from_words(words: [Str]) -> Plan? {
 
 pub fn parse_plan(text: Str) -> Plan? { from_words(text.words().list()) }
 
+pub Plan is Shown {
+  fn text(self) -> Text {
+    match self {
+      :both => "both"
+      :only(hand) => hand.name
+      :split(lowest) => "split {lowest}"
+    }
+  }
+}
+
+pub Plan is FromText {
+  misfit = `has to be right, left, both or "split PITCH", such as "split C4"`
+
+  fn read(text: Str) -> Plan? { parse_plan(text) }
+}
+
 test "a plan is a hand, both hands, or a split at a name or a number" {
   expect parse_plan("left") == :only(:left) and parse_plan("right") == :only(:right)
   expect parse_plan("both") == :both

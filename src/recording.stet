@@ -144,7 +144,8 @@ pub spec fn are_in_time_order(presses: [Press]) -> Bool {
 
 pub fn lines_of(text: Str) -> List<Str> { text.trim_prefix("\u{feff}").lines() }
 
-pub fn parse(text: Str) -> Recording {
+// `run_plan` is for a recording that has no `hands` setting.
+pub fn parse(text: Str, run_plan: Plan = :both) -> Recording {
   claim if succeeds { result.has_presses_of(lines_of(text)) }
   claim if succeeds { result.has_pedaling_of(lines_of(text)) }
   claim if succeeds { are_in_time_order(result.presses) }
@@ -200,7 +201,7 @@ pub fn parse(text: Str) -> Recording {
     repairs: [],
   }
 
-  recording.pair_up(events, settings.hands else :both)
+  recording.pair_up(events, settings.hands else run_plan)
   recording
 }
 
