@@ -250,6 +250,100 @@ fn record(path: Str, lines: Str) {
   write_file(path, "tempo: 60\nmeter: 4/4\n{lines.replace(", ", "\n")}\n")
 }
 
+// Runs the command on these lines, and expects these staves and this summary.
+fn check_hands(lines: Str, right: (Str, Str), left: (Str, Str), summary: Str) {
+  record("x.txt", lines)
+  ran = run_command("--reach 12 x.txt")
+  expect ran.exit_code == 0 and ran.stdout == tune(1, "x", right, left)
+  expect ran.stderr.lines()[1].ends_with(summary)
+}
+
+test "a scale that's stated for the left hand stays there" with scenarios {
+  with_tool(() => {
+    check_hands(
+      "hands: left, 0 down G3, 480 up G3, 500 down A3, 980 up A3, 1000 down B3, 1480 up B3, "
+        + "1500 down C4, 1980 up C4, 2000 down D4, 2480 up D4, 2500 down E4, 2980 up E4, "
+        + "3000 down F4, 3480 up F4, 3500 down G4, 3980 up G4",
+      ("treble", "z8"),
+      ("bass", "G,A, B,C DE FG"),
+      "8 written, 0 dropped. Hands: 8 stated, 0 guessed.",
+    )
+  })
+}
+
+test "each side of a split has its own rhythm" with scenarios {
+  with_tool(() => {
+    check_hands(
+      "hands: split C4, 0 down C4, 980 up C4, 1000 down D4, 1980 up D4, 2000 down B3, "
+        + "2980 up B3, 3000 down A3, 3980 up A3, 4000 down C4, 4000 down B3, 4320 up C4, "
+        + "4333 down D4, 4480 up B3, 4500 down A3, 4653 up D4, 4667 down E4, 4980 up A3, "
+        + "4987 up E4, 5000 down C4, 5000 down G3, 5980 up C4, 5980 up G3",
+      ("treble", "C2 D2 z4 | (3CDE C2 z4"),
+      ("bass", "z4 B,2 A,2 | B,A, G,2 z4"),
+      "Hands: 11 stated, 0 guessed.",
+    )
+  })
+}
+
+test "a change of plan leaves the keys that are down as they are" with scenarios {
+  with_tool(() => {
+    check_hands(
+      "hands: right, 0 down B3, 1000 hands left, 1000 down E4, 1980 up B3, 1980 up E4, "
+        + "2000 down F4, 2000 hands right, 2000 down A3, 3980 up F4, 3980 up A3, "
+        + "4000 hands both, 4000 down C3, 4000 down G5, 13000 hands left",
+      ("treble", "B,4 A,4 | g8"),
+      ("bass", "z2 E2 F4 | C,8"),
+      "2 measures from 6 key presses: 6 written, 0 dropped. Hands: 4 stated, 2 guessed.",
+    )
+  })
+}
+
+test "a key that's struck with a crossed hand goes to the other" with scenarios {
+  with_tool(() => {
+    check_hands(
+      "0 down C4, 0 down C6 72 left, 2000 up C4, 2000 up C6",
+      ("treble", "C4 z4"),
+      ("treble", "c'4 z4"),
+      "Hands: 1 stated, 1 guessed.",
+    )
+  })
+}
+
+test "a stated chord that's too wide is flagged, and a stated slip is dropped" with scenarios {
+  with_tool(() => {
+    check_hands(
+      "hands: left, 0 down C3, 0 down E4, 0 down G4 right, 10 down A4 right, 30 up A4, "
+        + "4000 up C3, 4000 up E4, 4000 up G4",
+      ("treble", "G8"),
+      ("bass", `"^reach"[C,E]8`),
+      "3 written, 1 dropped. 1 chord is too wide. Hands: 3 stated, 0 guessed.",
+    )
+  })
+}
+
+test "a bounced key is written in the first hand that's stated for it" with scenarios {
+  with_tool(() => {
+    check_hands(
+      "0 down C5 left, 45 up C5, 50 down C5, 1990 up C5, 2000 down E5, 2045 up E5, "
+        + "2050 down E5 left, 3990 up E5, 4000 down G5 left, 4045 up G5, 4050 down G5 right, "
+        + "7990 up G5",
+      ("treble", "z8 | z8"),
+      ("treble", "c4 e4 | g8"),
+      "3 written, 3 dropped. Hands: 3 stated, 0 guessed.",
+    )
+  })
+}
+
+test "a wrong plan refuses just its own recording" with scenarios {
+  with_tool(() => {
+    record("a.txt", "0 hands split H4, 0 down C4, 4000 up C4")
+    record("b.txt", "0 hands split C5, 0 down B4, 4000 up B4")
+    ran = run_command("--reach 12 a.txt b.txt")
+    expect ran.exit_code == 1 and ran.stdout == tune(2, "b", ("treble", "z8"), ("treble", "B8"))
+    expect ran.stderr.starts_with("notate: a.txt:3: a plan for the hands is right, left, both or")
+  })
+}
+
 fn quarters(keys: Str) -> Text {
   var lines = List<Text>()
   for index, key in keys.words().list() {
