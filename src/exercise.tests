@@ -1,6 +1,7 @@
 // Converts random playing, reads the ABC back, and checks the rules in NOTES.md on the final text.
 import random
 import ./abc_reader { Header, Sound }
+import ./hands { Hand }
 import ./meter { Meter, Tempo }
 import ./notes { Note }
 import ./pitch { Key }
@@ -20,7 +21,8 @@ table Click      | word: Str        | length: Int {
   dotted_half    | "dotted-half"    | 72
 }
 
-// A setting that's none is left out of the recording.
+// A setting that's none is left out of the recording. With a plan, which is the run's, some presses
+// are marked with a hand too. With none, nothing is said about hands.
 type Style {
   meter: Meter,
   tempo: Tempo,
@@ -30,6 +32,7 @@ type Style {
   reach: Reach,
   slip_ms: SlipMs,
   shift_ms: ShiftMs,
+  plan: Plan?,
 }
 
 fn Style.click_length(self) -> Int {
@@ -92,6 +95,12 @@ fn draw_moves(count: Count, seed: u64) -> List<Move> {
   moves.sorted_by(move => move.time)
 }
 
+fn draw_mark(edit rng: random.Rng) -> Hand? { Hand.all.get(rng.below(4)) }
+
+fn mark_text(mark: Hand?) -> Text {
+  if mark is some(hand) { " {hand.name}" } else { "" }
+}
+
 const first_event_line = 6
 
 fn improvise(style: Style, count: Count, seed: u64) -> Improvisation {
@@ -100,11 +109,13 @@ fn improvise(style: Style, count: Count, seed: u64) -> Improvisation {
   text.add(if style.click is some(click) { "click: {click.word}\n" } else { "\n" })
   text.add(if style.downbeat is some(downbeat) { "downbeat: {downbeat}\n" } else { "\n" })
   var presses = List<(Int, Int, Int)>(), pedalings = List<Pedaling>(), is_pedal_down = false
+  var rng = random.new(seed)
   for index, move in draw_moves(count, seed) {
     line = index + first_event_line
     direction = if move.is_down { "down" } else { "up" }
     if move.key is some(key) {
-      text.add("{move.time} {direction} {key}\n")
+      mark = if move.is_down and style.plan is not none { draw_mark(edit rng) } else { none }
+      text.add("{move.time} {direction} {key}{mark_text(mark)}\n")
       if move.is_down { presses.push((line, key, move.time)) }
     } else {
       text.add("{move.time} pedal {direction}\n")
@@ -121,14 +132,20 @@ fn improvise(style: Style, count: Count, seed: u64) -> Improvisation {
 }
 
 fn limits_for(style: Style) -> Limits {
-  Limits { reach: style.reach, slip_ms: style.slip_ms, shift_ms: style.shift_ms }
+  Limits {
+    reach: style.reach,
+    slip_ms: style.slip_ms,
+    shift_ms: style.shift_ms,
+    plan: style.plan else :both,
+  }
 }
 
 // The notes that a recording is turned into, and the ticks of their first and last barlines.
 type Written { style: Style, notes: List<Note>, start: Int, end: Int }
 
 fn Written.new(text: Str, style: Style) -> Written {
-  all_notes = notes.transcribe(recording.parse(text), style.reach, style.slip_ms).notes
+  played = recording.parse(text, limits_for(style).plan)
+  all_notes = notes.transcribe(played, style.reach, style.slip_ms).notes
   first = all_notes.map(note => note.span.start).min() else 0
   last = all_notes.map(note => note.span.end).max() else 1
   length = style.measure_length()
@@ -277,6 +294,8 @@ test "the report names each wide chord in the ABC, and sums it all up" (
     count - tune.sounds.size,
   ]
   if expected.size > 0 { totals.push(expected.size) }
+  stated = written.notes.count(note => note.is_stated)
+  if stated > 0 { totals.extend([stated, tune.sounds.size - stated]) }
   expect converted.summary.replace(",", "").words().filter_map(word => word.to_int()) == totals
 }
 
@@ -298,7 +317,7 @@ test "a press is dropped only as a slip, or into a note of its key" (
   text = improvise(style, count, seed).text
   written = Written(text, style)
   var expected = List<Text>()
-  for press in recording.parse(text).presses {
+  for press in recording.parse(text, limits_for(style).plan).presses {
     tick = style.nearest_tick(press.down)
     subject = written.subject(press, tick)
     if not press.is_still_down and press.up - press.down < style.slip_ms {
@@ -385,4 +404,68 @@ test "no key is struck twice at once, or by a hand that holds it" (
       expect earlier.end <= sound.start or earlier.is_left != sound.is_left
     }
   }
+}
+
+// A plan's words, and the lowest key that it gives to the right hand.
+fn draw_plan(edit rng: random.Rng, split: Int) -> (Text, Int?) {
+  match rng.below(5) {
+    0 => ("right", 0)
+    1 => ("left", 200)
+    2 => ("split {split}", split)
+    else => ("both", none)
+  }
+}
+
+test "each press has the hand that's stated for it, and is written on that staff" (
+  style: Style,
+  count: Count,
+  seed: u64,
+) {
+  var rng = random.new(seed), stated = Map<Int, Hand>()
+  var lines: List<Text> = ["tempo: {style.tempo}", "meter: {style.meter.beats}/{style.meter.unit}"]
+  (for_run, setting) = (draw_plan(edit rng, 50), draw_plan(edit rng, 70))
+  has_setting = rng.below(2) == 0
+  var lowest_right = if has_setting { setting.1 } else { for_run.1 }
+  for move in draw_moves(count, seed) {
+    key = move.key else continue
+    if rng.below(8) == 0 {
+      change = draw_plan(edit rng, key)
+      lines.push("{move.time} hands {change.0}")
+      lowest_right = change.1
+    }
+
+    mark = if move.is_down { draw_mark(edit rng) } else { none }
+    lines.push("{move.time} {if move.is_down { "down" } else { "up" }} {key}{mark_text(mark)}")
+    if lowest_right is some(lowest) {
+      stated[lines.size] = if key < lowest { :left } else { :right }
+    }
+
+    if mark is some(hand) { stated[lines.size] = hand }
+  }
+
+  if has_setting { lines.push("hands: {setting.0}") }
+  text = lines.join("\n")
+  run = Style { ..style, plan: plan.parse_plan(for_run.0) }
+  for press in recording.parse(text, limits_for(run).plan).presses {
+    expect press.stated_hand == stated.get(press.line)
+  }
+
+  written = Written(text, run)
+  sounds = abc_reader.read_tune(convert(text, "Random", 1, limits_for(run)).abc, false).sounds
+  for note in written.notes {
+    hand = stated.get(note.press.line) else continue
+    struck = sounds.filter(
+      sound => sound.pitch == note.press.pitch and written.start + sound.start == note.span.start
+    )
+    expect note.is_stated and struck.map(sound => sound.is_left) == [hand == :left]
+  }
+}
+
+test "saying that both hands play changes nothing" (style: Style, count: Count, seed: u64) {
+  silent = Style { ..style, plan: none }
+  text = improvise(silent, count, seed).text
+  plain = convert(text, "Random", 1, limits_for(silent))
+  both = convert("{text}86400000 hands left\nhands: both", "Random", 1, limits_for(style))
+  expect both.abc == plain.abc and both.report == plain.report
+  expect not plain.report.contains("Hands")
 }
