@@ -83,6 +83,9 @@ pub fn convert(text: Str, name: Str, number: Int, limits: Limits) -> Exercise {
     }
   }
 
+  // This is rule 7, since the score shows each note on its own hand's staff.
+  claim if succeeds { result.transcription.keeps_stated_hands() }
+
   Limits { reach, slip_ms, shift_ms, .. } = limits
   played = recording.parse(text, limits.plan)
   title = played.title else name

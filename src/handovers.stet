@@ -17,9 +17,15 @@ pub fn Handovers.has(self, press: Press) -> Bool { @leaders.has(press.line) }
 // Wherever a note isn't in its leader's hand, hands over the other presses on that key and moment.
 // Returns whether there was any such note.
 pub fn Handovers.add_strays(edit self, drafts: [Note]) -> Bool {
+  claim result or every note in drafts { notes.has_first_stated_hand(note, drafts) }
+
   firsts = first_stated(drafts)
   var disputed = Map<(Pitch, Int), Press>()
-  for note in drafts {
+  for index, note in drafts {
+    invariant if disputed.is_empty() {
+      every i in 0..index { notes.has_first_stated_hand(drafts[i], drafts) }
+    }
+
     leader = firsts.get(note.key_and_start()) else continue
     if leader.stated_hand != note.hand { disputed[note.key_and_start()] = leader }
   }
@@ -38,10 +44,24 @@ fn Handovers.add(edit self, press: Press, leader: Press) {
   if press.line > latest.line { latest = press }
 }
 
+spec fn are_first_stated(firsts: Map<(Pitch, Int), Press>, drafts: [Note]) -> Bool {
+  (every place, first in firsts {
+    any own in drafts { own.press == first and own.key_and_start() == place }
+  })
+    and every own in drafts {
+      own.press.stated_hand is none
+        or (firsts.get(own.key_and_start()) is some(first) and first.line <= own.press.line)
+    }
+}
+
 // For each key and written start, the first press that has a stated hand.
 fn first_stated(drafts: [Note]) -> Map<(Pitch, Int), Press> {
+  claim are_first_stated(result, drafts)
+
   var firsts = Map<(Pitch, Int), Press>()
-  for note in drafts {
+  for index, note in drafts {
+    invariant are_first_stated(firsts, drafts[..index])
+
     if note.press.stated_hand is none { continue }
     if firsts.get(note.key_and_start()) is some(first) and first.line <= note.press.line {
       continue
@@ -61,6 +81,16 @@ pub fn Handovers.held_on(self, press: Press) -> Press {
 
 // Gives each of these presses, which have been handed over, the hand and the span of its leader.
 pub fn Handovers.follow(self, presses: [Press], placed: [Note]) -> List<Note> {
+  claim every press: Press {
+    result.count(note => note.press == press) == presses.count(other => other == press)
+  }
+
+  claim every note in result {
+    presses.has(note.press)
+      and notes.is_unmerged(note)
+      and any own in placed { own.hand == note.hand and own.span == note.span }
+  }
+
   leading = placed.filter(note => @latest.has(note.press.line))
   by_line = Map.of(leading, note => (note.press.line, note))
   presses.map(press => {

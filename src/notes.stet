@@ -1,5 +1,7 @@
 // Turns each key press into a note or drops it. The hands and the spans come from guesswork, but
 // that only labels the presses, so it can't lose one or change its pitch.
+part proofs/notes
+
 import ./handovers { Handovers }
 import ./hands { Hand, Reach }
 import ./meter { Meter, Ms }
@@ -47,13 +49,19 @@ pub spec fn Transcription.has_right_slips(self, slip_ms: Int) -> Bool {
   }
 }
 
+pub spec fn Transcription.keeps_stated_hands(self) -> Bool {
+  every note in @notes {
+    if note.press.stated_hand is some(hand) { note.hand == hand and note.is_stated }
+  }
+}
+
 // Whether each hand keeps to one kind of division in each beat.
 pub spec fn are_writable(written: [Note], meter: Meter) -> Bool {
   every a in written, b in written { a.hand != b.hand or a.span.divides_like(b.span, meter) }
 }
 
 // Whether two notes strike the same key on the same written moment.
-spec fn coincide(a: Note, b: Note) -> Bool {
+pub spec fn coincide(a: Note, b: Note) -> Bool {
   a.press.pitch == b.press.pitch and a.span.start == b.span.start
 }
 
@@ -80,9 +88,33 @@ spec fn has_last_release(note: Note, drafts: [Note]) -> Bool {
     }
 }
 
+// Whether a note has the first hand that's stated among the presses on its key and moment, if any
+// is.
+pub spec fn has_first_stated_hand(note: Note, drafts: [Note]) -> Bool {
+  every own in drafts {
+    if coincide(note, own) and own.press.stated_hand is not none {
+      any first in drafts {
+        coincide(note, first)
+          and first.press.line <= own.press.line
+          and first.press.stated_hand == note.hand
+      }
+    }
+  }
+}
+
+spec fn has_stated_press(note: Note, drafts: [Note]) -> Bool {
+  any own in drafts { coincide(note, own) and own.press.stated_hand is not none }
+}
+
+// Whether a note stands for its own press alone.
+pub spec fn is_unmerged(note: Note) -> Bool {
+  note.release == note.press.release() and note.is_stated == (note.press.stated_hand is not none)
+}
+
 // A press that's shorter than `slip_ms` is a slip, unless the recording cut it short.
 pub fn transcribe(recording: Recording, reach: Reach, slip_ms: Ms) -> Transcription {
   proved require are_in_time_order(recording.presses)
+  proved require every a in recording.presses, b in recording.presses { a.line != b.line or a == b }
   claim are_writable(result.notes, recording.meter)
   claim result.accounts_for(recording.presses)
   claim result.has_right_slips(slip_ms)
@@ -98,6 +130,14 @@ pub fn transcribe(recording: Recording, reach: Reach, slip_ms: Ms) -> Transcript
   claim endings.are_settled(result.notes, merged, recording.meter)
   claim are_distinct(result.notes)
   claim every note in result.notes { has_last_release(note, drafts) }
+  claim every i, note in result.notes {
+    has_first_stated_hand(note, drafts) and note.is_stated == has_stated_press(note, drafts)
+  } by {
+    inherits_hand(note, merged[i], drafts)
+  }
+
+  // Neither a guess nor a later press overrules the teacher.
+  claim result.keeps_stated_hands() by { hands_are_kept(merged, drafts, recording.presses) }
 
   var transcription = merge_repeats(draft(recording, reach, slip_ms))
   transcription.notes = endings.settle(transcription.notes, recording.meter)
@@ -126,9 +166,9 @@ fn draft(recording: Recording, reach: Reach, slip_ms: Ms) -> List<Note> {
       == if is_slip(press, slip_ms) { 0 } else { occurrences(recording.presses, press) }
   }
 
-  claim every note in result {
-    not is_slip(note.press, slip_ms) and note.release == note.press.release()
-  }
+  claim every note in result { not is_slip(note.press, slip_ms) and is_unmerged(note) }
+
+  claim every note in result { has_first_stated_hand(note, result) }
 
   meant = recording.presses.filter(press => not is_slip(press, slip_ms))
 
@@ -149,6 +189,12 @@ fn draft_hands(
   reach: Reach,
 ) -> List<Note> {
   proved require are_in_time_order(presses)
+  claim are_writable(result, recording.meter)
+  claim every press: Press {
+    result.count(note => note.press == press) == occurrences(presses, press)
+  }
+
+  claim every note in result { presses.has(note.press) and is_unmerged(note) }
 
   held = presses.map(press => handed.held_on(press))
   assigned = hands.assign(held, reach)
@@ -187,9 +233,7 @@ fn draft_hand(hand: Hand, strikes: [Strike], recording: Recording) -> List<Note>
   }
 
   claim every note in result {
-    note.hand == hand
-      and note.release == note.press.release()
-      and any strike in strikes { strike.press == note.press }
+    note.hand == hand and is_unmerged(note) and any strike in strikes { strike.press == note.press }
   }
 
   spans = rhythm.place(strikes.map(strike => strike.unrolled), recording.meter, recording.metronome)
@@ -210,13 +254,13 @@ fn draft_hand(hand: Hand, strikes: [Strike], recording: Recording) -> List<Note>
 // Writes one note wherever a key is struck more than once on a tick, whichever hands struck it. It
 // stands for the first press, and has the hand and span of the longest, and the last release.
 fn merge_repeats(drafts: [Note]) -> Transcription {
-  proved require every own in drafts { own.release == own.press.release() }
+  proved require every own in drafts { is_unmerged(own) }
   claim every press: Press {
     result.mentions(press) == drafts.count(note => note.press == press)
   }
 
   claim every note in result.notes {
-    any own in drafts { own.press == note.press }
+    any own in drafts { coincide(own, note) and own.press == note.press }
   }
 
   claim every each in result.dropped {
@@ -224,11 +268,14 @@ fn merge_repeats(drafts: [Note]) -> Transcription {
   }
 
   claim every note in result.notes {
-    any own in drafts { own.hand == note.hand and own.span == note.span }
+    any own in drafts {
+      coincide(own, note) and own.hand == note.hand and own.span == note.span
+    }
   }
 
   claim are_distinct(result.notes) and every own in drafts { is_heard(own, result.notes) }
   claim every note in result.notes { has_last_release(note, drafts) }
+  claim every note in result.notes { note.is_stated == has_stated_press(note, drafts) }
 
   var written = List<Note>(), dropped = List<Dropped>()
   var places = Map<(Pitch, Int), Int>()  // Where in `written` each key and start is.
@@ -245,12 +292,15 @@ fn merge_repeats(drafts: [Note]) -> Transcription {
 
     invariant every i in 0..index { is_heard(drafts[i], written) }
     invariant every each in written { has_last_release(each, drafts[..index]) }
+    invariant every each in written { each.is_stated == has_stated_press(each, drafts[..index]) }
     invariant every each in written {
-      any own in drafts { own.press == each.press }
+      any own in drafts { coincide(own, each) and own.press == each.press }
     }
 
     invariant every each in written {
-      any own in drafts { own.hand == each.hand and own.span == each.span }
+      any own in drafts {
+        coincide(own, each) and own.hand == each.hand and own.span == each.span
+      }
     }
 
     invariant every each in dropped {

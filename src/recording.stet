@@ -343,7 +343,16 @@ fn Recording.pair_up(edit self, events: [Event], first_plan: Plan) {
         or (_rest.has(press.pitch) and is_held(held, press.pitch, i))
     }
 
-    for place in places {
+    spec before = @presses
+    for index, place in places {
+      invariant @presses.size == before.size and every i, press in @presses {
+        if places[..index].has(i) {
+          press == Press { ..before[i], up: last.time, is_still_down: true }
+        } else {
+          press == before[i]
+        }
+      }
+
       @presses[place].up = last.time
       @presses[place].is_still_down = true
       @repairs.push(Repair { line: @presses[place].line, gap: :never_released(key) })
