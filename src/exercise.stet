@@ -84,7 +84,10 @@ pub fn convert(text: Str, name: Str, number: Int, limits: Limits) -> Exercise {
   }
 
   // This is rule 7, since the score shows each note on its own hand's staff.
-  claim if succeeds { result.transcription.keeps_stated_hands() }
+  claim if succeeds and recording.parse(text, limits.plan) returns given {
+    given.has_hands_of(recording.lines_of(text), limits.plan)
+      and result.transcription.keeps_stated_hands()
+  }
 
   Limits { reach, slip_ms, shift_ms, .. } = limits
   played = recording.parse(text, limits.plan)

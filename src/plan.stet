@@ -5,6 +5,25 @@ import ./pitch { Pitch }
 // A split's own key is the right hand's. With `both`, nothing is stated.
 pub type Plan = both | only(Hand) | split(Pitch)
 
+pub spec fn hand_named(word: [u8]) -> Hand? {
+  if word == "right" { Hand.right } else if word == "left" { Hand.left } else { none }
+}
+
+// The hand that a plan's words give to a key.
+pub spec fn hand_under(words: [List<u8>], key: Int) -> Hand? {
+  if words.size == 1 { return hand_named(words[0]) }
+  if key >= (try pitch.midi_number(try words.get(1))) { Hand.right } else { Hand.left }
+}
+
+pub spec fn Plan.is_written_as(self, words: [List<u8>]) -> Bool {
+  match self {
+    :both => words.size == 1 and words[0] == "both"
+    :only(hand) => words.size == 1 and hand_named(words[0]) == hand
+    :split(lowest) =>
+      words.size == 2 and words[0] == "split" and pitch.midi_number(words[1]) == lowest
+  }
+}
+
 pub fn Plan.hand_for(self, key: Pitch) -> Hand? {
   match self {
     :both => none

@@ -138,6 +138,51 @@ pub spec fn Recording.has_pedaling_of(self, lines: [Str]) -> Bool {
   }
 }
 
+// Whether each press has the hand that's stated for it in the highest-ranking way, or none.
+pub spec fn Recording.has_hands_of(self, lines: [Str], run_plan: Plan) -> Bool {
+  any setting: Plan? {
+    is_hands_setting(setting, lines)
+      and every press in @presses { press.has_hand_of(lines, setting else run_plan) }
+  }
+}
+
+spec fn is_hands_setting(setting: Plan?, lines: [Str]) -> Bool {
+  if setting is some(stated) {
+    any line in lines {
+      hands_value(line) is some(value) and stated.is_written_as(words_of(value))
+    }
+  } else {
+    every line in lines { hands_value(line) is none }
+  }
+}
+
+spec fn hands_value(line: [u8]) -> [u8]? {
+  (name, value) = line.trim().cut(':')
+  if name.trim() == "hands" { value } else { none }
+}
+
+// Whether a press has the hand that its own line states, or else the one that the last `hands`
+// event before it does, or else the first plan's.
+spec fn Press.has_hand_of(self, lines: [Str], first_plan: Plan) -> Bool {
+  1 <= @line <= lines.size
+    and if mark_on(lines[@line - 1]) is some(hand) {
+      @stated_hand == hand
+    } else {
+      (if keeps_plan(lines, 0, @line) { @stated_hand == first_plan.hand_for(@pitch) })
+        and every i in 0..@line {
+          if is_event(lines[i], "hands") and keeps_plan(lines, i + 1, @line) {
+            @stated_hand == plan.hand_under(words_of(lines[i])[2..], @pitch)
+          }
+        }
+    }
+}
+
+spec fn mark_on(line: [u8]) -> Hand? { plan.hand_named(try words_of(line).last()) }
+
+spec fn keeps_plan(lines: [Str], from: Int, to: Int) -> Bool {
+  every i, line in lines { not (from <= i < to and is_event(line, "hands")) }
+}
+
 pub spec fn are_in_time_order(presses: [Press]) -> Bool {
   every j in 0..presses.size, i in 0..j { presses[i].down <= presses[j].down }
 }
@@ -155,6 +200,8 @@ pub fn parse(text: Str, run_plan: Plan = :both) -> Recording {
     }
   }
 
+  claim if succeeds { result.has_hands_of(lines_of(text), run_plan) }
+
   lines = lines_of(text)
   var settings = Settings {}, events = List<Event>()
   for index, raw_line in lines {
@@ -163,12 +210,15 @@ pub fn parse(text: Str, run_plan: Plan = :both) -> Recording {
     }
 
     invariant every i in 0..index {
-      if is_event(lines[i], "down") or is_event(lines[i], "pedal") {
+      if is_event(lines[i], "down") or is_event(lines[i], "pedal") or is_event(lines[i], "hands") {
         any event in events { event.line == i + 1 }
       }
     }
 
+    invariant is_hands_setting(settings.hands, lines[..index])
+
     proof event_starts_with_number(raw_line)
+    proof setting_starts_with_letter(raw_line)
     line = index + 1
     content = raw_line.trim()
     if content.is_empty() or content.starts_with("#") { continue }
@@ -201,11 +251,22 @@ pub fn parse(text: Str, run_plan: Plan = :both) -> Recording {
     repairs: [],
   }
 
-  recording.pair_up(events, settings.hands else run_plan)
+  first_plan = settings.hands else run_plan
+  recording.pair_up(events, first_plan)
+  proof pedaling_agrees_with_lines(recording, events, lines)
+  prove every press in recording.presses { press.has_hand_of(lines, first_plan) } by {
+    hand_agrees_with_lines(press, events, lines, first_plan)
+  }
+
   recording
 }
 
 fn Settings.set(edit self, name: Str, value: Str) {
+  claim if name != "hands" { @hands == old @hands }
+  claim if succeeds and name == "hands" {
+    @hands is some(stated) and stated.is_written_as(value.bytes.word_list())
+  }
+
   match name {
     "title" => set_once(edit @title, parse_title(value), :bad_title)
     "tempo" => set_once(edit @tempo, parse_tempo(value), :bad_tempo)
@@ -281,6 +342,7 @@ fn Recording.pair_up(edit self, events: [Event], first_plan: Plan) {
   claim are_presses_of(@presses, events, events.size)
   claim cover_pedal(@pedalings, events, events.size)
   claim every press in @presses { press.is_still_down or moves_again(press, events) }
+  claim every press in @presses { follows_plans(press, events, first_plan) }
 
   // For each key that's down, its places in `presses`. There are two only for an instant, when a
   // repeated key's press is listed before the release that came in the same millisecond.
@@ -296,6 +358,9 @@ fn Recording.pair_up(edit self, events: [Event], first_plan: Plan) {
     invariant every i, press in @presses {
       is_held(held, press.pitch, i) or moves_again(press, events)
     }
+
+    invariant current_plan == plan_after(events, index, first_plan)
+    invariant every press in @presses { follows_plans(press, events, first_plan) }
 
     Event { line, time, action } = event
     match action {

@@ -1,14 +1,14 @@
 // The steps from a recording's lines to its events, and from those to its presses and pedalings.
 part of recording
 
-// Whether an event is what its line says, as far as presses and pedaling go.
+// Whether an event is what its line says, as far as presses, hands and pedaling go.
 spec fn Event.agrees_with(self, text: [u8]) -> Bool {
   match @action {
-    :key_down(key, _, _) => is_press_of(text, key, @time)
+    :key_down(key, _, mark) => is_press_of(text, key, @time) and mark == mark_on(text)
     :key_up(key) => is_event(text, "up") and moves_key(text, key)
     :pedal_down => moves_pedal(text, "down")
     :pedal_up => moves_pedal(text, "up")
-    :hands(_) => is_event(text, "hands")
+    :hands(stated) => is_event(text, "hands") and stated.is_written_as(words_of(text)[2..])
   }
 }
 
@@ -20,9 +20,13 @@ spec fn are_in_order(events: [Event]) -> Bool {
 
 // An event can't be taken for a blank line, a comment or a setting.
 proof fn event_starts_with_number(line: [u8]) {
-  claim if is_event(line, "down") or is_event(line, "pedal") {
+  claim if is_event(line, "down") or is_event(line, "pedal") or is_event(line, "hands") {
     line.trim().size > 0 and line.trim()[0] is '0'..='9' | '+' | '-'
   }
+}
+
+proof fn setting_starts_with_letter(line: [u8]) {
+  claim if hands_value(line) is not none { line.trim().size > 0 and line.trim()[0] == 'h' }
 }
 
 spec fn Event.starts(self, press: Press) -> Bool {
@@ -72,4 +76,60 @@ spec fn cover_pedal(pedalings: [Pedaling], events: [Event], count: Int) -> Bool 
       any pedaling in pedalings { stays_down(events, pedaling.line, events[i].line) }
     }
   }
+}
+
+// The plan that holds after the first `count` events.
+spec fn plan_after(events: [Event], count: Int, first_plan: Plan) -> Plan {
+  claim if count <= events.size {
+    (result == first_plan and every i in 0..count { events[i].action is not :hands(_) })
+      or any i in 0..count {
+        events[i].action == :hands(result)
+          and every j in i + 1..count { events[j].action is not :hands(_) }
+      }
+  }
+
+  if count <= 0 or count > events.size { return first_plan }
+  if events[count - 1].action is :hands(stated) {
+    stated
+  } else {
+    plan_after(events, count - 1, first_plan)
+  }
+}
+
+spec fn follows_plans(press: Press, events: [Event], first_plan: Plan) -> Bool {
+  any i, event in events {
+    event.line == press.line
+      and event.action is :key_down(_, _, mark)
+      and press.stated_hand == (mark else plan_after(events, i, first_plan).hand_for(press.pitch))
+  }
+}
+
+proof fn hand_agrees_with_lines(press: Press, events: [Event], lines: [Str], first_plan: Plan) {
+  require are_in_order(events) and follows_plans(press, events, first_plan)
+  require every event in events {
+    1 <= event.line <= lines.size and event.agrees_with(lines[event.line - 1])
+  }
+
+  require every i, line in lines {
+    if is_event(line, "hands") {
+      any event in events { event.line == i + 1 }
+    }
+  }
+
+  claim press.has_hand_of(lines, first_plan)
+}
+
+proof fn pedaling_agrees_with_lines(played: Recording, events: [Event], lines: [Str]) {
+  require cover_pedal(played.pedalings, events, events.size)
+  require every event in events {
+    1 <= event.line <= lines.size and event.agrees_with(lines[event.line - 1])
+  }
+
+  require every i, line in lines {
+    if is_event(line, "pedal") {
+      any event in events { event.line == i + 1 }
+    }
+  }
+
+  claim played.has_pedaling_of(lines)
 }
