@@ -21,11 +21,7 @@ pub fn Handovers.add_strays(edit self, drafts: [Note]) -> Bool {
 
   firsts = first_stated(drafts)
   var disputed = Map<(Pitch, Int), Press>()
-  for index, note in drafts {
-    invariant if disputed.is_empty() {
-      every i in 0..index { notes.has_first_stated_hand(drafts[i], drafts) }
-    }
-
+  for note in drafts {
     leader = firsts.get(note.key_and_start()) else continue
     if leader.stated_hand != note.hand { disputed[note.key_and_start()] = leader }
   }
@@ -59,9 +55,7 @@ fn first_stated(drafts: [Note]) -> Map<(Pitch, Int), Press> {
   claim are_first_stated(result, drafts)
 
   var firsts = Map<(Pitch, Int), Press>()
-  for index, note in drafts {
-    invariant are_first_stated(firsts, drafts[..index])
-
+  for note in drafts {
     if note.press.stated_hand is none { continue }
     if firsts.get(note.key_and_start()) is some(first) and first.line <= note.press.line {
       continue

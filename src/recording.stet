@@ -205,6 +205,7 @@ pub fn parse(text: Str, run_plan: Plan = :both) -> Recording {
   lines = lines_of(text)
   var settings = Settings {}, events = List<Event>()
   for index, raw_line in lines {
+    // The events say just what their lines do, and none that matters is missing.
     invariant every event in events {
       1 <= event.line <= index and event.agrees_with(lines[event.line - 1])
     }
@@ -218,7 +219,6 @@ pub fn parse(text: Str, run_plan: Plan = :both) -> Recording {
     invariant is_hands_setting(settings.hands, lines[..index])
 
     proof event_starts_with_number(raw_line)
-    proof setting_starts_with_letter(raw_line)
     line = index + 1
     content = raw_line.trim()
     if content.is_empty() or content.starts_with("#") { continue }

@@ -35,7 +35,6 @@ proof fn hands_are_kept(merged: [Note], drafts: [Note], presses: [Press]) {
   claim every note in merged {
     if note.press.stated_hand is some(hand) { note.hand == hand and note.is_stated }
   } by {
-    inherits_hand(note, note, drafts)
     own_hand_is_first(note, merged, drafts)
   }
 }

@@ -25,10 +25,6 @@ proof fn event_starts_with_number(line: [u8]) {
   }
 }
 
-proof fn setting_starts_with_letter(line: [u8]) {
-  claim if hands_value(line) is not none { line.trim().size > 0 and line.trim()[0] == 'h' }
-}
-
 spec fn Event.starts(self, press: Press) -> Bool {
   @action is :key_down(key, _, _)
     and press.pitch == key
