@@ -167,37 +167,47 @@ fn draft(recording: Recording, reach: Reach, slip_ms: Ms) -> List<Note> {
   }
 
   claim every note in result { not is_slip(note.press, slip_ms) and is_unmerged(note) }
-
   claim every note in result { has_first_stated_hand(note, result) }
 
   meant = recording.presses.filter(press => not is_slip(press, slip_ms))
+  var drafts = draft_hands(meant, meant, hands.assign(meant, reach), recording)
 
-  // Handing a press over changes the guesses, so they're made again. Each round has fewer presses.
-  var handed = Handovers()
-  loop {
-    placed = draft_hands(meant.filter(press => not handed.has(press)), handed, recording, reach)
+  // Handing presses over changes the rhythms, which may bring others together, so there can be more
+  // rounds, each with fewer presses. The hands are guessed again just once, since each new guess
+  // could send the next bounce astray, and a long recording would take a round for every one.
+  var handed = Handovers(), has_guessed_again = false
+  while handed.add_strays(drafts) {
+    kept = meant.filter(press => not handed.has(press))
+    held = kept.map(press => handed.held_on(press))
+    assigned = if has_guessed_again { hands_in(drafts, kept) } else { hands.assign(held, reach) }
+    has_guessed_again = true
+    placed = draft_hands(kept, held, assigned, recording)
     following = handed.follow(meant.filter(press => handed.has(press)), placed)
     drafts = placed + following
-    if not handed.add_strays(drafts) { return drafts }
   }
+
+  drafts
 }
 
+fn hands_in(drafts: [Note], presses: [Press]) -> List<Hand> {
+  by_line = Map.of(drafts, note => (note.press.line, note.hand))
+  presses.map(press => by_line.get(press.line) else panic("each press has a draft"))
+}
+
+// `held` has each press with the release that the rhythm is to go by.
 fn draft_hands(
   presses: [Press],
-  handed: Handovers,
+  held: [Press],
+  assigned: [Hand],
   recording: Recording,
-  reach: Reach,
 ) -> List<Note> {
-  proved require are_in_time_order(presses)
+  proved require are_in_time_order(held)
   claim are_writable(result, recording.meter)
   claim every press: Press {
     result.count(note => note.press == press) == occurrences(presses, press)
   }
 
   claim every note in result { presses.has(note.press) and is_unmerged(note) }
-
-  held = presses.map(press => handed.held_on(press))
-  assigned = hands.assign(held, reach)
 
   // A roll may pass through both hands, so it's undone before each is given its own rhythm.
   unrolled = chords.unroll(held)

@@ -28,6 +28,40 @@ record 24000 > four_hours.txt
 grep -qx 'four_hours: 6,000 measures from 96,000 key presses: 96000 written, 0 dropped.' out
 test "$(grep -o '(3' scores/four_hours.abc | wc -l)" -eq 24000
 
+# For four hours, each key that's marked for the left hand bounces into the right hand's plan.
+awk 'BEGIN {
+  print "tempo: 60\nmeter: 4/4"
+  for (beat = 0; beat < 14400; beat++) {
+    key = 72 + beat % 5
+    print 1000 * beat, "down", key, "left"
+    print 1000 * beat + 45, "up", key
+    print 1000 * beat + 50, "down", key
+    print 1000 * beat + 980, "up", key
+  }
+}' > bounces.txt
+"$PROGRAM" --reach 12 --hands right --out scores bounces.txt > out
+grep -q ': 14400 written, 14400 dropped. Hands: 14400 stated, 0 guessed.$' out
+test "$(grep -c '^.V:RH1. z8 | z8 | z8 | z8 |' scores/bounces.abc)" -eq 900
+test "$(grep -o '[A-Ga-g]2' scores/bounces.abc | wc -l)" -eq 14400
+
+# Here each bounce that's handed back makes the next one look like the right hand's. Guessing again
+# for each would take many minutes.
+awk 'BEGIN {
+  print "0 down 60 left\n42 up 60\n45 down 60 right\n1500 up 60"
+  for (beat = 1; beat <= 14400; beat++) {
+    time = 1000 * beat
+    print time + 179, "down", 65 - beat % 2, "left"
+    print time + 1060, "up", 65 - beat % 2
+    print time + 586, "down", 55 - beat % 2, "left"
+    print time + 628, "up", 55 - beat % 2
+    print time + 634, "down", 55 - beat % 2
+    print time + 1803, "up", 55 - beat % 2
+  }
+}' | sort -n > chain.txt
+printf 'tempo: 60\nmeter: 4/4\n' >> chain.txt
+timeout 60 "$PROGRAM" --reach 12 --out scores chain.txt > out
+grep -q '^chain: 3,601 measures from 43,202 key presses: .* Hands: 28801 stated, ' out
+
 printf 'tempo: 120\nmeter: 4/4\n0 down C4\n86400000 up C4\n' > day.txt
 "$PROGRAM" --reach 12 --out scores day.txt > out
 grep -qx 'day: 43,200 measures from 1 key press: 1 written, 0 dropped.' out
