@@ -104,7 +104,7 @@ fn Bar.new(staff: Staff, index: Int, voice: Voice, meter: Meter, key: Key) -> Ba
 
       // A flag goes on the highest voice that strikes a key on its tick.
       is_first = item.notes.any(note => note.span.start == item.start) and struck.add(item.start)
-      if is_first and each == voice and staff.stretches.any(wide => wide.tick == item.start) {
+      if is_first and each == voice and staff.is_too_wide_at(item.start) {
         flagged.push(item.start)
       }
     }

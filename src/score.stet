@@ -181,6 +181,11 @@ pub fn Staff.voice(self, voice: Voice) -> [Measure] {
   }
 }
 
+// The stretches are in order of time. A wrong plan can put one on every note.
+pub fn Staff.is_too_wide_at(self, tick: Int) -> Bool {
+  @stretches.get(@stretches.partition_point(wide => wide.tick < tick))?.tick == tick
+}
+
 pub fn Staff.has_note(self, matches: fn(Note) -> Bool) -> Bool {
   Voice.all.any(
     voice => @voice(voice).any(measure => measure.items.any(item => item.notes.any(matches)))

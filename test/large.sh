@@ -28,6 +28,10 @@ record 24000 > four_hours.txt
 grep -qx 'four_hours: 6,000 measures from 96,000 key presses: 96000 written, 0 dropped.' out
 test "$(grep -o '(3' scores/four_hours.abc | wc -l)" -eq 24000
 
+"$PROGRAM" --reach 12 --hands left --out scores four_hours.txt > out
+grep -q ' 72,000 chords are too wide. Hands: 96000 stated, 0 guessed.$' out
+test "$(grep -o '"^reach"' scores/four_hours.abc | wc -l)" -eq 72000
+
 # For four hours, each key that's marked for the left hand bounces into the right hand's plan.
 awk 'BEGIN {
   print "tempo: 60\nmeter: 4/4"
