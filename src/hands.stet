@@ -74,7 +74,6 @@ pub fn assign(presses: [Press], reach: Reach) -> List<Hand> {
   for index, chord in reverse all_chords {
     choice = history[index][place]
     for press in reverse chord.presses { hands.push(choice.split.hand_for(press)) }
-
     place = choice.previous
   }
 
@@ -97,14 +96,15 @@ fn sharings(chord: Chord, is_crossed: Bool) -> List<Sharing> {
 
 // Tries each split of the chord after each candidate, and keeps the easiest, in order of effort.
 fn advance(beam: [Candidate], chord: Chord, reach: Reach) -> List<Candidate> {
+  time = chord.time()
   var ways = sharings(chord, is_crossed: false)
   if has_stated_key_down(beam[0], chord) { ways += sharings(chord, is_crossed: true) }
   var candidates = List<Candidate>()
   candidates.reserve(beam.size * ways.size)
   for previous, before in beam {
     for way in ways {
-      left = before.left.after(chord, way.left, before.right)
-      right = before.right.after(chord, way.right, before.left)
+      left = before.left.after(time, way.left, before.right)
+      right = before.right.after(time, way.right, before.left)
       effort = before.effort
         + strike_effort(:left, before.left, way.left, left, reach)
         + strike_effort(:right, before.right, way.right, right, reach)
@@ -116,6 +116,7 @@ fn advance(beam: [Candidate], chord: Chord, reach: Reach) -> List<Candidate> {
 
   candidates.sort_by_int(candidate => candidate.effort)
   var kept = List<Candidate>()
+  kept.reserve(beam_width)
   for candidate in take candidates {
     if kept.size == beam_width { break }
     if kept.any(other => other.left == candidate.left and other.right == candidate.right) {
@@ -131,15 +132,18 @@ fn advance(beam: [Candidate], chord: Chord, reach: Reach) -> List<Candidate> {
 // Any candidate will do, since they differ only in the keys that were guessed.
 fn has_stated_key_down(before: Candidate, chord: Chord) -> Bool {
   chord.presses.any(press => press.stated_hand is not none)
-    or (before.left.keys + before.right.keys).any(
-      press => press.stated_hand is not none and chords.is_held_past(press, chord.time())
-    )
+    or before.left.holds_stated_key(chord.time())
+    or before.right.holds_stated_key(chord.time())
 }
 
-// `struck` is this hand's share of the chord, from low to high.
-fn Posture.after(self, chord: Chord, struck: [Press], other: Posture) -> Posture {
-  time = chord.time()
-  keys = @keys.filter(press => chords.is_held_past(press, time)) + struck
+fn Posture.holds_stated_key(self, time: Ms) -> Bool {
+  @keys.any(press => press.stated_hand is not none and chords.is_held_past(press, time))
+}
+
+// `struck` is this hand's share of the chord at that time, from low to high.
+fn Posture.after(self, time: Ms, struck: [Press], other: Posture) -> Posture {
+  var keys = @keys.filter(press => chords.is_held_past(press, time))
+  keys.extend(struck)
   center = if struck.is_empty() { @center } else { (lowest(struck) + highest(struck)) / 2 }
   keeps_home = struck.is_empty() or struck.any(press => reaches_over(press, other))
   Posture {
