@@ -1,7 +1,7 @@
 # Notes
 
 ## Open questions about the spec
-None.
+- **Should a mark on one press of a bounced key also cover a bounce that lands on another written moment?** We take a mark to be for its press alone. So if the other press is guessed to be the other hand's, and that hand's rhythm puts it on a different moment, it's a second note, on the other staff.
 
 ## Rules that must always hold
 1. Every voice fills each measure exactly.
@@ -22,13 +22,13 @@ None.
 - A key that's still down ends with the recording's last event, not counting `hands` events. If its hand starts no later note in the score, it's then lengthened to the end of that measure, unless it ends on a bar line. The report lists it, and gives it no release shift.
 - A second `pedal down` while the pedal is down is ignored. The pedal never lengthens a note.
 - Presses with no stated hand are guessed, with the stated ones taken as given. A slip is dropped even if its hand is stated.
-- A guessed key may join a stated one on the far side of the other hand. Once no stated key is down, a chord's lower keys go to the left hand again.
+- While a stated key is down, a chord may be guessed to be shared between crossed hands. Otherwise, if both hands share a chord, the left has its lower keys.
 - If the recording stops within 120 ms of the last note, a hand with a key still down may be guessed to be free for that note. So over a held G3, the last note of D4 C4 B3 goes to the left hand unless it's marked.
 - A hand's keys make a chord if each comes within 45 ms of the one before, and all are down together. A chord is placed by the average time of its keys, even if it's rolled.
 - A chord may be rolled through both hands in the same way. If that takes over 45 ms, and all of its keys are then held for over 120 ms, both hands go by the whole chord's time. In a roll, a key that's still down at the end counts as held.
 - Each hand has its own division of each beat, down to thirty-seconds or triplet sixteenths. A beat is the meter's lower number, also in 6/8 and 2/2, and a triplet never spans two beats.
 - A key that's struck more than once on one written moment becomes one note, and the later presses are listed as dropped. The note has the start and the line number of the first press, the hand and the length of the longest, and the release of the last. A slip is no part of it.
-- If any of those presses has a stated hand, the first such press gives the note its hand instead, and the note counts as stated. It has the length of the longest, as nearly as that hand's rhythm allows.
+- If any of those presses has a stated hand, the first such press gives the note its hand instead, and the note counts as stated. It has the length of the longest, as nearly as that hand's rhythm allows: if the presses were in different hands, it's written as though the stated press had been held through them all.
 - Small gaps and legato overlaps are closed. A detached note becomes a short note and a rest, with no staccato dot.
 - A key that comes up after the first key of its hand's next written note or chord goes down, but by no more than 80 ms as played, always ends where that note starts. This goes key by key, so the other keys of its chord keep their lengths, and a third that overlaps the next sixteenth by 70 and 90 ms becomes two voices.
 - A chord that's let go raggedly ends together. But a key keeps its own length if it comes up about half a counted beat before the others, or a quarter of their length, or as the hand strikes its next note.
