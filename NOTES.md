@@ -1,7 +1,7 @@
 # Notes
 
 ## Open questions about the spec
-- **Should a mark on one press of a bounced key also cover a bounce that lands on another written moment?** We take a mark to be for its press alone. So if the other press is guessed to be the other hand's, and that hand's rhythm puts it on a different moment, it's a second note, on the other staff.
+- **Should `--soft` drop a soft key that's still down when the recording stops?** The ticket drops a soft press as a slip "however long it lasts", but doesn't name rule 6, so we keep that rule. Such a key is written, and the report lists it as still down. So a brush whose release was lost can become a long note.
 
 ## Rules that must always hold
 1. Every voice fills each measure exactly.
@@ -9,19 +9,24 @@
 3. No chord in one hand exceeds the teacher's reach without being flagged.
 4. Every large timing shift, discarded pedaling and slip is in the report. Each release that's listed is measured from when that note's key last came up.
 5. None of the recordings given to a run is overwritten, and one exercise's score never replaces another's in the same run.
-6. A key that's still down when the recording stops is never dropped as a slip.
+6. A key that's still down when the recording stops is never dropped as a slip, however brief or soft it is.
 7. Every note with a stated hand is written on that hand's staff, however wide or crossed the result. Rules 1 to 3 hold whatever is stated.
+8. Every press that's dropped only for being soft is in the report, with its line number and its velocity.
+9. A press with no velocity, or with one at or above `--soft`, is never dropped for being soft. So without `--soft`, none is.
 
 ## Other rules
 - Recordings are text, so a MIDI file has to be converted first. Scores are ABC.
 - A held note counts toward the reach. So a "chord" is all that one hand has down at once in the written score, in any voice.
 - By default, a slip is under 40 ms and a large shift is from 60 ms.
+- A press that's softer than `--soft` is a slip, however long it lasts. If it's brief too, it's listed once, with its milliseconds.
+- A slip is no part of a chord, and doesn't sway the hands or the rhythm. Its lines are still events, so it ends an earlier press of its key that has no release, and may be the recording's last event.
 - The tempo, meter and key hold for the whole exercise.
 - A recording is refused if it has a time past 24 hours (which stops a mistyped time from making an endless score), an event out of order, a key that a piano lacks, a tempo outside 1 to 600, or a meter other than 1 to 32 beats over 2, 4 or 8.
 - A key with no release ends at its next press, which counts as its release. A release with no press is ignored. The report lists both.
 - A key that's still down ends with the recording's last event, not counting `hands` events. If its hand starts no later note in the score, it's then lengthened to the end of that measure, unless it ends on a bar line. The report lists it, and gives it no release shift.
 - A second `pedal down` while the pedal is down is ignored. The pedal never lengthens a note.
 - Presses with no stated hand are guessed, with the stated ones taken as given. A slip is dropped even if its hand is stated.
+- A mark is for its press alone. So if the other press of a bounced key is guessed to be the other hand's, and that hand's rhythm puts it on a different moment, it's a second note, on the other staff.
 - While a stated key is down, a chord may be guessed to be shared between crossed hands. Otherwise, if both hands share a chord, the left has its lower keys.
 - If the recording stops within 120 ms of the last note, a hand with a key still down may be guessed to be free for that note. So over a held G3, the last note of D4 C4 B3 goes to the left hand unless it's marked.
 - A hand's keys make a chord if each comes within 45 ms of the one before, and all are down together. A chord is placed by the average time of its keys, even if it's rolled.
