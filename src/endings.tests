@@ -1,11 +1,11 @@
 import random
-import ./playing { recording_of }
+import ./playing { recording_of, usual_slips }
 
 // Returns the spans in ticks, in the order in which the keys are given. A tick lasts 25 ms.
 fn spans(text: Str, downbeat: meter.Ms = 0) -> Text {
   var played = recording_of(text)
   played.metronome.downbeat = downbeat
-  written = notes.transcribe(played, 12, 40).notes.sorted_by(note => note.press.line)
+  written = notes.transcribe(played, 12, usual_slips).notes.sorted_by(note => note.press.line)
   written.map(note => "{note.span.start}-{note.span.end}").join(" ")
 }
 
@@ -91,6 +91,6 @@ test "a run of notes or thirds is one line, with any overlaps of up to 80 ms" (
 
   var played = recording_of(text)
   played.metronome.tempo = tempo
-  written = notes.transcribe(played, 12, 40).notes
+  written = notes.transcribe(played, 12, usual_slips).notes
   expect written.map(note => note.span) == meant and written.all(note => note.hand == :right)
 }

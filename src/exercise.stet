@@ -4,13 +4,13 @@ part proofs/exercise
 import ./abc { Heading }
 import ./hands { Reach }
 import ./meter { Ms }
-import ./notes { Dropped, Note, Transcription }
+import ./notes { Dropped, Note, SlipLimits, Transcription }
 import ./plan { Plan }
 import ./recording { Recording }
 import ./report { Report }
 import ./score { Score }
 
-pub data Limits { reach: Reach, slip_ms: Ms, shift_ms: Ms, plan: Plan = :both }
+pub data Limits { reach: Reach, slip: SlipLimits, shift_ms: Ms, plan: Plan = :both }
 
 // `summary` is the report in one line. The last two fields are what the texts were written from.
 pub data Exercise {
@@ -54,7 +54,7 @@ pub fn convert(text: Str, name: Str, number: Int, limits: Limits) -> Exercise {
     given.has_presses_of(recording.lines_of(text))
       and given.has_pedaling_of(recording.lines_of(text))
       and result.transcription.accounts_for(given.presses)
-      and result.transcription.has_right_slips(limits.slip_ms)
+      and result.transcription.has_right_slips(limits.slip)
       and result.piece.shows(result.transcription.notes, given.meter)
       and result.piece.flags_all(result.transcription.notes, limits.reach)
       and report.lists_all(result.report, given, result.transcription, limits.shift_ms)
@@ -62,7 +62,7 @@ pub fn convert(text: Str, name: Str, number: Int, limits: Limits) -> Exercise {
 
   // The notes are `transcribe`'s own, and the ABC is written from their score and the settings.
   claim if succeeds and recording.parse(text, limits.plan) returns given {
-    result.transcription == notes.transcribe(given, limits.reach, limits.slip_ms)
+    result.transcription == notes.transcribe(given, limits.reach, limits.slip)
       and result.abc == abc.write(result.piece, Heading {
         number,
         title: given.title else name,
@@ -79,7 +79,7 @@ pub fn convert(text: Str, name: Str, number: Int, limits: Limits) -> Exercise {
   // A key that's still down when the recording stops is never dropped as a slip.
   claim if succeeds {
     every each in result.transcription.dropped {
-      each.reason != :slip or not each.press.is_left_down(recording.lines_of(text))
+      each.reason is not :slip(_) or not each.press.is_left_down(recording.lines_of(text))
     }
   }
 
@@ -89,10 +89,10 @@ pub fn convert(text: Str, name: Str, number: Int, limits: Limits) -> Exercise {
       and result.transcription.keeps_stated_hands()
   }
 
-  Limits { reach, slip_ms, shift_ms, .. } = limits
+  Limits { reach, slip, shift_ms, .. } = limits
   played = recording.parse(text, limits.plan)
   title = played.title else name
-  transcription = notes.transcribe(played, reach, slip_ms)
+  transcription = notes.transcribe(played, reach, slip)
   piece = score.lay_out(transcription.notes, played.meter, reach)
   removed = Report { title, recording: played, transcription, piece, reach, shift_ms }
   Exercise {

@@ -5,6 +5,7 @@ import ./hands { Hand }
 import ./meter { Meter, Tempo }
 import ./notes { Note }
 import ./pitch { Key }
+import ./playing { usual_slips }
 import ./recording { Pedaling, Press }
 
 type Count = Int where 0 <= it <= 60
@@ -134,7 +135,7 @@ fn improvise(style: Style, count: Count, seed: u64) -> Improvisation {
 fn limits_for(style: Style) -> Limits {
   Limits {
     reach: style.reach,
-    slip_ms: style.slip_ms,
+    slip: SlipLimits { ms: style.slip_ms },
     shift_ms: style.shift_ms,
     plan: style.plan else :both,
   }
@@ -145,7 +146,7 @@ type Written { style: Style, notes: List<Note>, start: Int, end: Int }
 
 fn Written.new(text: Str, style: Style) -> Written {
   played = recording.parse(text, limits_for(style).plan)
-  all_notes = notes.transcribe(played, style.reach, style.slip_ms).notes
+  all_notes = notes.transcribe(played, style.reach, limits_for(style).slip).notes
   first = all_notes.map(note => note.span.start).min() else 0
   last = all_notes.map(note => note.span.end).max() else 1
   length = style.measure_length()
@@ -358,7 +359,11 @@ test "a key that's left down is listed as that, and never as a slip or as releas
   slip_ms: Ms,
 ) {
   text = improvise(style, count, seed).text
-  told = convert(text, "Random", 1, Limits { ..limits_for(style), slip_ms }).report
+  told = convert(text, "Random", 1, Limits {
+    ..limits_for(style),
+    slip: SlipLimits { ms: slip_ms },
+  }).report
+
   for (line, key) in left_down(draw_moves(count, seed)) {
     name = style.key.pitch_name(key)
     expect not told.contains("(line {line}): {name} was touched")
@@ -385,7 +390,7 @@ test "a last chord is written whole, however it's rolled and however soon the re
   }
 
   if rng.below(2) == 0 { text.add("{time + rng.below(100)} pedal down\n") }
-  converted = convert(text, "Chord", 1, Limits { reach: 12, slip_ms: 40, shift_ms: 60 })
+  converted = convert(text, "Chord", 1, Limits { reach: 12, slip: usual_slips, shift_ms: 60 })
   spans = abc_reader.read_tune(converted.abc, false).sounds.map(sound => (sound.start, sound.end))
   expect spans.size == count
   expect spans == List.filled(count, (spans[0].0, 96))

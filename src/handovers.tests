@@ -1,10 +1,10 @@
-import ./playing { recording_of }
+import ./playing { recording_of, usual_slips }
 
 // Returns the hands and the spans, in the order in which the keys are given. A tick lasts 50 ms.
 fn written(text: Str) -> Text {
   var played = recording_of(text)
   played.metronome.tempo = 50
-  notes.transcribe(played, 12, 40).notes
+  notes.transcribe(played, 12, usual_slips).notes
     .sorted_by(note => note.press.line)
     .map(note => "{note.hand.name} {note.span.start}-{note.span.end}")
     .join(", ")

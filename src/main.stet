@@ -9,6 +9,7 @@ import unix { Stderr }
 import ./exercise { Exercise, Limits }
 import ./hands { Reach }
 import ./meter { Ms }
+import ./notes { SlipLimits }
 import ./plan { Plan }
 import ./recording { InvalidRecording }
 
@@ -56,7 +57,7 @@ fn main() -> u8 {
   claim before convert_file(_, _, given) {
     any cli.read<Options>(_, _, _, _, _) returned asked {
       given.reach == asked.reach
-        and given.slip_ms == asked.slip
+        and given.slip.ms == asked.slip
         and given.shift_ms == asked.shift
         and given.plan == asked.hands
     }
@@ -94,7 +95,7 @@ fn main() -> u8 {
 
   limits = Limits {
     reach: options.reach,
-    slip_ms: options.slip,
+    slip: SlipLimits { ms: options.slip },
     shift_ms: options.shift,
     plan: options.hands,
   }

@@ -6,7 +6,7 @@ import ./handovers { Handovers }
 import ./hands { Hand, Reach }
 import ./meter { Meter, Ms }
 import ./pitch { Pitch }
-import ./recording { Press, Recording, are_in_time_order }
+import ./recording { Press, Recording, Velocity, are_in_time_order }
 import ./rhythm { Span }
 import ./chords
 import ./endings
@@ -18,7 +18,14 @@ pub data Note { press: Press, release: Ms?, hand: Hand, is_stated: Bool = false,
 
 pub fn Note.key_and_start(self) -> (Pitch, Int) { (@press.pitch, @span.start) }
 
-pub type Reason = slip | repeated_too_fast
+// A press is a slip if it's shorter than `ms` or softer than `velocity`, unless its key is still
+// down when the recording stops.
+pub data SlipLimits { ms: Ms, velocity: Velocity = 1 }
+
+// A slip that's both brief and soft counts as brief.
+pub type Slip = brief | soft(Velocity)
+
+pub type Reason = slip(Slip) | repeated_too_fast
 
 pub data Dropped { press: Press, reason: Reason }
 
@@ -42,10 +49,24 @@ spec fn comes_up_within(press: Press, ms: Int) -> Bool {
   not press.is_still_down and press.up - press.down < ms
 }
 
-// Whether a press is taken for a slip just when its key comes up sooner than the limit.
-pub spec fn Transcription.has_right_slips(self, slip_ms: Int) -> Bool {
-  (every note in @notes { not comes_up_within(note.press, slip_ms) }) and every each in @dropped {
-    (each.reason == :slip) == comes_up_within(each.press, slip_ms)
+spec fn is_brushed(press: Press, limit: Int) -> Bool {
+  not press.is_still_down and press.velocity is some(velocity) and velocity < limit
+}
+
+spec fn is_meant(press: Press, limits: SlipLimits) -> Bool {
+  not comes_up_within(press, limits.ms) and not is_brushed(press, limits.velocity)
+}
+
+// Whether a press is taken for a slip just when it's too brief or too soft, and for that reason.
+pub spec fn Transcription.has_right_slips(self, limits: SlipLimits) -> Bool {
+  (every note in @notes { is_meant(note.press, limits) }) and every each in @dropped {
+    match each.reason {
+      :slip(:brief) => comes_up_within(each.press, limits.ms)
+      :slip(:soft(velocity)) => each.press.velocity == velocity
+        and is_brushed(each.press, limits.velocity)
+        and not comes_up_within(each.press, limits.ms)
+      :repeated_too_fast => is_meant(each.press, limits)
+    }
   }
 }
 
@@ -111,20 +132,20 @@ pub spec fn is_unmerged(note: Note) -> Bool {
   note.release == note.press.release() and note.is_stated == (note.press.stated_hand is not none)
 }
 
-// A press that's shorter than `slip_ms` is a slip, unless the recording cut it short.
-pub fn transcribe(recording: Recording, reach: Reach, slip_ms: Ms) -> Transcription {
+pub fn transcribe(recording: Recording, reach: Reach, limits: SlipLimits) -> Transcription {
   proved require are_in_time_order(recording.presses)
   proved require every a in recording.presses, b in recording.presses { a.line != b.line or a == b }
   claim are_writable(result.notes, recording.meter)
   claim result.accounts_for(recording.presses)
-  claim result.has_right_slips(slip_ms)
+  claim result.has_right_slips(limits)
 
   // A press that's dropped and isn't a slip is still heard, on the moment that the rhythm gave it.
   // After that, only the end of a legato note or of a key that's still down may move.
-  spec drafts = draft(recording, reach, slip_ms)
+  spec drafts = draft(recording, reach, limits)
   spec merged = merge_repeats(drafts).notes
   claim every each in result.dropped {
-    each.reason == :slip or any own in drafts { own.press == each.press and is_heard(own, merged) }
+    each.reason is :slip(_)
+      or any own in drafts { own.press == each.press and is_heard(own, merged) }
   }
 
   claim endings.are_settled(result.notes, merged, recording.meter)
@@ -139,16 +160,24 @@ pub fn transcribe(recording: Recording, reach: Reach, slip_ms: Ms) -> Transcript
   // Neither a guess nor a later press overrules the teacher.
   claim result.keeps_stated_hands() by { hands_are_kept(merged, drafts, recording.presses) }
 
-  var transcription = merge_repeats(draft(recording, reach, slip_ms))
+  var transcription = merge_repeats(draft(recording, reach, limits))
   transcription.notes = endings.settle(transcription.notes, recording.meter)
-  slips = recording.presses.filter(press => is_slip(press, slip_ms))
-  transcription.dropped += slips.map(press => Dropped { press, reason: :slip })
+  transcription.dropped += recording.presses.filter_map(press => Dropped {
+    press,
+    reason: :slip(try slip_of(press, limits)),
+  })
+
   transcription
 }
 
-fn is_slip(press: Press, slip_ms: Ms) -> Bool {
-  press.release() is some(up) and up - press.down < slip_ms
+fn slip_of(press: Press, limits: SlipLimits) -> Slip? {
+  up = try press.release()
+  if up - press.down < limits.ms { return :brief }
+  velocity = try press.velocity
+  if velocity < limits.velocity { :soft(velocity) } else { none }
 }
+
+fn is_slip(press: Press, limits: SlipLimits) -> Bool { slip_of(press, limits) is not none }
 
 // A press as it was played, which the report needs, and as the rhythm is to read it.
 type Strike { press: Press, unrolled: Press }
@@ -158,18 +187,18 @@ spec fn strikes_of(strikes: [Strike], press: Press) -> Int {
 }
 
 // Gives a hand and a span to each press that isn't a slip.
-fn draft(recording: Recording, reach: Reach, slip_ms: Ms) -> List<Note> {
+fn draft(recording: Recording, reach: Reach, limits: SlipLimits) -> List<Note> {
   proved require are_in_time_order(recording.presses)
   claim are_writable(result, recording.meter)
   claim every press: Press {
     result.count(note => note.press == press)
-      == if is_slip(press, slip_ms) { 0 } else { occurrences(recording.presses, press) }
+      == if is_slip(press, limits) { 0 } else { occurrences(recording.presses, press) }
   }
 
-  claim every note in result { not is_slip(note.press, slip_ms) and is_unmerged(note) }
+  claim every note in result { not is_slip(note.press, limits) and is_unmerged(note) }
   claim every note in result { has_first_stated_hand(note, result) }
 
-  meant = recording.presses.filter(press => not is_slip(press, slip_ms))
+  meant = recording.presses.filter(press => not is_slip(press, limits))
   var drafts = draft_hands(meant, meant, hands.assign(meant, reach), recording)
 
   // Handing presses over changes the rhythms, which may bring others together, so there can be more

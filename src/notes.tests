@@ -1,22 +1,42 @@
 import random
-import ./playing { recording_of }
+import ./playing { recording_of, usual_slips }
 
-fn summary(text: Str, slip_ms: Ms = 40) -> Text {
-  transcription = transcribe(recording_of(text), 12, slip_ms)
+fn summary(text: Str, slip_ms: Ms = 40, soft: Velocity = 1) -> Text {
+  transcription = transcribe(recording_of(text), 12, SlipLimits { ms: slip_ms, velocity: soft })
   written = transcription.notes.map(
     note => "{note.hand.name} {note.press.pitch} {note.span.start}-{note.span.end}"
   )
-  dropped = transcription.dropped.map(each => "{each.reason.name} {each.press.pitch}")
+  dropped = transcription.dropped.map(each => "{each.reason} {each.press.pitch}")
   (written + dropped).join(", ")
 }
 
 test "a press is a slip only if it's shorter than the limit" {
-  expect summary("C4:0-39 D4:600-640") == "right 62 24-36, slip 60"
+  expect summary("C4:0-39 D4:600-640") == "right 62 24-36, slip(brief) 60"
   expect summary("C4:0-39", slip_ms: 0) == "right 60 0-12"
 }
 
 test "a slip has no effect on the rhythm or the hands" {
-  expect summary("C4:0-590 C2:150-170 D4:600-1190") == "right 60 0-24, right 62 24-48, slip 36"
+  expect summary("C4:0-590 C2:150-170 D4:600-1190")
+    == "right 60 0-24, right 62 24-48, slip(brief) 36"
+}
+
+test "a press is soft only if it has a velocity below the limit, however long it lasts" {
+  expect summary("C4:0-590@20 D4:600-60000@19 E4:1200-1790", soft: 20)
+    == "right 60 0-24, right 64 48-72, slip(soft(19)) 62"
+  expect summary("C4:0-590@1") == "right 60 0-24"
+}
+
+test "a press that's both soft and brief is dropped once, as brief" {
+  expect summary("C4:0-39@5 D4:600-640@5", soft: 20) == "slip(brief) 60, slip(soft(5)) 62"
+}
+
+test "a soft key that's still down isn't a slip" {
+  expect summary("C5:0-{each(0, 590)}...@5", soft: 20) == "right 72 0-96"
+}
+
+test "a soft press is no part of a bounced key, even if its hand is stated" {
+  expect summary("C5/left:0-45@10 C5:50-590@80", soft: 20) == "right 72 0-24, slip(soft(10)) 72"
+  expect summary("C5:0-45@80 C5/left:50-2390@10", soft: 20) == "right 72 0-12, slip(soft(10)) 72"
 }
 
 test "a key that bounces is written once" {
@@ -28,7 +48,7 @@ test "a key that bounces is written once, even if its presses went to different 
     == "left 60 0-24, right 76 3-24, left 48 0-24, repeated_too_fast 60"
 
   // Here the left hand has the first press.
-  bounced = transcribe(recording_of("G4:0-590 E4:0-45 E4:50-590 C5:50-590"), 12, 40)
+  bounced = transcribe(recording_of("G4:0-590 E4:0-45 E4:50-590 C5:50-590"), 12, usual_slips)
   expect bounced.notes.map(note => (note.press.line, note.hand, note.span.end))
     == [(1, :right, 24), (2, :right, 24), (4, :right, 24)]
   expect bounced.dropped.map(each => each.press.line) == [3]
@@ -40,7 +60,9 @@ test "one hand can play triplets against the other's eighths" {
 }
 
 fn starts(played: Recording) -> List<Int> {
-  transcribe(played, 12, 40).notes.sorted_by(note => note.press.line).map(note => note.span.start)
+  transcribe(played, 12, usual_slips).notes
+    .sorted_by(note => note.press.line)
+    .map(note => note.span.start)
 }
 
 test "a chord that's rolled up through both hands is written on one moment" {

@@ -1,9 +1,11 @@
 // Helpers that make up key presses for tests.
 import ./hands { Hand }
-import ./notes { Note }
+import ./notes { Note, SlipLimits }
 import ./pitch { Pitch }
-import ./recording { Press, Recording }
+import ./recording { Press, Recording, Velocity }
 import ./rhythm { Span }
+
+pub const usual_slips = SlipLimits { ms: 40 }
 
 pub fn named(name: Str) -> Pitch { pitch.parse_pitch(name) else panic("{name} is a pitch") }
 
@@ -14,11 +16,12 @@ pub fn marked(key: Str) -> (Pitch, Hand?) {
 }
 
 // Reads presses such as "C4:0-480 E4:500-980", and puts them in order of time. In "C4:0-480...",
-// the key is still down when the recording ends at 480.
+// the key is still down when the recording ends at 480. "C4:0-480@72" has a velocity of 72.
 pub fn play(text: Str) -> List<Press> {
   var presses = List<Press>()
   for word in text.words() {
-    (name, some(times)) = word.cut(':') else panic("{word} has no times")
+    (timed, velocity) = word.cut('@')
+    (name, some(times)) = timed.cut(':') else panic("{word} has no times")
     (down, some(up)) = times.cut('-') else panic("{word} has no release")
     (key, stated_hand) = marked(name)
     presses.push(Press {
@@ -27,6 +30,9 @@ pub fn play(text: Str) -> List<Press> {
       down: down.to_int() else panic("{down} is a time"),
       up: up.trim_suffix("...").to_int() else panic("{up} is a time"),
       is_still_down: up.ends_with("..."),
+      velocity: velocity.map(
+        digits => Velocity(digits.to_int() else panic("{digits} is a velocity"))
+      ),
       stated_hand,
     })
   }

@@ -33,7 +33,8 @@ spec fn entry_on(line: Int, ending: [u8]) -> Entry { Entry { subject: "(line {li
 
 pub spec fn dropped_entry(each: Dropped) -> Entry {
   entry_on(each.press.line, match each.reason {
-    :slip => "was touched for {each.press.up - each.press.down} ms, and taken for a slip"
+    :slip(:brief) => "was touched for {each.press.up - each.press.down} ms, and taken for a slip"
+    :slip(:soft(velocity)) => "was touched at velocity {velocity}, and taken for a slip"
     :repeated_too_fast => "was struck again too soon to be written twice"
   })
 }
@@ -144,7 +145,8 @@ fn Report.dropped_line(self, each: Dropped) -> Text {
 
   press = each.press
   why = match each.reason {
-    :slip => "was touched for {press.up - press.down} ms, and taken for a slip"
+    :slip(:brief) => "was touched for {press.up - press.down} ms, and taken for a slip"
+    :slip(:soft(velocity)) => "was touched at velocity {velocity}, and taken for a slip"
     :repeated_too_fast => "was struck again too soon to be written twice"
   }
 

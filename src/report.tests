@@ -1,8 +1,8 @@
 import ./meter { Meter }
-import ./playing { recording_of }
+import ./playing { recording_of, usual_slips }
 
 fn report_on(played: Recording) -> Text {
-  transcription = notes.transcribe(played, 12, 40)
+  transcription = notes.transcribe(played, 12, usual_slips)
   piece = score.lay_out(transcription.notes, played.meter, 12)
   Report { title: "Study", recording: played, transcription, piece, reach: 12, shift_ms: 60 }.text()
 }
@@ -78,7 +78,7 @@ test "an eighth rest is written or reported, after any note in any meter" (
   (up, next) = (300 * length, 300 * (length + 1))
   var played = recording_of("C5:0-{up} D5:{next}-{next + 600}")
   played.meter = time_signature
-  has_rest = notes.transcribe(played, 12, 40).notes[0].span.end == 12 * length
+  has_rest = notes.transcribe(played, 12, usual_slips).notes[0].span.end == 12 * length
   expect has_rest != report_on(played).contains("C5 was released")
 }
 
