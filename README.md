@@ -14,6 +14,7 @@ Give it as many recordings as you like. It prints the scores on standard output 
 | `--reach SEMITONES` | The widest chord for one hand. An octave is 12. This is required. |
 | `--out FOLDER` | Where to save the scores and reports. |
 | `--slip MS` | A touch shorter than this is dropped as a slip, but never a key that's still down when the recording stops. The default is 40. |
+| `--soft VELOCITY` | A press with a lower velocity than this, such as a brushed key, is dropped as a slip however long it lasts. That never drops a press with no velocity, or a key that's still down when the recording stops. It's a whole number from 1 to 127. The default is 1, which drops nothing. |
 | `--shift MS` | A start that moves by this much or more is a large shift, and is reported. A release also has to move by a quarter of the written note or a dotted sixteenth, whichever is less. The default is 60. |
 | `--hands PLAN` | Which hand plays, as [below](#saying-which-hand-plays). The default is `both`, which leaves the hands to be guessed. |
 
@@ -32,7 +33,7 @@ A recording is UTF-8 text. Settings have a name and a colon. Events are in order
     1190 up 64
     1200 pedal up
 
-A pitch is a name (C4 is middle C, then C#4 or Db4) or a MIDI number. The number after a pressed key is its velocity, and is optional.
+A pitch is a name (C4 is middle C, then C#4 or Db4) or a MIDI number. The number after a pressed key is its velocity, from 1 to 127, and is optional.
 
 | Setting | Meaning |
 |-|-|

@@ -11,7 +11,7 @@ import ./hands { Reach }
 import ./meter { Ms }
 import ./notes { SlipLimits }
 import ./plan { Plan }
-import ./recording { InvalidRecording }
+import ./recording { InvalidRecording, Velocity }
 
 type Recordings = List<cli.File> where it.size > 0
 type ShiftMs = Int where 1 <= it <= 86_400_000
@@ -32,6 +32,7 @@ data Options {
   reach: Reach,         // the widest chord for one hand, where an octave is 12
   out: cli.File?,       // save NAME.abc and NAME.report.txt in this folder, and don't print them
   slip: Ms = 40,        // a touch shorter than this is dropped as a slip
+  soft: Velocity = 1,   // a touch with a lower velocity than this is dropped as a slip
   shift: ShiftMs = 60,  // report a note that moves by this much or more
   hands: Plan = :both,  // right, left, both, or a split such as "split C4"
 }
@@ -41,6 +42,7 @@ Options is cli.Cli {
   reach as "--reach SEMITONES",
   out as "-o --out FOLDER",
   slip as "--slip MS",
+  soft as "--soft VELOCITY",
   shift as "--shift MS",
   hands as "--hands PLAN"
 }
@@ -58,6 +60,7 @@ fn main() -> u8 {
     any cli.read<Options>(_, _, _, _, _) returned asked {
       given.reach == asked.reach
         and given.slip.ms == asked.slip
+        and given.slip.velocity == asked.soft
         and given.shift_ms == asked.shift
         and given.plan == asked.hands
     }
@@ -95,7 +98,7 @@ fn main() -> u8 {
 
   limits = Limits {
     reach: options.reach,
-    slip: SlipLimits { ms: options.slip },
+    slip: SlipLimits { ms: options.slip, velocity: options.soft },
     shift_ms: options.shift,
     plan: options.hands,
   }

@@ -392,6 +392,116 @@ test "--help shows each way to state the hands" with scenarios {
   })
 }
 
+// Runs the command with these options on these lines, and expects these staves. Returns the report.
+fn check_staves(options: Str, lines: Str, right: Str, left: Str = "z8") -> Text {
+  record("x.txt", lines)
+  ran = run_command("--reach 12 {options} x.txt")
+  expect ran.exit_code == 0 and ran.stdout == tune(1, "x", ("treble", right), ("bass", left))
+  ran.stderr
+}
+
+test "--soft drops a brushed key, and leaves the melody in one voice" with scenarios {
+  with_tool(() => {
+    lines = "0 down C5 70, 980 up C5, 1000 down E5 72, 1010 down F5 12, 1070 up F5, 1980 up E5, "
+      + "2000 down G5 75, 3980 up G5"
+    expect check_staves("--soft 20", lines, "c2 e2 g4") == """
+      x
+      1 measure from 4 key presses: 3 written, 1 dropped.
+
+      Dropped:
+        measure 1, beat 2 (line 6): F5 was touched at velocity 12, and taken for a slip
+
+      Also removed:
+        dynamics, with velocities from 70 to 75
+
+
+      """
+  })
+}
+
+test "a press at the limit isn't soft, and nor is one with no velocity" with scenarios {
+  with_tool(() => {
+    lines = "0 down C5 20, 980 up C5, 1000 down D5 19, 1980 up D5, 2000 down E5, 2980 up E5, "
+      + "3000 down F5 21, 3980 up F5"
+    report = check_staves("--soft 20", lines, "c2 z2 e2 f2")
+    expect report.contains("1 measure from 4 key presses: 3 written, 1 dropped.")
+  })
+}
+
+test "a press that's soft and brief is listed once, with its milliseconds" with scenarios {
+  with_tool(() => {
+    lines = "0 down C5 70, 1980 up C5, 2000 down E5 72, 2010 down F5 12, 2035 up F5, 3980 up E5"
+    expect check_staves("--soft 20", lines, "c4 e4").contains(
+      "Dropped:\n  measure 1, beat 3 (line 6): F5 was touched for 25 ms, and taken for a slip\n\n"
+    )
+  })
+}
+
+test "a soft press with a stated hand is dropped, and doesn't widen its chord" with scenarios {
+  with_tool(() => {
+    lines =
+      "hands: left, 0 down C3 70, 0 down G3 66, 5 down E4 25, 300 up E4, 3980 up C3, 3980 up G3"
+    report = check_staves("--soft 30", lines, "z8", "[C,G,]8")
+    expect report.contains("2 written, 1 dropped. Hands: 2 stated, 0 guessed.")
+  })
+}
+
+test "a soft press doesn't give its hand to the next press of its key" with scenarios {
+  with_tool(() => {
+    lines = "0 down C5 10 left, 45 up C5, 50 down C5 80, 1990 up C5, 2000 down D5 80, 3990 up D5"
+    report = check_staves("--soft 20", lines, "c4 d4")
+    expect report.contains("(line 3): C5 was touched at velocity 10, and taken for a slip")
+  })
+}
+
+test "a soft press doesn't start the first measure" with scenarios {
+  with_tool(() => {
+    lines = "1500 down G2 126, 1700 up G2, 4000 down C5 127, 5980 up C5, 6000 down E5, 7980 up E5"
+    report = check_staves("--soft 127", lines, "c4 e4")
+    expect report.contains("1 measure from 3 key presses: 2 written, 1 dropped.")
+  })
+}
+
+test "by default, no press is soft" with scenarios {
+  with_tool(() => {
+    report = check_staves("", "0 down C5 1, 1980 up C5, 2000 down D5 90, 3980 up D5", "c4 d4")
+    expect report.contains("2 written, 0 dropped.")
+  })
+}
+
+test "a soft key with no release is dropped only if it's pressed again" with scenarios {
+  with_tool(() => {
+    expect check_staves("--soft 20", "0 down C5 12, 2000 down C5 12", "z4 c4") == """
+      x
+      1 measure from 2 key presses: 1 written, 1 dropped.
+
+      Dropped:
+        measure 1, beat 1 (line 3): C5 was touched at velocity 12, and taken for a slip
+
+      Gaps in the recording:
+        line 3: C5 has no release, so it ends at its next press
+        line 4: C5 was still down when the recording stopped
+
+
+      """
+  })
+}
+
+test "a wrong --soft converts nothing" with scenarios {
+  with_tool(() => {
+    wrong = each("128", "0", "-1", "20.5", "pp", "''")
+    ran = run_command("--reach 12 --soft {wrong} {each("", "--out scores")} week1/third.txt")
+    expect ran.exit_code == 2 and ran.stdout == "" and read_file("scores/third.abc") is none
+    expect ran.stderr.lines()[0].contains("--soft")
+  })
+}
+
+test "--help shows --soft" with scenarios {
+  with_tool(() => {
+    expect run_command("--help").stdout.contains("--soft VELOCITY")
+  })
+}
+
 test "a bad recording is named, and the others are still converted" with scenarios {
   with_tool(() => {
     expect run_command("--reach 12 bad.txt missing.txt empty.txt week1/third.txt")
