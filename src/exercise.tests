@@ -6,7 +6,7 @@ import ./meter { Meter, Tempo }
 import ./notes { Note }
 import ./pitch { Key }
 import ./playing { usual_slips }
-import ./recording { Pedaling, Press }
+import ./recording { Pedaling, Press, Velocity }
 
 type Count = Int where 0 <= it <= 60
 type SlipMs = Int where 0 <= it <= 100
@@ -23,7 +23,8 @@ table Click      | word: Str        | length: Int {
 }
 
 // A setting that's none is left out of the recording. With a plan, which is the run's, some presses
-// are marked with a hand too. With none, nothing is said about hands.
+// are marked with a hand too. With none, nothing is said about hands. With no `soft`, the limit is
+// the default.
 type Style {
   meter: Meter,
   tempo: Tempo,
@@ -32,6 +33,7 @@ type Style {
   downbeat: Ms?,
   reach: Reach,
   slip_ms: SlipMs,
+  soft: Velocity?,
   shift_ms: ShiftMs,
   plan: Plan?,
 }
@@ -64,8 +66,13 @@ fn rounded(top: Int, bottom: Int) -> Int {
   top.floor_div(bottom) + Int(2 * top.floor_mod(bottom) >= bottom)
 }
 
-// `presses` has the line, pitch and time of each.
-type Improvisation { text: Text, presses: List<(Int, Int, Int)>, pedalings: List<Pedaling> }
+// `presses` has the line, pitch and time of each. `velocities` goes by line, and some have none.
+type Improvisation {
+  text: Text,
+  presses: List<(Int, Int, Int)>,
+  velocities: Map<Int, Int>,
+  pedalings: List<Pedaling>,
+}
 
 // `key` is none for the pedal.
 type Move { time: Ms, is_down: Bool, key: Int? }
@@ -98,6 +105,14 @@ fn draw_moves(count: Count, seed: u64) -> List<Move> {
 
 fn draw_mark(edit rng: random.Rng) -> Hand? { Hand.all.get(rng.below(4)) }
 
+fn draw_velocity(edit rng: random.Rng, limit: Velocity) -> Velocity? {
+  match rng.below(3) {
+    0 => none
+    1 => Velocity.of(limit + rng.between(-1, 1))
+    else => Velocity.of(rng.between(1, 127))
+  }
+}
+
 fn mark_text(mark: Hand?) -> Text {
   if mark is some(hand) { " {hand.name}" } else { "" }
 }
@@ -110,13 +125,19 @@ fn improvise(style: Style, count: Count, seed: u64) -> Improvisation {
   text.add(if style.click is some(click) { "click: {click.word}\n" } else { "\n" })
   text.add(if style.downbeat is some(downbeat) { "downbeat: {downbeat}\n" } else { "\n" })
   var presses = List<(Int, Int, Int)>(), pedalings = List<Pedaling>(), is_pedal_down = false
-  var rng = random.new(seed)
+  var rng = random.new(seed), velocities = Map<Int, Int>()
   for index, move in draw_moves(count, seed) {
     line = index + first_event_line
     direction = if move.is_down { "down" } else { "up" }
     if move.key is some(key) {
       mark = if move.is_down and style.plan is not none { draw_mark(edit rng) } else { none }
-      text.add("{move.time} {direction} {key}{mark_text(mark)}\n")
+      text.add("{move.time} {direction} {key}")
+      if move.is_down and draw_velocity(edit rng, style.soft else 1) is some(velocity) {
+        text.add(" {velocity}")
+        velocities[line] = velocity
+      }
+
+      text.add("{mark_text(mark)}\n")
       if move.is_down { presses.push((line, key, move.time)) }
     } else {
       text.add("{move.time} pedal {direction}\n")
@@ -129,13 +150,13 @@ fn improvise(style: Style, count: Count, seed: u64) -> Improvisation {
     }
   }
 
-  Improvisation { text, presses, pedalings }
+  Improvisation { text, presses, velocities, pedalings }
 }
 
 fn limits_for(style: Style) -> Limits {
   Limits {
     reach: style.reach,
-    slip: SlipLimits { ms: style.slip_ms },
+    slip: SlipLimits { ms: style.slip_ms, velocity: style.soft else 1 },
     shift_ms: style.shift_ms,
     plan: style.plan else :both,
   }
@@ -315,7 +336,7 @@ test "a press is dropped only as a slip, or into a note of its key" (
   count: Count,
   seed: u64,
 ) {
-  text = improvise(style, count, seed).text
+  Improvisation { text, velocities, .. } = improvise(style, count, seed)
   written = Written(text, style)
   var expected = List<Text>()
   for press in recording.parse(text, limits_for(style).plan).presses {
@@ -323,6 +344,11 @@ test "a press is dropped only as a slip, or into a note of its key" (
     subject = written.subject(press, tick)
     if not press.is_still_down and press.up - press.down < style.slip_ms {
       expected.push("{subject} was touched for {press.up - press.down} ms, and taken for a slip")
+    } else if not press.is_still_down
+        and style.soft is some(limit)
+        and velocities.get(press.line) is some(velocity)
+        and velocity < limit {
+      expected.push("{subject} was touched at velocity {velocity}, and taken for a slip")
     } else if not written.notes.any(note => note.press == press) {
       expected.push("{subject} was struck again too soon to be written twice")
 
@@ -337,6 +363,16 @@ test "a press is dropped only as a slip, or into a note of its key" (
   }
 
   expect section(report_on(text, style), "Dropped") == expected
+}
+
+test "soft presses sway no other note" (style: Style, count: Count, seed: u64, soft: Velocity) {
+  brushed = Style { ..style, soft }
+  limits = limits_for(brushed)
+  var played = recording.parse(improvise(brushed, count, seed).text, limits.plan)
+  written = notes.transcribe(played, style.reach, limits.slip).notes
+
+  played.presses.retain(press => press.is_still_down or (press.velocity else 127) >= soft)
+  expect notes.transcribe(played, style.reach, SlipLimits { ms: style.slip_ms }).notes == written
 }
 
 // The line and pitch of each press that's the last thing its key does.
@@ -356,13 +392,10 @@ test "a key that's left down is listed as that, and never as a slip or as releas
   style: Style,
   count: Count,
   seed: u64,
-  slip_ms: Ms,
+  slip: SlipLimits,
 ) {
   text = improvise(style, count, seed).text
-  told = convert(text, "Random", 1, Limits {
-    ..limits_for(style),
-    slip: SlipLimits { ms: slip_ms },
-  }).report
+  told = convert(text, "Random", 1, Limits { ..limits_for(style), slip }).report
 
   for (line, key) in left_down(draw_moves(count, seed)) {
     name = style.key.pitch_name(key)

@@ -32,6 +32,12 @@ test "$(grep -o '(3' scores/four_hours.abc | wc -l)" -eq 24000
 grep -q ' 72,000 chords are too wide. Hands: 96000 stated, 0 guessed.$' out
 test "$(grep -o '"^reach"' scores/four_hours.abc | wc -l)" -eq 72000
 
+# The whole bass is soft.
+sed 's/down C3$/& 12/' four_hours.txt > brushed.txt
+"$PROGRAM" --reach 12 --soft 20 --out scores brushed.txt > out
+grep -qx 'brushed: 6,000 measures from 96,000 key presses: 72000 written, 24000 dropped.' out
+test "$(grep -c ': C3 was touched at velocity 12, ' scores/brushed.report.txt)" -eq 24000
+
 # For four hours, each key that's marked for the left hand bounces into the right hand's plan.
 awk 'BEGIN {
   print "tempo: 60\nmeter: 4/4"
