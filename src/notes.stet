@@ -162,12 +162,26 @@ pub fn transcribe(recording: Recording, reach: Reach, limits: SlipLimits) -> Tra
 
   var transcription = merge_repeats(draft(recording, reach, limits))
   transcription.notes = endings.settle(transcription.notes, recording.meter)
-  transcription.dropped += recording.presses.filter_map(press => Dropped {
-    press,
-    reason: :slip(try slip_of(press, limits)),
-  })
-
+  transcription.dropped += slips_among(recording.presses, limits)
   transcription
+}
+
+fn slips_among(presses: [Press], limits: SlipLimits) -> List<Dropped> {
+  claim every press: Press {
+    result.count(each => each.press == press)
+      == if is_slip(press, limits) { occurrences(presses, press) } else { 0 }
+  }
+
+  claim every each in result {
+    each.reason is :slip(slip) and slip_of(each.press, limits) == slip
+  }
+
+  var slips = List<Dropped>()
+  for press in presses {
+    if slip_of(press, limits) is some(slip) { slips.push(Dropped { press, reason: :slip(slip) }) }
+  }
+
+  slips
 }
 
 fn slip_of(press: Press, limits: SlipLimits) -> Slip? {
