@@ -6,7 +6,7 @@ import ./hands { Reach }
 import ./meter { Ms }
 import ./notes { Dropped, Note, SlipLimits, Transcription }
 import ./plan { Plan }
-import ./recording { Recording }
+import ./recording { Press, Recording, Velocity }
 import ./report { Report }
 import ./score { Score }
 
@@ -44,6 +44,16 @@ spec fn Exercise.keeps_every_press(self, lines: [Str]) -> Bool {
   }
 }
 
+// Whether a press's own line gives a velocity below the limit, and the report has that velocity.
+spec fn Exercise.lists_as_soft(self, press: Press, lines: [Str], limit: Int) -> Bool {
+  any velocity: Velocity {
+    1 <= press.line <= lines.size
+      and recording.velocity_on(lines[press.line - 1]) == Int(velocity)
+      and velocity < limit
+      and report.dropped_entry(Dropped { press, reason: :slip(:soft(velocity)) }).is_in(@report)
+  }
+}
+
 // `name` is the title if the recording has none, and `number` is the tune's in the ABC.
 pub fn convert(text: Str, name: Str, number: Int, limits: Limits) -> Exercise {
   // Nothing is refused once it has been read.
@@ -52,6 +62,7 @@ pub fn convert(text: Str, name: Str, number: Int, limits: Limits) -> Exercise {
   // These are rules 1 to 4 of NOTES.md, from the recording's text on.
   claim if succeeds and recording.parse(text, limits.plan) returns given {
     given.has_presses_of(recording.lines_of(text))
+      and given.has_velocities_of(recording.lines_of(text))
       and given.has_pedaling_of(recording.lines_of(text))
       and result.transcription.accounts_for(given.presses)
       and result.transcription.has_right_slips(limits.slip)
@@ -87,6 +98,23 @@ pub fn convert(text: Str, name: Str, number: Int, limits: Limits) -> Exercise {
   claim if succeeds and recording.parse(text, limits.plan) returns given {
     given.has_hands_of(recording.lines_of(text), limits.plan)
       and result.transcription.keeps_stated_hands()
+  }
+
+  // These are rules 8 and 9: a press that's long enough to be a note is a slip only if it's soft.
+  claim if succeeds {
+    every each in result.transcription.dropped {
+      if each.reason is :slip(_) and each.press.up - each.press.down >= limits.slip.ms {
+        result.lists_as_soft(each.press, recording.lines_of(text), limits.slip.velocity)
+      }
+    }
+  } by {
+    soft_slip_is_listed(
+      each,
+      result,
+      recording.parse(text, limits.plan),
+      recording.lines_of(text),
+      limits.slip,
+    )
   }
 
   Limits { reach, slip, shift_ms, .. } = limits

@@ -100,6 +100,16 @@ pub spec fn is_press_of(line: [u8], key: Int, time: Int) -> Bool {
   is_event(line, "down") and parsed_int(words[0]) == time and pitch.midi_number(words[2]) == key
 }
 
+// The number that follows the pitch on a `down` line.
+pub spec fn velocity_on(line: [u8]) -> Int? {
+  words = words_of(line)
+  if words.size > 3 { parsed_int(words[3]) } else { none }
+}
+
+spec fn gives_velocity(line: [u8], velocity: Velocity?) -> Bool {
+  if velocity is some(given) { velocity_on(line) == Int(given) } else { velocity_on(line) is none }
+}
+
 spec fn moves_key(line: [u8], key: Int) -> Bool {
   (is_event(line, "down") or is_event(line, "up")) and pitch.midi_number(words_of(line)[2]) == key
 }
@@ -124,6 +134,12 @@ pub spec fn Recording.has_presses_of(self, lines: [Str]) -> Bool {
       1 <= press.line <= lines.size and is_press_of(lines[press.line - 1], press.pitch, press.down)
     })
     and every j in 0..@presses.size, i in 0..j { @presses[i].line < @presses[j].line }
+}
+
+pub spec fn Recording.has_velocities_of(self, lines: [Str]) -> Bool {
+  every press in @presses {
+    1 <= press.line <= lines.size and gives_velocity(lines[press.line - 1], press.velocity)
+  }
 }
 
 // Whether each `pedal down` line starts a pedaling, or comes before the release of an earlier one.
@@ -192,6 +208,7 @@ pub fn lines_of(text: Str) -> List<Str> { text.trim_prefix("\u{feff}").lines() }
 // `run_plan` is for a recording that has no `hands` setting.
 pub fn parse(text: Str, run_plan: Plan = :both) -> Recording {
   claim if succeeds { result.has_presses_of(lines_of(text)) }
+  claim if succeeds { result.has_velocities_of(lines_of(text)) }
   claim if succeeds { result.has_pedaling_of(lines_of(text)) }
   claim if succeeds { are_in_time_order(result.presses) }
   claim if succeeds {

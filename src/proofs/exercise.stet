@@ -17,3 +17,22 @@ proof fn no_press_is_lost(converted: Exercise, played: Recording, lines: [Str]) 
     prove converted.transcription.mentions(press) > 0
   }
 }
+
+proof fn soft_slip_is_listed(
+  each: Dropped,
+  converted: Exercise,
+  played: Recording,
+  lines: [Str],
+  limits: SlipLimits,
+) {
+  require played.has_velocities_of(lines) and converted.transcription.accounts_for(played.presses)
+  require converted.transcription.has_right_slips(limits)
+  require converted.transcription.dropped.has(each)
+  require report.dropped_entry(each).is_in(converted.report)
+  claim if each.reason is :slip(:soft(_)) {
+    converted.lists_as_soft(each.press, lines, limits.velocity)
+  }
+
+  prove converted.transcription.mentions(each.press) > 0
+  prove played.presses.has(each.press)
+}

@@ -4,7 +4,8 @@ part of recording
 // Whether an event is what its line says, as far as presses, hands and pedaling go.
 spec fn Event.agrees_with(self, text: [u8]) -> Bool {
   match @action {
-    :key_down(key, _, mark) => is_press_of(text, key, @time) and mark == mark_on(text)
+    :key_down(key, velocity, mark) =>
+      is_press_of(text, key, @time) and gives_velocity(text, velocity) and mark == mark_on(text)
     :key_up(key) => is_event(text, "up") and moves_key(text, key)
     :pedal_down => moves_pedal(text, "down")
     :pedal_up => moves_pedal(text, "up")
@@ -26,8 +27,9 @@ proof fn event_starts_with_number(line: [u8]) {
 }
 
 spec fn Event.starts(self, press: Press) -> Bool {
-  @action is :key_down(key, _, _)
+  @action is :key_down(key, velocity, _)
     and press.pitch == key
+    and press.velocity == velocity
     and press.line == @line
     and press.down == @time
 }
