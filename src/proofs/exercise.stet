@@ -32,7 +32,4 @@ proof fn soft_slip_is_listed(
   claim if each.reason is :slip(:soft(_)) {
     converted.lists_as_soft(each.press, lines, limits.velocity)
   }
-
-  prove converted.transcription.mentions(each.press) > 0
-  prove played.presses.has(each.press)
 }

@@ -35,6 +35,7 @@ proof fn hands_are_kept(merged: [Note], drafts: [Note], presses: [Press]) {
   claim every note in merged {
     if note.press.stated_hand is some(hand) { note.hand == hand and note.is_stated }
   } by {
+    // Each note has its first stated hand, and its own press comes first.
     own_hand_is_first(note, merged, drafts)
   }
 }
