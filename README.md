@@ -103,6 +103,7 @@ Its report is:
 - Eighths and a triplet can't share a beat of 2/2. They do fit in 4/4 with `click: half`.
 - A rolled chord goes by the average time of its keys, so a slow roll may be written late.
 - A bounced key becomes one note only if its presses fall on one written moment. If they don't, and just one of them is marked with a hand, the other may be written on the other staff.
+- A brushed key that's still down when the recording stops is written, whatever `--soft` is. The report lists it under "Gaps in the recording".
 - If thousands of notes in a row all bounce from one stated hand into the other, the conversion can take minutes.
 - Scores are best saved apart from the recordings. `--out` never passes over a file that it's given, so a second `--out . *.txt` takes the first run's reports for recordings, and stops with 2 so as not to overwrite them.
 
@@ -111,20 +112,20 @@ These are proved of every conversion that finishes. The claims on `convert`, in 
 
 | What's proved | Where the proof stops, and tests take over |
 |-|-|
-| Each `down` line is read as one key press, with the pitch and time that it gives, and there are no other presses. Each `pedal down` line starts or continues a pedaling. | Finding each release, reading the settings other than `hands`, and which recordings are accepted. |
+| Each `down` line is read as one key press, with the pitch, the time and any velocity that it gives, and there are no other presses. Each `pedal down` line starts or continues a pedaling. | Finding each release, reading the settings other than `hands`, and which recordings are accepted. |
 | Each press becomes just one note at its pitch, or is listed in the report as dropped. No note is made up. | |
-| A press is dropped as a slip just when it ends sooner than `--slip`, and never if no later line moves its key. Any other dropped press has a note of its key on the written moment that it was given. No two notes strike one key on one moment. | That a key that came up isn't taken to be still down, and that the moment given to a dropped press is near the time at which it was played. |
+| A press is dropped as a slip just when it ends sooner than `--slip` or has a velocity below `--soft`, except that it never is if no later line moves its key. Any other dropped press has a note of its key on the written moment that it was given. No two notes strike one key on one moment. | That a key that came up isn't taken to be still down, that a slip sways no other note, and that the moment given to a dropped press is near the time at which it was played. |
 | Each press has the hand that its own line states, or else the last `hands` event before it, the setting or the run's plan, in that order. A note is on the staff of the first hand that's stated among the presses that became that note, and counts as stated just if there is one. | Reading the plan from `--hands`, the summary's counts, and the length of a note whose presses were in different hands. |
 | A note's release is the last among the presses that became that note, and it has none if one of them is still down. | |
 | A key that comes up at most 80 ms after the first key of its hand's next written note or chord goes down ends where that starts. A key that's still down, with no later note in its hand, ends on the first bar line from where it would have ended. | Where it would have ended, where every other note ends, and that the score's bar lines are counted from the downbeat. |
 | Every voice fills each measure exactly, and a note value can always be found for each place. Each note is on its hand's staff for exactly its written length, and the score holds nothing else. | That the written rhythm is the one that was meant. |
 | Wherever the score has a hand strike a key while it holds another that's beyond the reach, that moment is flagged. | Listing it in the report, and that nothing else is flagged. |
 | The letter, accidental and octave chosen for a pitch add up to that pitch, in every key. | |
-| The report has a line for every slip, every pedaling, and every large shift of a note's start or release. It gives the recording's line number and the milliseconds. The list of shifts holds nothing else. | That line's measure, beat and pitch name, the heading that it's under, the length of each kind of click, and that no extra slip or pedaling is listed. |
+| The report has a line for every slip, every pedaling, and every large shift of a note's start or release. It gives the recording's line number and the milliseconds, or the velocity for a slip that's only soft. The list of shifts holds nothing else. | That line's measure, beat and pitch name, the heading that it's under, the length of each kind of click, and that no extra slip or pedaling is listed. |
 | Recordings are converted with the limits and the plan on the command line. Nothing is saved until the check for clashing files has passed. If saving or printing a score or its report fails, the exit code is 3. | That the check finds every clash, that each recording's own score and report come out under its name, and the other exit codes. |
 
 It isn't proved that a conversion always finishes. Indexes, overflow and a few assumptions in the search for hands and rhythms are checked at run time. If such a check fails, or reading or converting a recording reaches the memory limit, that recording is reported and the others are still converted, which is tested. The limit is the machine's or the container's memory, or `STET_MEMORY` if that's set, as in `STET_MEMORY=1G`.
 
-The tests convert random playing and pedaling, with random settings, limits and stated hands. They read the ABC back, header and all, with a separate reader, and check the measures, pitches, ties and flags. They compare the report's wide chords, dropped presses, shifts and pedaling with a model, line for line. Saving is tested on a simulated disk that fails. No other program's ABC reader has been tried.
+The tests convert random playing and pedaling, with random velocities, settings, limits and stated hands. They read the ABC back, header and all, with a separate reader, and check the measures, pitches, ties and flags. They compare the report's wide chords, dropped presses, shifts and pedaling with a model, line for line. Saving is tested on a simulated disk that fails. No other program's ABC reader has been tried.
 
 Rhythms, chords, voices and any hands that aren't stated are informed guesses. They're tested on examples and on unsteady playing, but they can be wrong, most of all when the hands cross or share a range. Look over a score before students get it.
