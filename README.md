@@ -108,18 +108,22 @@ Its report is:
 - Scores are best saved apart from the recordings. `--out` never passes over a file that it's given, so a second `--out . *.txt` takes the first run's reports for recordings, and stops with 2 so as not to overwrite them.
 
 ## What's proved and what's tested
-These are proved of every conversion that finishes. The claims on `convert`, in src/exercise.stet, join the stages, from the recording's text to the score in memory and the report's text. Writing that score as ABC is only tested: its header, pitches, accidentals, lengths, ties and flags.
+The rules in the table are proved of every conversion that finishes. The claims on `convert`, in src/exercise.stet, join the stages, from the recording's text to the score in memory and the report's text. Many of the rules rest on two jobs that are only tested:
+- **Parts of reading a recording:** splitting it into lines, finding when each key came up or that it's still down, the pedal's times, the settings other than `hands`, and which recordings are accepted.
+- **Writing the score as ABC:** its header, pitches, accidentals, lengths, ties and flags.
 
-| What's proved | Where the proof stops, and tests take over |
+| What's proved | What else isn't proved |
 |-|-|
-| Each `down` line is read as one key press, with the pitch, the time and any velocity that it gives, and there are no other presses. Each `pedal down` line starts or continues a pedaling. | Finding each release, reading the settings other than `hands`, and which recordings are accepted. |
+| Each `down` line is read as one key press, with the pitch, the time and any velocity that it gives, and there are no other presses. Each `pedal down` line starts or continues a pedaling. | |
 | Each press becomes just one note at its pitch, or is listed in the report as dropped. No note is made up. | |
-| A press is dropped as a slip just when it ends sooner than `--slip` or has a velocity below `--soft`, except that it never is if no later line moves its key. Any other dropped press has a note of its key on the written moment that it was given. No two notes strike one key on one moment. | That a key that came up isn't taken to be still down, that a slip sways no other note, and that the moment given to a dropped press is near the time at which it was played. |
-| Each press has the hand that its own line states, or else the last `hands` event before it, the setting or the run's plan, in that order. A note is on the staff of the first hand that's stated among the presses that became that note, and counts as stated just if there is one. | Reading the plan from `--hands`, the summary's counts, and the length of a note whose presses were in different hands. |
-| A note's release is the last among the presses that became that note, and it has none if one of them is still down. | |
-| A key that comes up at most 80 ms after the first key of its hand's next written note or chord goes down ends where that starts. A key that's still down, with no later note in its hand, ends on the first bar line from where it would have ended. | Where it would have ended, where every other note ends, and that the score's bar lines are counted from the downbeat. |
-| Every voice fills each measure exactly, and a note value can always be found for each place. Each note is on its hand's staff for exactly its written length, and the score holds nothing else. | That the written rhythm is the one that was meant. |
-| Wherever the score has a hand strike a key while it holds another that's beyond the reach, that moment is flagged. | Listing it in the report, and that nothing else is flagged. |
+| A press is dropped as a slip just when it's shorter than `--slip` or has a velocity below `--soft`. But a key that's still down when the recording stops is never a slip. | That a slip changes no other note. Its lines can still change the length of a note that has no release. |
+| The only other presses that are dropped are bounces: two presses of one key that fall on one written moment become one note. | That the two were played close together. |
+| A bounced key's release is that of its last press to come up. It has none if one of them is still down. | |
+| A press's stated hand comes from its own line, or else the last `hands` event before it, the setting or `--hands`, in that order. Its note is on that hand's staff, and a bounced key takes the first hand that's stated. Just those notes count as stated. | Reading the plan from `--hands`, the summary's counts, and the length of a bounced key whose presses were in different hands. |
+| A key that comes up 1 to 80 ms after its hand's next note or chord is first struck is written to end where that starts. | Where any other released key ends. One that comes up just before its hand's next note, or in the same millisecond, can be written to overlap it. |
+| A key that's still down, with no later note in its hand, ends on a bar line. | Which bar line that is. |
+| Every voice fills each measure exactly, with real note values. Each note is on its hand's staff for exactly its written length, and the score holds nothing else. | That the written rhythm is the one that was meant, and that bar lines are counted from the downbeat. |
+| Wherever the score has a hand strike a key while it holds another that's beyond the reach, that moment is flagged. | Listing it in the report, and that nothing else is flagged. Flags go by the written notes, so they can miss a stretch that was played, or mark one that wasn't. |
 | The letter, accidental and octave chosen for a pitch add up to that pitch, in every key. | |
 | The report has a line for every slip, every pedaling, and every large shift of a note's start or release. It gives the recording's line number and the milliseconds, or the velocity for a slip that's only soft. The list of shifts holds nothing else. | That line's measure, beat and pitch name, the heading that it's under, the length of each kind of click, and that no extra slip or pedaling is listed. |
 | Recordings are converted with the limits and the plan on the command line. Nothing is saved until the check for clashing files has passed. If saving or printing a score or its report fails, the exit code is 3. | That the check finds every clash, that each recording's own score and report come out under its name, and the other exit codes. |
