@@ -502,6 +502,40 @@ test "--help shows --soft" with scenarios {
   })
 }
 
+test "a triplet that the hands share is a triplet in both" with scenarios {
+  with_tool(() => {
+    lines = "0 down C3, 320 up C3, 333 down G3, 655 up G3, 667 down E5, 990 up E5"
+    report = check_staves("", lines, "(3:2:2z2e z2 z4", "(3C,G,z z2 z4")
+    expect report.contains("3 written, 0 dropped.")
+  })
+}
+
+test "quarter-note triplets keep their last note before a rest" with scenarios {
+  with_tool(() => {
+    lines = "0 down C5, 655 up C5, 667 down D5, 1320 up D5, 1333 down E5, 1990 up E5"
+    report = check_staves("", lines, "(3:2:2c2d- (3:2:2de2 z4")
+    expect report.contains("3 written, 0 dropped.")
+  })
+}
+
+test "off-beat eighths that are 50 ms out stay eighths" with scenarios {
+  with_tool(() => {
+    check_conversion(
+      120,
+      "4/4",
+      "hands: split C4, 0 down C3, 240 up C3, 300 down E5, 490 up E5, 500 down G2, 700 down G5, "
+        + "740 up G2, 990 up G5, 1000 down C3, 1980 up C3",
+      ["[V:RH1] ze zg z4 |]", "[V:LH1] C,z G,,z C,4 |]"],
+      """
+        1 measure from 5 key presses: 5 written, 0 dropped. Hands: 5 stated, 0 guessed.
+
+        Also removed:
+          unevenness of up to 50 ms in 2 notes
+        """,
+    )
+  })
+}
+
 test "a bad recording is named, and the others are still converted" with scenarios {
   with_tool(() => {
     expect run_command("--reach 12 bad.txt missing.txt empty.txt week1/third.txt")
