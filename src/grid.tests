@@ -32,6 +32,10 @@ test "a dotted rhythm is told from a triplet one" {
   expect starts([0, 400, 600]) == [0, 16, 24]
 }
 
+test "an exact triplet keeps its place before a note that's early for the next beat" {
+  expect starts([388, 550]) == [16, 24]
+}
+
 test "a rhythm between the two follows the beat before" {
   expect starts([0, 200, 400, 600, 1025, 1200]) == [0, 8, 16, 24, 40, 48]
   expect starts([0, 150, 300, 450, 600, 1025, 1200]) == [0, 6, 12, 18, 24, 42, 48]

@@ -113,3 +113,48 @@ test "a quick legato run isn't a rolled chord, though the other hand strikes bet
   run = "C5:0-85 D5:75-160 E5:150-235 F5:225-310 G5:300-600 A5:600-1200"
   expect starts(recording_of("{run} C3:35-1200")) == [0, 3, 6, 9, 12, 24, 0]
 }
+
+// At each of these, triplet eighths are too far apart to be a chord or a bounce.
+type TripletTempo = Int where 20 <= it <= 300
+
+// Draws a time that's within a fortieth of a quarter note of a tick, and often only just.
+fn draw_near(edit rng: random.Rng, tick: Int, tempo: Int) -> Int {
+  (first, last) = ((2500 * tick - 1500).ceil_div(tempo), (2500 * tick + 1500) / tempo)
+  [first, last, rng.between(first, last)][rng.below(3)]
+}
+
+test "a beat of exact triplets is written on its places, whatever is played around it" (
+  tempo: TripletTempo,
+  in_halves: Bool,
+  seed: u64,
+) {
+  var rng = random.new(seed), text = "", places = List<Int?>()
+  beat_ticks = if in_halves { 48 } else { 24 }
+  for (hand, lowest) in [("right", 72), ("left", 48)] {
+    var struck = List<(Int, Int?)>()
+    for start in beat_ticks..=8 * beat_ticks by beat_ticks {
+      is_exact = rng.chance(0.5)
+      for tick in start..start + beat_ticks by 8 {
+        if rng.chance(0.5) { continue }
+        rough = (2500 * tick + rng.below(2500 * 8)).ceil_div(tempo)
+        struck.push(if is_exact { (draw_near(edit rng, tick, tempo), tick) } else { (rough, none) })
+      }
+    }
+
+    struck.sort_by(each => each.0)
+    for index, (down, place) in struck {
+      up = rng.between(down, struck.get(index + 1)?.0 else down + 1000)
+      text.add(" {lowest + index % 8}/{hand}:{down}-{up}")
+      places.push(place)
+    }
+  }
+
+  var played = recording_of(text)
+  played.metronome.tempo = tempo
+  played.meter = Meter { beats: 4, unit: if in_halves { 2 } else { 4 } }
+  written = transcribe(played, 12, SlipLimits { ms: 0 }).notes
+  expect written.size == places.size
+  for note in written {
+    if places[note.press.line - 1] is some(place) { expect note.span.start == place }
+  }
+}
