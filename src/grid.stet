@@ -78,7 +78,7 @@ pub fn fit(all_chords: [Chord], meter: Meter, metronome: Metronome) -> Grid {
       after: all_chords.get(end),
     }
 
-    division = beat.best_division(divisions.get(number - 1), metronome)
+    division = beat.best_division(divisions.get(number - 1), meter, metronome)
     divisions[number] = division
     for index, chord in beat.own {
       invariant starts.size == first + index
@@ -100,13 +100,32 @@ pub fn fit(all_chords: [Chord], meter: Meter, metronome: Metronome) -> Grid {
   Grid { starts, beat_ticks, divisions }
 }
 
-fn Beat.best_division(self, previous: Division?, metronome: Metronome) -> Division {
+fn Beat.best_division(self, previous: Division?, meter: Meter, metronome: Metronome) -> Division {
   claim (@end - @start) % result.step == 0
 
-  fitting = Division.all.filter(division => (@end - @start) % division.step == 0)
+  fitting = Division.all.filter(division => {
+    (@end - @start) % division.step == 0 and not @spoils_triplet(division, meter, metronome)
+  })
+
   fitting.min_by(division => {
     @cost(division, metronome) - if division == previous { continuation_bonus } else { 0.0 }
-  }) else panic("eighths divide every beat")
+  }) else panic("triplet eighths spoil no triplet, and eighths divide every beat")
+}
+
+// Whether the chords that a division leaves in this beat were all played on the places of triplet
+// eighths, and yet it moves one. The others were early for the next beat.
+fn Beat.spoils_triplet(self, division: Division, meter: Meter, metronome: Metronome) -> Bool {
+  var moves_one = false
+  for chord in @own {
+    tick = nearest(metronome.ticks_at(chord.time()), division.step)
+    if metronome.triplet_place(chord.time(), meter) is some(place) {
+      if tick != place { moves_one = true }
+    } else if tick != @end {
+      return false
+    }
+  }
+
+  moves_one
 }
 
 fn Beat.cost(self, division: Division, metronome: Metronome) -> F64 {

@@ -85,6 +85,18 @@ pub fn Metronome.nearest_tick(self, time: Ms) -> Int {
   rounded_quotient((time - @downbeat) * @ticks_per_minute(), ms_per_minute)
 }
 
+const triplet_eighth_ticks = 8
+
+// The place of a triplet eighth that's within a fortieth of a quarter note of a time, if there is
+// one. A beat of an eighth is too short to have such places.
+pub fn Metronome.triplet_place(self, time: Ms, meter: Meter) -> Int? {
+  if meter.unit == 8 { return none }
+  played = (time - @downbeat) * @ticks_per_minute()  // A tick is `ms_per_minute` of these.
+  place = rounded_quotient(played, triplet_eighth_ticks * ms_per_minute) * triplet_eighth_ticks
+  error = (played - place * ms_per_minute).abs()
+  if 40 * error <= Click.quarter.ticks * ms_per_minute { place } else { none }
+}
+
 // The time since the downbeat, less the tick's exact time, to the nearest millisecond.
 pub spec fn Metronome.shift(self, time: Int, tick: Int) -> Int {
   rate = @tempo * @click.ticks
@@ -119,4 +131,12 @@ test "half a millisecond or half a tick always rounds up" {
   expect metronome.lateness(372, 2) == 60 and metronome.lateness(253, 2) == -59
   quick = Metronome { tempo: 250, click: :quarter, downbeat: 100 }  // A tick is 10 ms.
   expect quick.nearest_tick(105) == 1 and quick.nearest_tick(95) == 0
+}
+
+test "a triplet's place takes in a fortieth of a quarter note, in a meter over 2 or 4" {
+  metronome = Metronome { tempo: 50, click: :half, downbeat: 600 }  // A quarter note is 600 ms.
+  meter = Meter { beats: 3, unit: each(2, 4) }
+  expect [384, 385, 415, 416].map(time => metronome.triplet_place(time, meter))
+    == [none, -8, -8, none]
+  expect metronome.triplet_place(800, Meter { beats: 6, unit: 8 }) is none
 }
