@@ -1,6 +1,7 @@
 // These tests run the real main on a simulated machine.
 import sim
 import server/scenarios { CommandResult, read_file, run_command, start_command, write_file }
+import ./abc_reader
 
 const recorded = """
   tempo: 100
@@ -533,6 +534,37 @@ test "off-beat eighths that are 50 ms out stay eighths" with scenarios {
           unevenness of up to 50 ms in 2 notes
         """,
     )
+  })
+}
+
+test "a key that the hands strike in turn is written in each" with scenarios {
+  with_tool(() => {
+    check_hands(
+      "333 down C4 right, 655 up C4, 667 down C4 left, 990 up C4",
+      ("treble", "(3zCz z2 z4"),
+      ("treble", "(3:2:2z2C z2 z4"),
+      "2 written, 0 dropped. Hands: 2 stated, 0 guessed.",
+    )
+  })
+}
+
+test "a drill on one key has each note on its own thirty-second, in its hand" with scenarios {
+  with_tool(() => {
+    lines = List.filled_by(32, i => {
+      "{125 * i} down C4 {["right", "left"][i % 2]}, {125 * i + 100} up C4"
+    })
+
+    record("x.txt", lines.join(", "))
+    expect run_command("--reach 12 --out scores x.txt") == CommandResult {
+      stdout: "x: 1 measure from 32 key presses: 32 written, 0 dropped. "
+        + "Hands: 32 stated, 0 guessed.\n",
+    }
+
+    saved = read_file("scores/x.abc") else panic("the score was saved")
+    expect abc_reader.read_tune(saved, false).sounds
+        .map(each => (each.start, each.is_left))
+        .sorted()
+      == List.filled_by(32, i => (3 * i, i % 2 == 1))
   })
 }
 
