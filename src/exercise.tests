@@ -365,6 +365,56 @@ test "a press is dropped only as a slip, or into a note of its key" (
   expect section(report_on(text, style), "Dropped") == expected
 }
 
+// A key or two that are struck over and over, in either hand, often at just about a bounce's limit.
+fn drill(style: Style, count: Count, seed: u64) -> Text {
+  var rng = random.new(seed), text = improvise(style, 0, seed).text, time = rng.below(1000)
+  limit = max(100, 180_000.ceil_div(style.rate()))
+  for _ in 0..count {
+    key = 60 + rng.below(5) / 4
+    gap = [limit - 1, limit, limit, 69, 70, rng.below(70), rng.below(4 * limit)][rng.below(7)]
+    text.add("{time} down {key}{mark_text(draw_mark(edit rng))}\n")
+    text.add("{time + rng.between(gap / 2, gap)} up {key}\n")
+    time += gap
+  }
+
+  text
+}
+
+// The presses that aren't slips, and those of them that are dropped as bounces.
+fn meant_and_bounced(text: Str, style: Style) -> (List<Press>, List<Press>) {
+  played = recording.parse(text, limits_for(style).plan)
+  transcription = notes.transcribe(played, style.reach, limits_for(style).slip)
+  bounced =
+    transcription.dropped.filter(each => each.reason == :repeated_too_fast).map(each => each.press)
+  meant = transcription.notes.map(note => note.press) + bounced
+  (meant.sorted_by(press => press.line), bounced)
+}
+
+// The first and the last time at which a key may count, if the keys around it make a chord.
+fn chord_times(presses: [Press], index: Int) -> (Int, Int) {
+  var first = index, last = index
+  while first > 0 and presses[first].down - presses[first - 1].down <= 45 { first -= 1 }
+  while presses.get(last + 1) is some(next) and next.down - presses[last].down <= 45 { last += 1 }
+  (presses[first].down, presses[last].down)
+}
+
+test "a key that's struck again after both 100 ms and a thirty-second is never a bounce" (
+  style: Style,
+  count: Count,
+  seed: u64,
+) {
+  for text in [drill(style, count, seed), improvise(style, count, seed).text] {
+    (meant, bounced) = meant_and_bounced(text, style)
+    for index, press in meant {
+      if not bounced.has(press) { continue }
+      previous = meant[..index].find_last_where(other => other.pitch == press.pitch)
+        else panic("a key's first press was taken for a bounce")
+      gap = chord_times(meant, index).0 - chord_times(meant, previous).1
+      expect gap < 100 or gap * style.rate() < 3 * 60_000
+    }
+  }
+}
+
 test "soft presses sway no other note" (style: Style, count: Count, seed: u64, soft: Velocity) {
   brushed = Style { ..style, soft }
   limits = limits_for(brushed)

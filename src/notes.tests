@@ -158,3 +158,22 @@ test "a beat of exact triplets is written on its places, whatever is played arou
     if places[note.press.line - 1] is some(place) { expect note.span.start == place }
   }
 }
+
+// At each of these, a thirty-second lasts 100 ms or more.
+type SlowTempo = Int where 1 <= it <= 75
+
+test "a key that's struck every thirty-second loses no note, wherever it falls in the beat" (
+  tempo: SlowTempo,
+  seed: u64,
+) {
+  var rng = random.new(seed)
+  gap = 7500.ceil_div(tempo)
+  first = [0, gap / 2, rng.below(gap)][rng.below(3)]
+  presses = List.filled_by(32, i => {
+    "C4/{Hand.all[rng.below(2)].name}:{first + i * gap}-{first + i * gap + 50}"
+  })
+
+  var played = recording_of(presses.join(" "))
+  played.metronome.tempo = tempo
+  expect starts(played).size == 32
+}
