@@ -13,6 +13,7 @@
 7. Every note with a stated hand is written on that hand's staff, however wide or crossed the result. Rules 1 to 3 hold whatever is stated.
 8. Every press that's dropped only for being soft is in the report, with its line number and its velocity.
 9. A press with no velocity, or with one at or above `--soft`, is never dropped for being soft. So without `--soft`, none is.
+10. A key that's struck again after both 100 ms and a thirty-second is never taken for a bounce, whichever hands play it. For this, a key in a chord may count at the chord's time.
 
 ## Other rules
 - Recordings are text, so a MIDI file has to be converted first. Scores are ABC.
@@ -35,6 +36,7 @@
 - In a meter over 2 or 4, if all of a hand's notes in a beat are played within a fortieth of a quarter note of the places of triplet eighths, they're written on those places, whatever comes before or after. A chord counts at its own time, and a note that's early for the next beat, and is written there, doesn't count.
 - A key that's struck more than once on one written moment becomes one note, and the later presses are listed as dropped. The note has the start and the line number of the first press, the hand and the length of the longest, and the release of the last. A slip is no part of it.
 - If any of those presses has a stated hand, the first such press gives the note its hand instead, and the note counts as stated. It has the length of the longest, as nearly as that hand's rhythm allows: if the presses were in different hands, it's written as though the stated press had been held through them all.
+- If the usual rhythms would break rule 10 anywhere in a recording, it's fitted again, so that no press moves past the halfway point to its key's next or previous one. That leaves out presses that are close enough to be a bounce.
 - Small gaps and legato overlaps are closed. A detached note becomes a short note and a rest, with no staccato dot.
 - A key that comes up after the first key of its hand's next written note or chord goes down, but by no more than 80 ms as played, always ends where that note starts. This goes key by key, so the other keys of its chord keep their lengths, and a third that overlaps the next sixteenth by 70 and 90 ms becomes two voices.
 - A chord that's let go raggedly ends together. But a key keeps its own length if it comes up about half a counted beat before the others, or a quarter of their length, or as the hand strikes its next note.

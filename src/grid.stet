@@ -4,6 +4,7 @@ part proofs/grid
 
 import ./chords { Chord }
 import ./meter { Meter, Metronome, Ms, max_ticks }
+import ./repeats { Fences }
 
 // `step` is in ticks. `cost` is how much timing error a division has to remove before it's worth
 // writing. Straight divisions come first, so that they win a tie.
@@ -49,7 +50,7 @@ pub spec fn Grid.has_point(self, tick: Int) -> Bool { is_point(tick, @divisions,
 // The chords of one beat, and the chord on either side of them.
 type Beat { start: Int, end: Int, own: [Chord], before: (read Chord, Int)?, after: read Chord? }
 
-pub fn fit(all_chords: [Chord], meter: Meter, metronome: Metronome) -> Grid {
+pub fn fit(all_chords: [Chord], fences: Fences, meter: Meter, metronome: Metronome) -> Grid {
   proved require chords.are_in_time_order(all_chords)
   claim result.is_for(meter) and every start in result.starts { result.has_point(start) }
 
@@ -78,7 +79,7 @@ pub fn fit(all_chords: [Chord], meter: Meter, metronome: Metronome) -> Grid {
       after: all_chords.get(end),
     }
 
-    division = beat.best_division(divisions.get(number - 1), meter, metronome)
+    division = beat.best_division(divisions.get(number - 1), fences, meter, metronome)
     divisions[number] = division
     for index, chord in beat.own {
       invariant starts.size == first + index
@@ -100,16 +101,30 @@ pub fn fit(all_chords: [Chord], meter: Meter, metronome: Metronome) -> Grid {
   Grid { starts, beat_ticks, divisions }
 }
 
-fn Beat.best_division(self, previous: Division?, meter: Meter, metronome: Metronome) -> Division {
+fn Beat.best_division(
+  self,
+  previous: Division?,
+  fences: Fences,
+  meter: Meter,
+  metronome: Metronome,
+) -> Division {
   claim (@end - @start) % result.step == 0
 
   fitting = Division.all.filter(division => {
-    (@end - @start) % division.step == 0 and not @spoils_triplet(division, meter, metronome)
+    (@end - @start) % division.step == 0
+      and not @spoils_triplet(division, meter, metronome)
+      and not @crosses_fence(division, fences, metronome)
   })
 
   fitting.min_by(division => {
     @cost(division, metronome) - if division == previous { continuation_bonus } else { 0.0 }
-  }) else panic("triplet eighths spoil no triplet, and eighths divide every beat")
+  }) else panic("thirty-seconds will do, or triplet eighths if those spoil a triplet")
+}
+
+fn Beat.crosses_fence(self, division: Division, fences: Fences, metronome: Metronome) -> Bool {
+  @own.any(
+    chord => not fences.allow(chord, nearest(metronome.ticks_at(chord.time()), division.step))
+  )
 }
 
 // Whether the chords that a division leaves in this beat were all played on the places of triplet
@@ -184,5 +199,8 @@ fn nearest(ticks: F64, step: Int) -> Int {
   proved require ticks.abs() <= max_ticks and 3 <= step <= 48
   claim is_next_to(floor(ticks), result, step)
 
-  floor(ticks / F64(step) + 0.5) * step
+  // Presses that are a thirty-second apart have to get different thirty-seconds. So a time that's
+  // halfway between two rounds up, even if its float falls just short.
+  margin = if step == Division.thirty_seconds.step { 1e-6 } else { 0.0 }
+  floor((ticks + margin) / F64(step) + 0.5) * step
 }

@@ -7,6 +7,7 @@ import ./hands { Hand, Reach }
 import ./meter { Meter, Ms }
 import ./pitch { Pitch }
 import ./recording { Press, Recording, Velocity, are_in_time_order }
+import ./repeats { Fences, no_fences }
 import ./rhythm { Span }
 import ./chords
 import ./endings
@@ -275,10 +276,16 @@ fn draft_hands(
     }
   }
 
-  draft_hand(:right, right, recording) + draft_hand(:left, left, recording)
+  free =
+    draft_hand(:right, right, no_fences, recording) + draft_hand(:left, left, no_fences, recording)
+  if not repeats.would_lose_note(free, recording.metronome) { return free }
+
+  (rights, lefts) = (right.map(strike => strike.unrolled), left.map(strike => strike.unrolled))
+  fences = Fences(chords.gather(rights) + chords.gather(lefts), recording.metronome)
+  draft_hand(:right, right, fences, recording) + draft_hand(:left, left, fences, recording)
 }
 
-fn draft_hand(hand: Hand, strikes: [Strike], recording: Recording) -> List<Note> {
+fn draft_hand(hand: Hand, strikes: [Strike], fences: Fences, recording: Recording) -> List<Note> {
   proved require are_in_time_order(strikes.map(strike => strike.unrolled))
   claim are_writable(result, recording.meter)
   claim every press: Press {
@@ -289,7 +296,8 @@ fn draft_hand(hand: Hand, strikes: [Strike], recording: Recording) -> List<Note>
     note.hand == hand and is_unmerged(note) and any strike in strikes { strike.press == note.press }
   }
 
-  spans = rhythm.place(strikes.map(strike => strike.unrolled), recording.meter, recording.metronome)
+  unrolled = strikes.map(strike => strike.unrolled)
+  spans = rhythm.place(unrolled, fences, recording.meter, recording.metronome)
   var drafts = List<Note>()
   for index, strike in strikes {
     drafts.push(Note {

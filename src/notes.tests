@@ -177,3 +177,10 @@ test "a key that's struck every thirty-second loses no note, wherever it falls i
   played.metronome.tempo = tempo
   expect starts(played).size == 32
 }
+
+test "a key that's struck halfway between thirty-seconds loses no note" {
+  presses = List.filled_by(32, i => "C4/{Hand.all[i % 2].name}:{50 + 100 * i}-{100 + 100 * i}")
+  var played = recording_of(presses.join(" "))
+  played.metronome.tempo = 75
+  expect starts(played) == List.filled_by(32, i => 3 + 3 * i)
+}

@@ -5,6 +5,7 @@ import ./grid { Grid }
 import ./meter { Meter, Metronome, Ms, max_ticks }
 import ./pitch { Pitch }
 import ./recording { Press }
+import ./repeats { Fences }
 
 // A stretch of written time, in ticks.
 pub data Span { start: Int, end: Int } where start < end
@@ -37,14 +38,14 @@ const max_ragged_of_chord = 0.25
 const max_ragged_of_pulse = 0.45
 
 // Returns a span for each press. The presses are in order of time.
-pub fn place(presses: [Press], meter: Meter, metronome: Metronome) -> List<Span> {
+pub fn place(presses: [Press], fences: Fences, meter: Meter, metronome: Metronome) -> List<Span> {
   proved require recording.are_in_time_order(presses)
 
   // No beat is both straight and in triplets.
   claim every a in result, b in result { a.divides_like(b, meter) }
 
   all_chords = chords.gather(presses)
-  fitted = grid.fit(all_chords, meter, metronome)
+  fitted = grid.fit(all_chords, fences, meter, metronome)
   var spans = List<Span>()
 
   // Each key's places in `spans`, on the last tick that it had.
