@@ -568,6 +568,24 @@ test "a drill on one key has each note on its own thirty-second, in its hand" wi
   })
 }
 
+test "a melody that's played one key at a time is one voice, with no flag" with scenarios {
+  with_tool(() => {
+    check_conversion(
+      120,
+      "4/4",
+      "hands: right, 0 down C5, 365 up C5, 375 down E5, 590 up E5, 595 down F6, " + "1980 up F6",
+      ["[V:RH1] c3/2e/2 f'6 |]", "[V:LH1] z8 |]"],
+      """
+        1 measure from 3 key presses: 3 written, 0 dropped. Hands: 3 stated, 0 guessed.
+
+        Timing shifts of 60 ms or more:
+          measure 1, beat 1 (line 6): E5 was released 90 ms late
+          measure 1, beat 2 (line 8): F6 was played 95 ms late
+        """,
+    )
+  })
+}
+
 test "a bad recording is named, and the others are still converted" with scenarios {
   with_tool(() => {
     expect run_command("--reach 12 bad.txt missing.txt empty.txt week1/third.txt")
