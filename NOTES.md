@@ -14,6 +14,7 @@
 8. Every press that's dropped only for being soft is in the report, with its line number and its velocity.
 9. A press with no velocity, or with one at or above `--soft`, is never dropped for being soft. So without `--soft`, none is.
 10. A key that's struck again after both 100 ms and a thirty-second is never taken for a bounce, whichever hands play it. For this, a key in a chord may count at the chord's time.
+11. A note is never written as held into a later note of its hand that was struck after its key came up, or in the same millisecond.
 
 ## Other rules
 - Recordings are text, so a MIDI file has to be converted first. Scores are ABC.

@@ -52,10 +52,20 @@ pub spec fn are_settled(settled: [Note], written: [Note], meter: Meter) -> Bool 
     and every i, note in written { is_settled(settled[i], note, written, meter) }
 }
 
+// Whether no note is held into a later one of its hand that was struck once its key had come up.
+pub spec fn are_let_go(written: [Note]) -> Bool {
+  every note in written, later in written {
+    if follows(later, note) and note.release is some(up) and up <= later.press.down {
+      note.span.end <= later.span.start
+    }
+  }
+}
+
 pub fn settle(written: [Note], meter: Meter) -> List<Note> {
   proved require notes.are_writable(written, meter)
   claim notes.are_writable(result, meter)
   claim are_settled(result, written, meter)
+  claim are_let_go(result)
 
   (right, left) = (in_order(written, :right), in_order(written, :left))
   var settled = List<Note>()

@@ -2,6 +2,7 @@
 part proofs/exercise
 
 import ./abc { Heading }
+import ./endings
 import ./hands { Reach }
 import ./meter { Ms }
 import ./notes { Dropped, Note, SlipLimits, Transcription }
@@ -116,6 +117,9 @@ pub fn convert(text: Str, name: Str, number: Int, limits: Limits) -> Exercise {
       limits.slip,
     )
   }
+
+  // This is rule 11: the score never has a hand hold a key that it had let go of.
+  claim if succeeds { endings.are_let_go(result.transcription.notes) }
 
   Limits { reach, slip, shift_ms, .. } = limits
   played = recording.parse(text, limits.plan)

@@ -150,6 +150,7 @@ pub fn transcribe(recording: Recording, reach: Reach, limits: SlipLimits) -> Tra
   }
 
   claim endings.are_settled(result.notes, merged, recording.meter)
+  claim endings.are_let_go(result.notes)
   claim are_distinct(result.notes)
   claim every note in result.notes { has_last_release(note, drafts) }
   claim every i, note in result.notes {
