@@ -1,9 +1,9 @@
-// Settles the ends that depend on a hand's next note in the score. That's only known once repeated
-// presses have been merged, since merging can take a note from one hand and give it to the other.
+// Settles the ends that depend on a hand's later notes in the score. Those are only known once
+// repeated presses have been merged, since merging can move a note from one hand to the other.
 part proofs/endings
 
 import ./hands { Hand }
-import ./meter { Meter }
+import ./meter { Meter, Ms }
 import ./notes { Note }
 import ./rhythm { Span }
 
@@ -33,6 +33,19 @@ spec fn is_legato_into(next: Note, note: Note, written: [Note]) -> Bool {
   is_next(next, note, written) and note.release is some(up) and 1 <= up - next.press.down <= 80
 }
 
+// Whether a later note of the same hand was struck once this note's key had come up.
+spec fn is_struck_after(later: Note, note: Note) -> Bool {
+  follows(later, note) and note.release is some(up) and up <= later.press.down
+}
+
+// Whether `end` is the note's own end, or the start of the first such note, whichever is sooner.
+spec fn is_let_go_at(end: Int, note: Note, written: [Note]) -> Bool {
+  end <= note.span.end
+    and (every later in written { not is_struck_after(later, note) or end <= later.span.start })
+    and (end == note.span.end
+      or any later in written { is_struck_after(later, note) and end == later.span.start })
+}
+
 // Whether `settled` is one of the written notes, with the end that it should have.
 spec fn is_settled(settled: Note, note: Note, written: [Note], meter: Meter) -> Bool {
   end = settled.span.end
@@ -43,7 +56,7 @@ spec fn is_settled(settled: Note, note: Note, written: [Note], meter: Meter) -> 
     } else if any next in written { is_legato_into(next, note, written) } {
       any next in written { is_next(next, note, written) and end == next.span.start }
     } else {
-      end == note.span.end
+      is_let_go_at(end, note, written)
     }
 }
 
@@ -72,14 +85,16 @@ pub fn settle(written: [Note], meter: Meter) -> List<Note> {
   for index, note in written {
     invariant settled.size == index
 
-    next = next_after(note, if note.hand == :right { right } else { left })
-    prove if next is some(first) {
+    later = notes_after(note, if note.hand == :right { right } else { left })
+    prove if later.first() is some(first) {
       written.has(first) and is_next(first, note, written)
     } else {
       every other in written { not follows(other, note) }
     }
 
-    settled.push(Note { ..note, span: Span { ..note.span, end: settled_end(note, next, meter) } })
+    end = settled_end(note, later, meter)
+    proof only_later_notes_matter(end, note, later, written)
+    settled.push(Note { ..note, span: Span { ..note.span, end } })
     prove is_settled(settled[index], note, written, meter)
   }
 
@@ -95,21 +110,36 @@ fn in_order(written: [Note], hand: Hand) -> List<Note> {
   written.filter(note => note.hand == hand).sorted_by(note => (note.span.start, note.press.down))
 }
 
-fn next_after(note: Note, own: [Note]) -> Note? {
+fn notes_after(note: Note, own: [Note]) -> [Note] {
   proved require are_in_order(own) and every other in own { other.hand == note.hand }
-  claim if result is some(next) {
-    own.has(next) and is_next(next, note, own)
-  } else {
-    every other in own { not follows(other, note) }
-  }
+  claim are_in_order(result)
+  claim every other in result { follows(other, note) and own.has(other) }
+  claim every other in own { not follows(other, note) or result.has(other) }
 
-  own.get(own.partition_point(other => other.span.start <= note.span.start))
+  own[own.partition_point(other => other.span.start <= note.span.start)..]
 }
 
-fn settled_end(note: Note, following: Note?, meter: Meter) -> Int {
-  match (note.release, following) {
+fn settled_end(note: Note, later: [Note], meter: Meter) -> Int {
+  proved require are_in_order(later) and every other in later { follows(other, note) }
+
+  match (note.release, later.first()) {
     (none, none) => note.span.end.ceil_div(meter.measure_ticks()) * meter.measure_ticks()
+    (none, some(_)) => note.span.end
     (some(up), some(next)) if 0 < up - next.press.down <= max_overlap_ms => next.span.start
-    else => note.span.end
+    (some(up), _) => let_go(note, up, later)
   }
+}
+
+// A release can be rounded past a note that was struck after it, if that note was moved back.
+fn let_go(note: Note, up: Ms, later: [Note]) -> Int {
+  proved require are_in_order(later) and note.release == up
+  proved require every other in later { follows(other, note) }
+  claim is_let_go_at(result, note, later)
+
+  for other in later {
+    if other.span.start >= note.span.end { break }
+    if other.press.down >= up { return other.span.start }
+  }
+
+  note.span.end
 }

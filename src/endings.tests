@@ -59,6 +59,12 @@ test "a key that comes up just before its hand's next note, or with it, isn't he
   expect spans("C5:0-440 E5:450-{each(708, 714)} D5:714-2380") == "0-18 18-24 24-96"
 }
 
+test "a key that comes up during a roll ends where the chord starts" {
+  rolled = "D5/right:110-600 F5/right:145-600 G5/right:190-600 A5/right:230-600 G5:600-1200"
+  expect spans("C5/right:0-230 {rolled}") == "0-6 6-24 6-24 6-24 6-24 24-48"
+  expect spans("C5/right:0-231 {rolled}") == "0-12 6-24 6-24 6-24 6-24 24-48"
+}
+
 test "neither the other hand nor a slip ends a note" {
   expect spans("C3:0-230 D5:150-300 E5:300-600") == "0-12 6-12 12-24"
   expect spans("C5:0-230 D5:150-170 E5:300-600") == "0-12 12-24"

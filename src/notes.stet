@@ -141,7 +141,7 @@ pub fn transcribe(recording: Recording, reach: Reach, limits: SlipLimits) -> Tra
   claim result.has_right_slips(limits)
 
   // A press that's dropped and isn't a slip is still heard, on the moment that the rhythm gave it.
-  // After that, only the end of a legato note or of a key that's still down may move.
+  // After that, only its end may move, to a later note's start or to a barline.
   spec drafts = draft(recording, reach, limits)
   spec merged = merge_repeats(drafts).notes
   claim every each in result.dropped {

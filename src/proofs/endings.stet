@@ -5,6 +5,12 @@ spec fn are_in_order(own: [Note]) -> Bool {
   every j in 0..own.size, i in 0..j { is_no_later(own[i], own[j]) }
 }
 
+proof fn only_later_notes_matter(end: Int, note: Note, later: [Note], written: [Note]) {
+  require every other in later { written.has(other) }
+  require every other in written { not follows(other, note) or later.has(other) }
+  claim if is_let_go_at(end, note, later) { is_let_go_at(end, note, written) }
+}
+
 // Whether a tick is both straight and a triplet's, or the hand already has a note start or end
 // there.
 spec fn is_safe_edge(tick: Int, hand: Hand, written: [Note]) -> Bool {
