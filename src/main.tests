@@ -586,6 +586,25 @@ test "a melody that's played one key at a time is one voice, with no flag" with 
   })
 }
 
+test "a bounce is one note at a brisk tempo, and sixteenths on one key aren't" with scenarios {
+  with_tool(() => {
+    check_conversion(
+      120,
+      "4/4",
+      "0 down C5, 42 up C5, 50 down C5, 980 up C5, 1000 down D5, 1060 up D5, 1069 down D5, "
+        + "1480 up D5, 1500 down E5, 1605 up E5, 1625 down E5, 1730 up E5, 1750 down E5, 1990 up E5",
+      ["[V:RH1] c4 d2 e/2e/2e |]", "[V:LH1] z8 |]"],
+      """
+        1 measure from 7 key presses: 5 written, 2 dropped.
+
+        Dropped:
+          measure 1, beat 1 (line 5): C5 was struck again too soon to be written twice
+          measure 1, beat 3 (line 9): D5 was struck again too soon to be written twice
+        """,
+    )
+  })
+}
+
 test "a bad recording is named, and the others are still converted" with scenarios {
   with_tool(() => {
     expect run_command("--reach 12 bad.txt missing.txt empty.txt week1/third.txt")
