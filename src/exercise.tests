@@ -415,6 +415,25 @@ test "a key that's struck again after both 100 ms and a thirty-second is never a
   }
 }
 
+test "a key that one hand strikes again within 70 ms is a bounce, at any tempo" (
+  style: Style,
+  count: Count,
+  seed: u64,
+) {
+  for text in [drill(style, count, seed), improvise(style, count, seed).text] {
+    (meant, bounced) = meant_and_bounced(text, style)
+    hand_on_line = Map.of(Written(text, style).notes, note => (note.press.line, note.hand))
+    for index, press in meant {
+      previous = meant[..index].last_where(other => other.pitch == press.pitch) else continue
+      if press.down - previous.down >= 70 or bounced.has(press) { continue }
+
+      // It's a note, so the teacher's marks must have put the two in different hands.
+      expect press.stated_hand != previous.stated_hand
+      expect hand_on_line.get(press.line) != hand_on_line.get(previous.line)
+    }
+  }
+}
+
 test "soft presses sway no other note" (style: Style, count: Count, seed: u64, soft: Velocity) {
   brushed = Style { ..style, soft }
   limits = limits_for(brushed)

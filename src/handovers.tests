@@ -1,4 +1,6 @@
+import random
 import ./playing { recording_of, usual_slips }
+import ./meter
 
 // Returns the hands and the spans, in the order in which the keys are given. A tick lasts 50 ms.
 fn written(text: Str) -> Text {
@@ -52,4 +54,36 @@ test "a key that bounces into the other hand is written like one that's struck c
   (own, other) = if is_left { ("left", "right") } else { ("right", "left") }
   rest = "E5/right:1200-1590 F5:1600-1990 G5:2000-2390 G4/left:1200-1490 A4:1500-2390"
   expect written("C5/{own}:0-42 C5/{other}:45-{up} {rest}") == written("C5/{own}:0-{up} {rest}")
+}
+
+test "keys that bounce in one hand are written as if they'd been struck cleanly" (
+  tempo: meter.Tempo,
+  seed: u64,
+) {
+  var rng = random.new(seed), clean = "", bounced = "", time = 0
+  for index in 0..24 {
+    key = "{48 + index * 7 % 36}{["", "/left", "/right"][rng.below(3)]}"
+    time += rng.below([40, 400][rng.below(2)])
+    up = time + rng.between(180, 600)
+    clean.add(" {key}:{time}-{up}")
+    var down = time
+    for _ in 0..rng.below(3) {
+      again = down + [69, rng.between(40, 69)][rng.below(2)]
+      bounced.add(" {key}:{down}-{rng.between(down + 40, again)}")
+      down = again
+    }
+
+    bounced.add(" {key}:{down}-{up}")
+  }
+
+  expect outline(bounced, tempo) == outline(clean, tempo)
+}
+
+// All that's known of each note, apart from its first press's line and release.
+fn outline(text: Str, tempo: meter.Tempo) -> List<Text> {
+  var played = recording_of(text)
+  played.metronome.tempo = tempo
+  notes.transcribe(played, 12, usual_slips).notes
+    .map(note => "{(note.press.pitch, note.press.down, note.release, note.hand, note.span)}")
+    .sorted()
 }
