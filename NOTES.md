@@ -35,7 +35,8 @@
 - A chord may be rolled through both hands in the same way. If that takes over 45 ms, and all of its keys are then held for over 120 ms, both hands go by the whole chord's time. In a roll, a key that's still down at the end counts as held.
 - Each hand has its own division of each beat, down to thirty-seconds or triplet sixteenths. A beat is the meter's lower number, also in 6/8 and 2/2, and a triplet never spans two beats.
 - In a meter over 2 or 4, if all of a hand's notes in a beat are played within a fortieth of a quarter note of the places of triplet eighths, they're written on those places, whatever comes before or after. A chord counts at its own time, and a note that's early for the next beat, and is written there, doesn't count.
-- A key that's struck more than once on one written moment becomes one note, and the later presses are listed as dropped. The note has the start and the line number of the first press, the hand and the length of the longest, and the release of the last. A slip is no part of it.
+- If one hand strikes a key again less than 70 ms after its previous press, that's a bounce at any tempo. It's on the first press's moment, and the hands and rhythms are worked out as if the key had been held through both. Two presses with no stated hand count as one hand's.
+- A key that's struck more than once on one written moment has bounced too. It becomes one note, and the later presses are listed as dropped. The note has the start and the line number of the first press, the hand and the length of the longest, and the release of the last. A slip is no part of it.
 - If any of those presses has a stated hand, the first such press gives the note its hand instead, and the note counts as stated. It has the length of the longest, as nearly as that hand's rhythm allows: if the presses were in different hands, it's written as though the stated press had been held through them all.
 - If the usual rhythms would break rule 10 anywhere in a recording, it's fitted again, so that no press moves past the halfway point to its key's next or previous one. That leaves out presses that are close enough to be a bounce.
 - Small gaps and legato overlaps are closed. A detached note becomes a short note and a rest, with no staccato dot.

@@ -1,21 +1,50 @@
-// A key that's struck more than once on one written moment becomes one note. The first of those
-// presses that has a stated hand is their leader, and if any is in the other hand, they're handed
-// over to it. The leader is then read as if the key had been struck cleanly and held for them all.
-// So the note's length comes from its own hand's rhythm, and the other hand has no trace of it.
+// A key that bounces becomes one note, so its other presses are handed over to one, their leader.
+// That's read as if the key had been struck cleanly and held for them all. So the note's length
+// comes from its own hand's rhythm, and neither hand has a trace of the other presses.
+import ./hands { Hand }
 import ./notes { Note }
 import ./pitch { Pitch }
 import ./recording { Press }
 
-// `leaders` has the leader's line for the line of each press that's been handed over. `latest` has
-// the last press that each leader stands for, by the leader's line.
-pub type Handovers { leaders: Map<Int, Int>, latest: Map<Int, Press> }
+// A hand that strikes a key again sooner than this has bounced on it, whatever the tempo.
+const min_repeat_ms = 70
 
-pub fn Handovers.new() -> Handovers { Handovers { leaders: Map(), latest: Map() } }
+// Both go by line. `leaders` has the press that each was handed over to, which may since have been
+// handed over too. `held` has what each leader is read as.
+pub type Handovers { leaders: Map<Int, Press>, held: Map<Int, Press> }
+
+pub fn Handovers.new() -> Handovers { Handovers { leaders: Map(), held: Map() } }
 
 pub fn Handovers.has(self, press: Press) -> Bool { @leaders.has(press.line) }
 
-// Wherever a note isn't in its leader's hand, hands over the other presses on that key and moment.
-// Returns whether there was any such note.
+// A press that hasn't been handed over is its own leader.
+fn Handovers.leader_of(self, press: Press) -> Press {
+  var leader = press
+  while @leaders.get(leader.line) is some(next) { leader = next }
+  leader
+}
+
+// Wherever one hand strikes a key again too soon, hands that press over to the one before it.
+// Returns whether that changed anything. The presses are in order of time.
+pub fn Handovers.add_bounces(edit self, presses: [Press], hand_of: fn(Press) -> Hand?) -> Bool {
+  var latest = Map<Pitch, Press>(), has_added = false
+  for press in presses {
+    if latest.get(press.pitch) is some(previous)
+        and press.down - previous.down < min_repeat_ms
+        and hand_of(press) == hand_of(previous)
+        and @leader_of(press) != @leader_of(previous) {
+      @add(press, previous)
+      has_added = true
+    }
+
+    latest[press.pitch] = press
+  }
+
+  has_added
+}
+
+// The first press on a key and moment that has a stated hand leads the others there. Wherever one
+// isn't in that hand, hands them all over. Returns whether there was any such press.
 pub fn Handovers.add_strays(edit self, drafts: [Note]) -> Bool {
   claim result or every note in drafts { notes.has_first_stated_hand(note, drafts) }
 
@@ -28,16 +57,23 @@ pub fn Handovers.add_strays(edit self, drafts: [Note]) -> Bool {
 
   for note in drafts {
     leader = disputed.get(note.key_and_start()) else continue
-    if note.press != leader { @add(note.press, leader) }
+    if @leader_of(note.press) != @leader_of(leader) { @add(note.press, leader) }
   }
 
   not disputed.is_empty()
 }
 
-fn Handovers.add(edit self, press: Press, leader: Press) {
-  @leaders[press.line] = leader.line
-  edit latest = @latest.get_or_insert(leader.line, leader)
-  if press.line > latest.line { latest = press }
+// Hands a press over to another's leader, along with those that it already shares a note with.
+fn Handovers.add(edit self, press: Press, other: Press) {
+  (follower, leader) = (@leader_of(press), @leader_of(other))
+  (added, held) = (@held_on(follower), @held_on(leader))
+  @leaders[follower.line] = leader
+  @held[leader.line] = Press {
+    ..held,
+    up: max(held.up, added.up),
+    is_still_down: held.is_still_down or added.is_still_down,
+    stated_hand: held.stated_hand else added.stated_hand,
+  }
 }
 
 spec fn are_first_stated(firsts: Map<(Pitch, Int), Press>, drafts: [Note]) -> Bool {
@@ -69,8 +105,8 @@ fn first_stated(drafts: [Note]) -> Map<(Pitch, Int), Press> {
 
 // A press as it would have been if its key had stayed down through those that were handed to it.
 pub fn Handovers.held_on(self, press: Press) -> Press {
-  latest = @latest.get(press.line) else return press
-  Press { ..press, up: latest.up, is_still_down: latest.is_still_down }
+  held = @held.get(press.line) else return press
+  Press { ..held, down: press.down }
 }
 
 // Gives each of these presses, which have been handed over, the hand and the span of its leader.
@@ -85,11 +121,10 @@ pub fn Handovers.follow(self, presses: [Press], placed: [Note]) -> List<Note> {
       and any own in placed { own.hand == note.hand and own.span == note.span }
   }
 
-  leading = placed.filter(note => @latest.has(note.press.line))
+  leading = placed.filter(note => @held.has(note.press.line))
   by_line = Map.of(leading, note => (note.press.line, note))
   presses.map(press => {
-    line = @leaders.get(press.line) else panic("the press was handed over")
-    leader = by_line.get(line) else panic("a leader is only handed over with its followers")
+    leader = by_line.get(@leader_of(press).line) else panic("each leader has been placed")
     Note { ..leader, press, release: press.release(), is_stated: press.stated_hand is not none }
   })
 }

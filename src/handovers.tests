@@ -2,10 +2,11 @@ import random
 import ./playing { recording_of, usual_slips }
 import ./meter
 
-// Returns the hands and the spans, in the order in which the keys are given. A tick lasts 50 ms.
-fn written(text: Str) -> Text {
+// Returns the hands and the spans, in the order in which the keys are given. At the default tempo,
+// a tick lasts 50 ms.
+fn written(text: Str, tempo: meter.Tempo = 50) -> Text {
   var played = recording_of(text)
-  played.metronome.tempo = 50
+  played.metronome.tempo = tempo
   notes.transcribe(played, 12, usual_slips).notes
     .sorted_by(note => note.press.line)
     .map(note => "{note.hand.name} {note.span.start}-{note.span.end}")
@@ -18,6 +19,23 @@ test "a bounced key has the first stated hand, and the length of its longest pre
   expect written("C5/left:0-42 C5/right:45-2390") == "left 0-48"
   expect written("C3/right:0-42 C3/left:45-2390") == "right 0-48"
   expect written("C5:1155-1197 C5/left:1200-1242 C5/right:1245-3590") == "left 24-72"
+}
+
+test "at a brisk tempo, a bounce is one hand's press within 70 ms of the key's last" {
+  expect written("C5:0-45 C5:69-990", 240) == "right 0-96"
+  expect written("C5:0-45 C5:70-990", 240) == "right 0-6, right 6-96"
+  expect written("C5:0-45 C5:60-105 C5:120-990", 240) == "right 0-96"
+  expect written("C5/right:0-45 C5/left:62-990", 240) == "right 0-12, left 6-96"
+}
+
+test "a slip neither joins two presses into a bounce nor parts them" {
+  expect written("C5:0-45 C5:60-70 C5:125-990", 240) == "right 0-12, right 12-96"
+  expect written("C5:0-45 C5:50-55 C5:62-990", 240) == "right 0-96"
+}
+
+test "a marked press bounces with one that's guessed to be the same hand's" {
+  expect written("C5/right:0-45 C5:62-990", 240) == "right 0-96"
+  expect written("C5:0-45 C5/right:62-990", 240) == "right 0-96"
 }
 
 test "a slip doesn't give a note its hand" {

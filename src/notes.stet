@@ -215,27 +215,32 @@ fn draft(recording: Recording, reach: Reach, limits: SlipLimits) -> List<Note> {
   claim every note in result { has_first_stated_hand(note, result) }
 
   meant = recording.presses.filter(press => not is_slip(press, limits))
-  var drafts = draft_hands(meant, meant, hands.assign(meant, reach), recording)
+
+  // A guess could share a bounce between the hands, so presses with no stated hand count as one's.
+  // If just one of the two is stated, that has to wait for the guess.
+  var handed = Handovers()
+  _ = handed.add_bounces(meant, press => press.stated_hand)
 
   // Handing presses over changes the rhythms, which may bring others together, so there can be more
   // rounds, each with fewer presses. The hands are guessed again just once, since each new guess
   // could send the next bounce astray, and a long recording would take a round for every one.
-  var handed = Handovers(), has_guessed_again = false
-  while handed.add_strays(drafts) {
+  var known = Map<Int, Hand>(), has_guessed_again = false
+  loop {
     kept = meant.filter(press => not handed.has(press))
     held = kept.map(press => handed.held_on(press))
-    assigned = if has_guessed_again { hands_in(drafts, kept) } else { hands.assign(held, reach) }
-    has_guessed_again = true
+    assigned = if known.is_empty() { hands.assign(held, reach) } else { hands_of(kept, known) }
     placed = draft_hands(kept, held, assigned, recording)
-    following = handed.follow(meant.filter(press => handed.has(press)), placed)
-    drafts = placed + following
-  }
+    drafts = placed + handed.follow(meant.filter(press => handed.has(press)), placed)
 
-  drafts
+    known = Map.of(drafts, note => (note.press.line, note.hand))
+    if handed.add_bounces(meant, press => known.get(press.line)) { continue }
+    if not handed.add_strays(drafts) { return drafts }
+    if not has_guessed_again { known.clear() }
+    has_guessed_again = true
+  }
 }
 
-fn hands_in(drafts: [Note], presses: [Press]) -> List<Hand> {
-  by_line = Map.of(drafts, note => (note.press.line, note.hand))
+fn hands_of(presses: [Press], by_line: Map<Int, Hand>) -> List<Hand> {
   presses.map(press => by_line.get(press.line) else panic("each press has a draft"))
 }
 
