@@ -605,6 +605,29 @@ test "a bounce is one note at a brisk tempo, and sixteenths on one key aren't" w
   })
 }
 
+test "one hand's staccato doesn't split the other's rolled chord" with scenarios {
+  with_tool(() => {
+    check_conversion(
+      120,
+      "4/4",
+      "480 down C3, 515 down E4, 545 up C3, 555 down G4, 595 down C5, 635 down E5, 1980 up E4, "
+        + "1980 up G4, 1980 up C5, 1980 up E5",
+      ["[V:RH1] z2 [EGce]6 |]", "[V:LH1] z2 C,z z4 |]"],
+      """
+        1 measure from 5 key presses: 5 written, 0 dropped.
+
+        Timing shifts of 60 ms or more:
+          measure 1, beat 2 (line 3): C3 was released 205 ms early
+          measure 1, beat 2 (line 7): C5 was played 95 ms late
+          measure 1, beat 2 (line 8): E5 was played 135 ms late
+
+        Also removed:
+          unevenness of up to 55 ms in 3 notes
+        """,
+    )
+  })
+}
+
 test "a bad recording is named, and the others are still converted" with scenarios {
   with_tool(() => {
     expect run_command("--reach 12 bad.txt missing.txt empty.txt week1/third.txt")
