@@ -96,6 +96,43 @@ test "a held chord is written on one moment, however it's rolled" (
   expect written == List.filled(count, written[0])
 }
 
+test "keys that make a chord in one hand start together, whatever the other hand plays" (
+  tempo: meter.Tempo,
+  seed: u64,
+) {
+  var rng = random.new(seed), text = ""
+  for start in 0..20_000 by 2000 {
+    // Either hand may roll or not, and hold its keys or let some go.
+    for (hand, lowest) in [(Hand.left, 40), (Hand.right, 70)] {
+      var time = start + rng.below(150)
+      is_held = rng.chance(0.5)
+      for key in lowest..=lowest + rng.below(6) {
+        up = if is_held or rng.chance(0.3) {
+          start + 1500
+        } else {
+          time + rng.below([1, 120][rng.below(2)])
+        }
+
+        text.add(" {key}/{hand.name}:{time}-{up}")
+        time += [0, 45, 45, rng.below(60)][rng.below(4)]
+      }
+    }
+  }
+
+  var played = recording_of(text)
+  played.metronome.tempo = tempo
+  written = transcribe(played, 12, SlipLimits { ms: 0 }).notes
+  start_on_line = Map.of(written, note => (note.press.line, note.span.start))
+  for hand in Hand.all {
+    own = played.presses.filter(press => press.stated_hand == hand)
+    for chord in chords.gather(own) {
+      // At the slowest tempos, a key of the next chord is soon enough to be a bounce.
+      ticks = chord.presses.filter_map(press => start_on_line.get(press.line))
+      expect ticks.min() == ticks.max()
+    }
+  }
+}
+
 test "three notes against four keep their own moments, though they're as close as a chord's" (
   tempo: UsualTempo,
 ) {
