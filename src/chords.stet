@@ -1,4 +1,5 @@
 // Gathers the key presses that were meant to sound together.
+import ./hands { Hand }
 import ./meter { Ms }
 import ./recording { Press }
 
@@ -71,12 +72,14 @@ pub fn Chord.time(self) -> Ms {
   @presses.sum(press => press.down) / @presses.size
 }
 
-// Returns the presses with each rolled chord's keys going down together, at the chord's time.
-pub fn unroll(presses: [Press]) -> List<Press> {
+// Returns the presses with each rolled chord's keys going down together, at the chord's time. A
+// roll may pass through both hands, and `assigned` has the hand of each press.
+pub fn unroll(presses: [Press], assigned: [Hand]) -> List<Press> {
   proved require recording.are_in_time_order(presses)
   claim recording.are_in_time_order(result)
 
   all_chords = gather(presses)
+  cutting = find_cutting(all_chords, presses, assigned)
   var unrolled = List<Press>()
   for index, chord in all_chords {
     invariant recording.are_in_time_order(unrolled)
@@ -85,7 +88,7 @@ pub fn unroll(presses: [Press]) -> List<Press> {
     }
 
     prove chord.first_down() <= chord.mean() <= chord.last_down()
-    unrolled += if chord.is_rolled() {
+    unrolled += if chord.is_rolled() and not cutting.has(index) {
       chord.presses.map(press => Press { ..press, down: chord.time() })
     } else {
       copy chord.presses
@@ -93,6 +96,35 @@ pub fn unroll(presses: [Press]) -> List<Press> {
   }
 
   unrolled
+}
+
+// The indexes of the chords that have just part of one hand's own chord, as when the other hand
+// lets go of a key in the middle of it. Moving that part alone would split the hand's chord.
+fn find_cutting(all_chords: [Chord], presses: [Press], assigned: [Hand]) -> Set<Int> {
+  var index_by_line = Map<Int, Int>(), cutting = Set<Int>()
+  for index, chord in all_chords {
+    for press in chord.presses { index_by_line[press.line] = index }
+  }
+
+  for hand in Hand.all {
+    share = played_by(hand, presses, assigned)
+    for own in gather(share) {
+      indexes =
+        own.presses.map(press => index_by_line.get(press.line) else panic("it's in a chord"))
+      if indexes.first() != indexes.last() { cutting.extend(indexes) }
+    }
+  }
+
+  cutting
+}
+
+fn played_by(hand: Hand, presses: [Press], assigned: [Hand]) -> List<Press> {
+  var share = List<Press>()
+  for index, press in presses {
+    if assigned[index] == hand { share.push(press) }
+  }
+
+  share
 }
 
 // Whether the keys go down one after another, and are then all held. Quick notes in two hands can
