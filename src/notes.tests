@@ -225,3 +225,23 @@ test "a key that's struck halfway between thirty-seconds loses no note" {
   played.metronome.tempo = 75
   expect starts(played) == List.filled_by(32, i => 3 + 3 * i)
 }
+
+test "a note on a triplet's place stays there, and the other hand's roll goes with it" (
+  count: KeyCount,
+  tempo: UsualTempo,
+  seed: u64,
+) {
+  var rng = random.new(seed)
+  place = 72 + 8 * rng.below(3)
+  var time = draw_near(edit rng, place, tempo)
+  var text = "C6/right:{time}-9000"
+  direction = [-1, 1][rng.below(2)]
+  for key in 40..40 + count {
+    time += direction * rng.between(30, 45)
+    text.add(" {key}/left:{time}-9000")
+  }
+
+  var played = recording_of(text)
+  played.metronome.tempo = tempo
+  expect starts(played) == List.filled(count + 1, place)
+}
