@@ -33,6 +33,7 @@
 - If the recording stops within 120 ms of the last note, a hand with a key still down may be guessed to be free for that note. So over a held G3, the last note of D4 C4 B3 goes to the left hand unless it's marked.
 - A hand's keys make a chord if each comes within 45 ms of the one before, and all are down together. A chord is placed by the average time of its keys, even if it's rolled. Its keys start together, whatever the other hand plays.
 - A chord may be rolled through both hands in the same way. If that takes over 45 ms, and all of its keys are then held for over 120 ms, both hands go by the whole chord's time, unless that would leave out part of either hand's own chord. In a roll, a key that's still down at the end counts as held.
+- If one hand's keys in such a roll are all on one place of an exact triplet (see below), which may be the beat itself, both hands go by their time instead.
 - Each hand has its own division of each beat, down to thirty-seconds or triplet sixteenths. A beat is the meter's lower number, also in 6/8 and 2/2, and a triplet never spans two beats.
 - In a meter over 2 or 4, if all of a hand's notes in a beat are played within a fortieth of a quarter note of the places of triplet eighths, they're written on those places, whatever comes before or after. A chord counts at its own time, and a note that's early for the next beat, and is written there, doesn't count.
 - If one hand strikes a key again less than 70 ms after its previous press, that's a bounce at any tempo. It's on the first press's moment, and the hands and rhythms are worked out as if the key had been held through both. Two presses with no stated hand count as one hand's.

@@ -1,6 +1,7 @@
 // Gathers the key presses that were meant to sound together.
+import ./grid
 import ./hands { Hand }
-import ./meter { Ms }
+import ./meter { Meter, Metronome, Ms }
 import ./recording { Press }
 
 // The longest wait between one key of a chord and the next.
@@ -74,12 +75,18 @@ pub fn Chord.time(self) -> Ms {
 
 // Returns the presses with each rolled chord's keys going down together, at the chord's time. A
 // roll may pass through both hands, and `assigned` has the hand of each press.
-pub fn unroll(presses: [Press], assigned: [Hand]) -> List<Press> {
+pub fn unroll(
+  presses: [Press],
+  assigned: [Hand],
+  meter: Meter,
+  metronome: Metronome,
+) -> List<Press> {
   proved require recording.are_in_time_order(presses)
   claim recording.are_in_time_order(result)
 
   all_chords = gather(presses)
   cutting = find_cutting(all_chords, presses, assigned)
+  exact = find_exact_triplets(presses, assigned, meter, metronome)
   var unrolled = List<Press>()
   for index, chord in all_chords {
     invariant recording.are_in_time_order(unrolled)
@@ -89,7 +96,8 @@ pub fn unroll(presses: [Press], assigned: [Hand]) -> List<Press> {
 
     prove chord.first_down() <= chord.mean() <= chord.last_down()
     unrolled += if chord.is_rolled() and not cutting.has(index) {
-      chord.presses.map(press => Press { ..press, down: chord.time() })
+      time = chord.roll_time(assigned[unrolled.size..], exact, meter, metronome)
+      chord.presses.map(press => Press { ..press, down: time })
     } else {
       copy chord.presses
     }
@@ -116,6 +124,48 @@ fn find_cutting(all_chords: [Chord], presses: [Press], assigned: [Hand]) -> Set<
   }
 
   cutting
+}
+
+// By line, the place of each press whose hand plays only on triplets' places in that beat.
+fn find_exact_triplets(
+  presses: [Press],
+  assigned: [Hand],
+  meter: Meter,
+  metronome: Metronome,
+) -> Map<Int, Int> {
+  var places = Map<Int, Int>()
+  for hand in Hand.all {
+    share = played_by(hand, presses, assigned)
+    rough = share.filter(press => metronome.triplet_place(press.down, meter) is none)
+    rough_beats = Set.of(rough.map(press => grid.beat_at(press.down, meter, metronome)))
+    for press in share {
+      place = metronome.triplet_place(press.down, meter) else continue
+      if not rough_beats.has(place.floor_div(meter.beat_ticks())) { places[press.line] = place }
+    }
+  }
+
+  places
+}
+
+// A roll goes by its average time, unless that would take one hand off an exact triplet's place.
+fn Chord.roll_time(
+  self,
+  assigned: [Hand],
+  exact: Map<Int, Int>,
+  meter: Meter,
+  metronome: Metronome,
+) -> Ms {
+  for hand in Hand.all {
+    share = played_by(hand, @presses, assigned)
+    first = share.first() else continue
+    place = exact.get(first.line) else continue
+    if share.all(press => exact.get(press.line) == place)
+        and metronome.triplet_place(@time(), meter) != place {
+      return first.down
+    }
+  }
+
+  @time()
 }
 
 fn played_by(hand: Hand, presses: [Press], assigned: [Hand]) -> List<Press> {

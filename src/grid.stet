@@ -55,7 +55,7 @@ pub fn fit(all_chords: [Chord], fences: Fences, meter: Meter, metronome: Metrono
   claim result.is_for(meter) and every start in result.starts { result.has_point(start) }
 
   beat_ticks = meter.beat_ticks()
-  beats = all_chords.map(chord => floor(metronome.ticks_at(chord.time())).floor_div(beat_ticks))
+  beats = all_chords.map(chord => beat_at(chord.time(), meter, metronome))
   prove every j in 0..beats.size, i in 0..j { beats[i] <= beats[j] } by {
     beats_keep_order(metronome, all_chords[i].time(), all_chords[j].time(), beat_ticks)
   }
@@ -99,6 +99,11 @@ pub fn fit(all_chords: [Chord], fences: Fences, meter: Meter, metronome: Metrono
   }
 
   Grid { starts, beat_ticks, divisions }
+}
+
+// The beats are numbered from 0 at the downbeat.
+pub fn beat_at(time: Ms, meter: Meter, metronome: Metronome) -> Int {
+  floor(metronome.ticks_at(time)).floor_div(meter.beat_ticks())
 }
 
 fn Beat.best_division(

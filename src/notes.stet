@@ -260,7 +260,7 @@ fn draft_hands(
   claim every note in result { presses.has(note.press) and is_unmerged(note) }
 
   // A roll may pass through both hands, so it's undone before each is given its own rhythm.
-  unrolled = chords.unroll(held, assigned)
+  unrolled = chords.unroll(held, assigned, recording.meter, recording.metronome)
   var right = List<Strike>(), left = List<Strike>()
   for index, press in presses {
     invariant every each: Press {

@@ -245,3 +245,9 @@ test "a note on a triplet's place stays there, and the other hand's roll goes wi
   played.metronome.tempo = tempo
   expect starts(played) == List.filled(count + 1, place)
 }
+
+test "a roll goes by its average time if that hand has a straight note in the beat" {
+  expect starts(
+    recording_of("C6/right:0-140 D6/right:150-290 E6/right:400-900 C3/left:440-900 G3/left:480-900")
+  ) == [0, 6, 18, 18, 18]
+}
