@@ -97,6 +97,7 @@ pub fn unroll(
     prove chord.first_down() <= chord.mean() <= chord.last_down()
     unrolled += if chord.is_rolled() and not cutting.has(index) {
       time = chord.roll_time(assigned[unrolled.size..], exact, meter, metronome)
+      prove chord.first_down() <= time <= chord.last_down()
       chord.presses.map(press => Press { ..press, down: time })
     } else {
       copy chord.presses
@@ -155,6 +156,8 @@ fn Chord.roll_time(
   meter: Meter,
   metronome: Metronome,
 ) -> Ms {
+  claim result == @mean() or any press in @presses { result == press.down }
+
   for hand in Hand.all {
     share = played_by(hand, @presses, assigned)
     first = share.first() else continue
@@ -169,6 +172,8 @@ fn Chord.roll_time(
 }
 
 fn played_by(hand: Hand, presses: [Press], assigned: [Hand]) -> List<Press> {
+  claim every press in result { presses.has(press) }
+
   var share = List<Press>()
   for index, press in presses {
     if assigned[index] == hand { share.push(press) }

@@ -19,7 +19,7 @@ fn may_bounce(gap_ms: Int, metronome: Metronome) -> Bool {
 // Whether two presses are on one key and written moment, though they're too far apart to bounce.
 pub fn would_lose_note(drafts: [Note], metronome: Metronome) -> Bool {
   var latest = Map<(Pitch, Int), Ms>()
-  for note in drafts.sorted_by(note => note.press.line) {
+  for note in drafts.sorted_by(note => note.press.down) {
     if latest.get(note.key_and_start()) is some(previous)
         and not may_bounce(note.press.down - previous, metronome) {
       return true
