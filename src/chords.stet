@@ -85,6 +85,8 @@ pub fn unroll(
   claim recording.are_in_time_order(result)
 
   all_chords = gather(presses)
+  if not all_chords.any(chord => chord.is_rolled()) { return copy presses }
+
   cutting = find_cutting(all_chords, presses, assigned)
   exact = find_exact_triplets(presses, assigned, meter, metronome)
   var unrolled = List<Press>()

@@ -72,6 +72,20 @@ printf 'tempo: 60\nmeter: 4/4\n' >> chain.txt
 timeout 60 "$PROGRAM" --reach 12 --out scores chain.txt > out
 grep -q '^chain: 3,601 measures from 43,202 key presses: .* Hands: 28801 stated, ' out
 
+# For four hours, the hands strike one key in turn, in thirty-seconds, and each press bounces.
+awk 'BEGIN {
+  print "tempo: 60\nmeter: 4/4"
+  for (step = 0; step < 115200; step++) {
+    hand = step % 2 ? "left" : "right"
+    print 125 * step, "down C4", hand
+    print 125 * step + 42, "up C4"
+    print 125 * step + 50, "down C4", hand
+    print 125 * step + 100, "up C4"
+  }
+}' > drill.txt
+timeout 60 "$PROGRAM" --reach 12 --out scores drill.txt > out
+grep -q '^drill: 3,600 measures from 230,400 key presses: 115200 written, 115200 dropped. ' out
+
 printf 'tempo: 120\nmeter: 4/4\n0 down C4\n86400000 up C4\n' > day.txt
 "$PROGRAM" --reach 12 --out scores day.txt > out
 grep -qx 'day: 43,200 measures from 1 key press: 1 written, 0 dropped.' out
