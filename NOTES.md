@@ -1,7 +1,8 @@
 # Notes
 
 ## Open questions about the spec
-- **Should `--soft` drop a soft key that's still down when the recording stops?** The ticket drops a soft press as a slip "however long it lasts", but doesn't name rule 6, so we keep that rule. Such a key is written, and the report lists it as still down. So a brush whose release was lost can become a long note.
+- **Which wins, an exact triplet or a chord?** The ticket writes exact triplets on their places, and also has a chord's keys start together. Where a key on a triplet's place is just part of its hand's chord, we keep the chord, and go by the chord's time. Where it's all that its hand has of a roll through both hands, we put the whole roll there. So a roll that only happens to begin or end on such a place is written as a triplet.
+- **Is it "one hand" that strikes a key twice, if the hands aren't stated?** We say yes if neither press has a stated hand. If just one has, it goes by the guess for the other, since a mark is for its press alone.
 
 ## Rules that must always hold
 1. Every voice fills each measure exactly.
@@ -9,7 +10,7 @@
 3. No chord in one hand exceeds the teacher's reach without being flagged.
 4. Every large timing shift, discarded pedaling and slip is in the report. Each release that's listed is measured from when that note's key last came up.
 5. None of the recordings given to a run is overwritten, and one exercise's score never replaces another's in the same run.
-6. A key that's still down when the recording stops is never dropped as a slip, however brief or soft it is.
+6. A key that's still down when the recording stops is never dropped as a slip, however brief or soft it is. So a soft one is written, and the report lists it as still down.
 7. Every note with a stated hand is written on that hand's staff, however wide or crossed the result. Rules 1 to 3 hold whatever is stated.
 8. Every press that's dropped only for being soft is in the report, with its line number and its velocity.
 9. A press with no velocity, or with one at or above `--soft`, is never dropped for being soft. So without `--soft`, none is.
@@ -42,7 +43,7 @@
 - If the usual rhythms would break rule 10 anywhere in a recording, it's fitted again, so that no press moves past the halfway point to its key's next or previous one. That leaves out presses that are close enough to be a bounce.
 - Small gaps and legato overlaps are closed. A detached note becomes a short note and a rest, with no staccato dot.
 - A key that comes up after the first key of its hand's next written note or chord goes down, but by no more than 80 ms as played, always ends where that note starts. This goes key by key, so the other keys of its chord keep their lengths, and a third that overlaps the next sixteenth by 70 and 90 ms becomes two voices.
-- A chord that's let go raggedly ends together. But a key keeps its own length if it comes up about half a counted beat before the others, or a quarter of their length, or as the hand strikes its next note.
+- A chord that's let go raggedly ends together. But a key keeps its own length if it comes up about half a counted beat before the others, or a quarter of their length, or as the hand strikes its next note. Rule 11 goes key by key too.
 - A shift is rounded to whole milliseconds before it's compared with a limit, and a half rounds toward late.
 - A release is a large shift if it moves, either way, by at least `--shift`, and also by at least the smaller of a quarter of the written note and a dotted sixteenth. This holds in every meter.
 - A hand has at most two voices. The second appears only if it's needed, and has invisible rests in its empty measures.

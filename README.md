@@ -101,10 +101,16 @@ Its report is:
 ## Limits
 - A beat is the meter's lower number, so in 6/8 it's an eighth. A slightly short note there may get a rest.
 - Eighths and a triplet can't share a beat of 2/2. They do fit in 4/4 with `click: half`.
+- In a meter over 2 or 4, triplet eighths are sure to be written as triplets if all of a hand's notes in the beat are within a fortieth of a quarter note of their places, which is 25 ms at tempo 60. A chord counts at its average time. A rougher triplet may be written straight, most of all if a hand has just one of its notes. A straight note that strays that near to a triplet's place may be written there.
 - A rolled chord goes by the average time of its keys, so a slow roll may be written late.
-- A bounced key becomes one note only if its presses fall on one written moment. If they don't, and just one of them is marked with a hand, the other may be written on the other staff.
+- A grace note may be written as starting with its main note.
+- If one hand strikes a key again less than 70 ms after its previous press, that's a bounce at any tempo, and they become one note. So one hand's repeated thirty-seconds become one note above a tempo of about 107.
+- A key that's struck again after both 100 ms and a thirty-second is never taken for a bounce, whichever hands play it. For this, a key in a chord may count at the chord's time. Between these two limits, presses become one note only if they fall on one written moment.
+- If just one press of a bounce is marked with a hand, the other may be guessed to be the other hand's, and be written on the other staff.
+- A lone mark can pull its neighbors into its hand. A plan such as `hands: split C4` prevents that.
 - A brushed key that's still down when the recording stops is written, whatever `--soft` is. The report lists it under "Gaps in the recording".
 - If thousands of notes in a row all bounce from one stated hand into the other, the conversion can take minutes.
+- `--out` replaces a score that was corrected by hand.
 - Scores are best saved apart from the recordings. `--out` never passes over a file that it's given, so a second `--out . *.txt` takes the first run's reports for recordings, and stops with 2 so as not to overwrite them.
 
 ## What's proved and what's tested
@@ -117,12 +123,13 @@ The rules in the table are proved of every conversion that finishes. The claims 
 | Each `down` line is read as one key press, with the pitch, the time and any velocity that it gives, and there are no other presses. Each `pedal down` line starts or continues a pedaling. | |
 | Each press becomes just one note at its pitch, or is listed in the report as dropped. No note is made up. | |
 | A press is dropped as a slip just when it's shorter than `--slip` or has a velocity below `--soft`. But a key that's still down when the recording stops is never a slip. | That a slip changes no other note. Its lines can still change the length of a note that has no release. |
-| The only other presses that are dropped are bounces: two presses of one key that fall on one written moment become one note. | That the two were played close together. |
+| The only other presses that are dropped are bounces: two presses of one key that fall on one written moment become one note. | That the two were played close together, and that a hand's second strike within 70 ms is always one. |
 | A bounced key's release is that of its last press to come up. It has none if one of them is still down. | |
 | A press's stated hand comes from its own line, or else the last `hands` event before it, the setting or `--hands`, in that order. Its note is on that hand's staff, and a bounced key takes the first hand that's stated. Just those notes count as stated. | Reading the plan from `--hands`, the summary's counts, and the length of a bounced key whose presses were in different hands. |
-| A key that comes up 1 to 80 ms after its hand's next note or chord is first struck is written to end where that starts. | Where any other released key ends. One that comes up just before its hand's next note, or in the same millisecond, can be written to overlap it. |
+| A key that comes up 1 to 80 ms after its hand's next note or chord is first struck is written to end where that starts. | |
+| A note is never held into a later note of its hand that was struck after its key came up, or in the same millisecond. | Where else a released key ends. |
 | A key that's still down, with no later note in its hand, ends on a bar line. | Which bar line that is. |
-| Every voice fills each measure exactly, with real note values. Each note is on its hand's staff for exactly its written length, and the score holds nothing else. | That the written rhythm is the one that was meant, and that bar lines are counted from the downbeat. |
+| Every voice fills each measure exactly, with real note values. Each note is on its hand's staff for exactly its written length, and the score holds nothing else. | That the written rhythm is the one that was meant, that exact triplets are on their places, that a chord's keys start together, and that bar lines are counted from the downbeat. |
 | Wherever the score has a hand strike a key while it holds another that's beyond the reach, that moment is flagged. | Listing it in the report, and that nothing else is flagged. Flags go by the written notes, so they can miss a stretch that was played, or mark one that wasn't. |
 | The letter, accidental and octave chosen for a pitch add up to that pitch, in every key. | |
 | The report has a line for every slip, every pedaling, and every large shift of a note's start or release. It gives the recording's line number and the milliseconds, or the velocity for a slip that's only soft. The list of shifts holds nothing else. | That line's measure, beat and pitch name, the heading that it's under, the length of each kind of click, and that no extra slip or pedaling is listed. |
@@ -130,6 +137,6 @@ The rules in the table are proved of every conversion that finishes. The claims 
 
 It isn't proved that a conversion always finishes. Indexes, overflow and a few assumptions in the search for hands and rhythms are checked at run time. If such a check fails, or reading or converting a recording reaches the memory limit, that recording is reported and the others are still converted, which is tested. The limit is the machine's or the container's memory, or `STET_MEMORY` if that's set, as in `STET_MEMORY=1G`.
 
-The tests convert random playing and pedaling, with random velocities, settings, limits and stated hands. They read the ABC back, header and all, with a separate reader, and check the measures, pitches, ties and flags. They compare the report's wide chords, dropped presses, shifts and pedaling with a model, line for line. Saving is tested on a simulated disk that fails. No other program's ABC reader has been tried.
+The tests convert random playing and pedaling, with random velocities, settings, limits and stated hands. They read the ABC back, header and all, with a separate reader, and check the measures, pitches, ties and flags. They compare the report's wide chords, dropped presses, shifts and pedaling with a model, line for line. The limits on triplets and bounces, and that a hand's chord starts together, are tested on playing that's drawn around those limits. Saving is tested on a simulated disk that fails. No other program's ABC reader has been tried.
 
 Rhythms, chords, voices and any hands that aren't stated are informed guesses. They're tested on examples and on unsteady playing, but they can be wrong, most of all when the hands cross or share a range. Look over a score before students get it.
