@@ -59,9 +59,8 @@ pub fn Fences.new(all_chords: [Chord], metronome: Metronome) -> Fences {
 
 // This rounds down.
 fn tick_halfway(earlier: Ms, later: Ms, metronome: Metronome) -> Int {
-  ((earlier + later - 2 * metronome.downbeat) * metronome.ticks_per_minute()).floor_div(
-    2 * ms_per_minute
-  )
+  doubled_ms = earlier + later - 2 * metronome.downbeat
+  (doubled_ms * metronome.ticks_per_minute()).floor_div(2 * ms_per_minute)
 }
 
 // Whether a chord can be written on a tick without any of its keys crossing a fence.
