@@ -96,10 +96,8 @@ pub fn unroll(
       press.down <= all_chords[i].first_down()
     }
 
-    prove chord.first_down() <= chord.mean() <= chord.last_down()
     unrolled += if chord.is_rolled() and not cutting.has(index) {
       time = chord.roll_time(assigned[unrolled.size..], exact, meter, metronome)
-      prove chord.first_down() <= time <= chord.last_down()
       chord.presses.map(press => Press { ..press, down: time })
     } else {
       copy chord.presses
@@ -158,7 +156,8 @@ fn Chord.roll_time(
   meter: Meter,
   metronome: Metronome,
 ) -> Ms {
-  claim result == @mean() or any press in @presses { result == press.down }
+  proved require recording.are_in_time_order(@presses)
+  claim @first_down() <= result <= @last_down()
 
   for hand in Hand.all {
     share = played_by(hand, @presses, assigned)
