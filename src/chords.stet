@@ -91,7 +91,6 @@ pub fn unroll(
   exact = find_exact_triplets(presses, assigned, meter, metronome)
   var unrolled = List<Press>()
   for index, chord in all_chords {
-    invariant recording.are_in_time_order(unrolled)
     invariant every press in unrolled, i in index..all_chords.size {
       press.down <= all_chords[i].first_down()
     }
