@@ -228,20 +228,38 @@ fn draft(recording: Recording, reach: Reach, limits: SlipLimits) -> List<Note> {
   loop {
     kept = meant.filter(press => not handed.has(press))
     held = kept.map(press => handed.held_on(press))
-    assigned = if known.is_empty() { hands.assign(held, reach) } else { hands_of(kept, known) }
+    assigned = if known.is_empty() { hands.assign(held, reach) } else { hands_of(held, known) }
     placed = draft_hands(kept, held, assigned, recording)
     drafts = placed + handed.follow(meant.filter(press => handed.has(press)), placed)
 
     known = Map.of(drafts, note => (note.press.line, note.hand))
     if handed.add_bounces(meant, press => known.get(press.line)) { continue }
-    if not handed.add_strays(drafts) { return drafts }
-    if not has_guessed_again { known.clear() }
-    has_guessed_again = true
+    if handed.add_strays(drafts) {
+      if not has_guessed_again { known.clear() }
+      has_guessed_again = true
+    } else {
+      // Merging can still move a guessed press into the hand that it bounced with.
+      staves = written_hands(drafts)
+      if not handed.add_bounces(meant, press => staves.get(press.line)) { return drafts }
+    }
   }
 }
 
-fn hands_of(presses: [Press], by_line: Map<Int, Hand>) -> List<Hand> {
-  presses.map(press => by_line.get(press.line) else panic("each press has a draft"))
+fn hands_of(presses: [Press], guessed: Map<Int, Hand>) -> List<Hand> {
+  presses.map(
+    press => press.stated_hand else guessed.get(press.line) else panic("each press has a draft")
+  )
+}
+
+// By line, the hand that each press is written in, once those on one key and moment are merged.
+fn written_hands(drafts: [Note]) -> Map<Int, Hand> {
+  proved require every own in drafts { is_unmerged(own) }
+
+  merged = Map.of(merge_repeats(drafts).notes, note => (note.key_and_start(), note.hand))
+  Map.of(
+    drafts,
+    own => (own.press.line, merged.get(own.key_and_start()) else panic("each draft is heard")),
+  )
 }
 
 // `held` has each press with the release that the rhythm is to go by.
