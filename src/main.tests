@@ -628,6 +628,76 @@ test "one hand's staccato doesn't split the other's rolled chord" with scenarios
   })
 }
 
+// Runs the command on these lines, and expects these staves and these words in the report.
+fn check_roll(tempo: Int, time_signature: Str, lines: Str, right: Str, left: Str, words: Str) {
+  write_file("x.txt", "tempo: {tempo}\nmeter: {time_signature}\n{lines.replace(", ", "\n")}\n")
+  ran = run_command("--reach 12 x.txt")
+  expect ran.exit_code == 0
+  expect ran.stdout.cut_text("K:C\n").1 == "[V:RH1] {right} |]\n[V:LH1] {left} |]\n\n"
+  expect ran.stderr.contains(words)
+}
+
+test "a roll from the beat stays there, though it ends on a triplet's place" with scenarios {
+  with_tool(() => {
+    lines = "0 down C3, 40 down E3, 80 down G3, 120 down B3, 160 down E5, "
+      + "1980 up C3, 1980 up E3, 1980 up G3, 1980 up B3, 1980 up E5"
+    check_roll(120, "4/4", lines, "e8", "[C,E,G,B,]8", "E5 was played 160 ms late")
+  })
+}
+
+test "a roll up to the beat stays there, though it starts on a triplet's place" with scenarios {
+  with_tool(() => {
+    lines = "0 down D5, 480 up D5, 500 down B4, 780 up B4, "
+      + "835 down C3, 875 down C4, 915 down E4, 955 down G4, 995 down C5, "
+      + "1980 up C3, 1980 up C4, 1980 up E4, 1980 up G4, 1980 up C5"
+    check_roll(120, "4/4", lines, "d2 Bz [CEGc]4", "z4 C,4", "C3 was played 165 ms early")
+  })
+}
+
+test "a roll up to the first downbeat adds no measure" with scenarios {
+  with_tool(() => {
+    lines = "hands: split C4, downbeat: 1000, "
+      + "835 down C3, 875 down C4, 915 down E4, 955 down G4, 995 down C5, "
+      + "2980 up C3, 2980 up C4, 2980 up E4, 2980 up G4, 2980 up C5"
+    summary = "1 measure from 5 key presses: 5 written, 0 dropped."
+    check_roll(120, "4/4", lines, "[CEGc]8", "C,8", summary)
+  })
+}
+
+test "a roll stays on its beat in 2/2" with scenarios {
+  with_tool(() => {
+    lines = "0 down C3, 40 down E3, 80 down G3, 120 down E5, "
+      + "1480 up C3, 1480 up E3, 1480 up G3, 1480 up E5"
+    check_roll(80, "2/2", lines, "e8", "[C,E,G,]8", "E5 was played 120 ms late")
+  })
+}
+
+test "a roll whose average is on a triplet's place is a triplet" with scenarios {
+  with_tool(() => {
+    lines =
+      "hands: split C4, 127 down C3, 167 down G3, 207 down E5, " + "990 up C3, 990 up G3, 990 up E5"
+    (right, left) = ("(3:2:2ze2- e2 z4", "(3:2:2z[C,-G,-]2 [C,G,]2 z4")
+    check_roll(120, "4/4", lines, right, left, "unevenness of up to 40 ms in 2 notes")
+  })
+}
+
+test "a hand that's exactly on the beat takes a slow roll there" with scenarios {
+  with_tool(() => {
+    lines = "hands: split C4, "
+      + "0 down C3, 45 down C4, 90 down E4, 135 down G4, 180 down A4, 225 down C5, "
+      + "1980 up C3, 1980 up C4, 1980 up E4, 1980 up G4, 1980 up A4, 1980 up C5"
+    check_roll(120, "4/4", lines, "[CEGAc]8", "C,8", "C5 was played 225 ms late")
+  })
+}
+
+test "a triplet that ends on an unrolled chord in both hands is a triplet in both" with scenarios {
+  with_tool(() => {
+    lines = "hands: split C4, 0 down C5, 160 up C5, 167 down D5, 325 up D5, "
+      + "333 down E5, 335 down C3, 990 up C3, 990 up E5"
+    check_roll(120, "4/4", lines, "(3cde- e2 z4", "(3:2:2z2C,- C,2 z4", "4 written, 0 dropped.")
+  })
+}
+
 test "a bad recording is named, and the others are still converted" with scenarios {
   with_tool(() => {
     expect run_command("--reach 12 bad.txt missing.txt empty.txt week1/third.txt")
