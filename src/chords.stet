@@ -158,6 +158,10 @@ fn Chord.roll_time(
   proved require recording.are_in_time_order(@presses)
   claim @first_down() <= result <= @last_down()
 
+  // Nothing between two beats draws a roll away from its average time.
+  claim result == @mean()
+    or (metronome.triplet_place(result, meter) is some(place) and place % meter.beat_ticks() == 0)
+
   for hand in Hand.all {
     share = played_by(hand, @presses, assigned)
     first = share.first() else continue

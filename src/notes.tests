@@ -251,3 +251,94 @@ test "a roll goes by its average time if that hand has a straight note in the be
     recording_of("C6/right:0-140 D6/right:150-290 E6/right:400-900 C3/left:440-900 G3/left:480-900")
   ) == [0, 6, 18, 18, 18]
 }
+
+// The times and hands of a roll's keys. It passes through both hands, and takes over 45 ms.
+fn draw_roll(edit rng: random.Rng, count: KeyCount) -> List<(Int, Hand)> {
+  (first, second) = if rng.chance(0.5) { (Hand.left, Hand.right) } else { (Hand.right, Hand.left) }
+  turn = [1, count, rng.between(1, count)][rng.below(3)]
+  var keys: List<(Int, Hand)> = [(0, first)], time = 0
+  for index in 1..=count {
+    time += if index <= 2 { rng.between(23, 45) } else { rng.between(0, 45) }
+    keys.push((time, if index < turn { first } else { second }))
+  }
+
+  keys
+}
+
+fn average(keys: [(Int, Hand)]) -> Int { keys.sum(key => key.0) / keys.size }
+
+// Each key is a pitch of its own, from the lowest up, and is held until `up`.
+fn struck_text(keys: [(Int, Hand)], lowest: Int, up: Int) -> Text {
+  List.filled_by(keys.size, i => "{lowest + i}/{keys[i].1.name}:{keys[i].0}-{up}").join(" ")
+}
+
+fn starts_at(tempo: Int, time_signature: Meter, text: Str) -> List<Int> {
+  var played = recording_of(text)
+  played.metronome.tempo = tempo
+  played.meter = time_signature
+  starts(played)
+}
+
+// Whether a time is within a fortieth of a quarter note of a tick.
+fn is_near(time: Int, tick: Int, tempo: Int) -> Bool { (time * tempo - 2500 * tick).abs() <= 1500 }
+
+test "a roll that's nearest to a beat on average is on that beat, wherever its keys fall" (
+  count: KeyCount,
+  tempo: UsualTempo,
+  in_halves: Bool,
+  seed: u64,
+) {
+  var rng = random.new(seed)
+  time_signature = Meter { beats: 4, unit: if in_halves { 2 } else { 4 } }
+  roll = draw_roll(edit rng, count)
+  for error in -(9000 / tempo)..=9000 / tempo by 5 {  // That's under half a triplet eighth.
+    start = 2500 * 96 / tempo + error - average(roll)
+    keys = roll.map(((time, hand)) => (start + time, hand))
+    text = struck_text(keys, 50, start + 3000)
+    expect starts_at(tempo, time_signature, text) == List.filled(keys.size, 96)
+  }
+}
+
+test "a roll is written like a plain chord at its average time, unless a hand is on the beat" (
+  count: KeyCount,
+  tempo: UsualTempo,
+  time_signature: Meter,
+  seed: u64,
+) {
+  var rng = random.new(seed)
+  beat_ticks = 96 / time_signature.unit
+  for place in 96..96 + 48 by 8 {
+    // One end of the roll is on a triplet's place, or its average is.
+    roll = draw_roll(edit rng, count)
+    start = draw_near(edit rng, place, tempo) - [0, roll[count].0, average(roll)][rng.below(3)]
+    keys = roll.map(((time, hand)) => (start + time, hand))
+
+    // Either hand may have short notes around it, on triplets' places or between them.
+    var others = List<(Int, Hand)>(), around = ""
+    for tick in 72..168 by 4 {
+      time = draw_near(edit rng, tick, tempo)
+      if rng.chance(0.8) or start - 45 <= time <= keys[count].0 + 45 { continue }
+      hand = Hand.all[rng.below(2)]
+      others.push((time, hand))
+      around.add(" {43 + tick / 4}/{hand.name}:{time}-{time + 40}")
+    }
+
+    written = starts_at(tempo, time_signature, struck_text(keys, 50, start + 3000) + around)
+    beat = [96, 120, 144].first_where(tick => {
+      time_signature.unit != 8 and tick % beat_ticks == 0 and Hand.all.any(hand => {
+        keys.all(key => key.1 != hand or is_near(key.0, tick, tempo)) and others.all(note => {
+          note.1 != hand
+            or not (2500 * tick <= note.0 * tempo < 2500 * (tick + beat_ticks))
+            or is_near(note.0, (note.0 * tempo + 2500 * 4) / (2500 * 8) * 8, tempo)
+        })
+      })
+    })
+
+    if beat is some(tick) {
+      expect written[..keys.size] == List.filled(keys.size, tick)
+    } else {
+      plain = struck_text(keys.map(key => (average(keys), key.1)), 50, start + 3000)
+      expect written == starts_at(tempo, time_signature, plain + around)
+    }
+  }
+}
