@@ -103,6 +103,8 @@ Its report is:
 - Eighths and a triplet can't share a beat of 2/2. They do fit in 4/4 with `click: half`.
 - In a meter over 2 or 4, triplet eighths are sure to be written as triplets if all of a hand's notes in the beat are within a fortieth of a quarter note of their places, which is 25 ms at tempo 60. A chord counts at its average time. A rougher triplet may be written straight, most of all if a hand has just one of its notes. A straight note that strays that near to a triplet's place may be written there.
 - A rolled chord goes by the average time of its keys, so a slow roll may be written late.
+- A roll through both hands does so even if one hand's keys in it are exactly on a triplet's place between two beats. All of its keys count at the average time, so it's an exact triplet only if that time is on such a place. A roll can thus move a note of an exact triplet, and the hand's other notes in that beat may then be written straight too. If that hand stays in triplets and the other is straight, their parts of the roll may start apart.
+- The one exception, in a meter over 2 or 4, is that a hand whose keys in the roll are all within a fortieth of a quarter note of a beat takes the whole roll there. It doesn't if it strikes another key in that beat that's off the triplets' places, such as a straight eighth.
 - A grace note may be written as starting with its main note.
 - If one hand strikes a key again less than 70 ms after its previous press, that's a bounce at any tempo, and they become one note. So one hand's repeated thirty-seconds become one note above a tempo of about 107.
 - A key that's struck again after both 100 ms and a thirty-second is never taken for a bounce, whichever hands play it. For this, a key in a chord may count at the chord's time. Between these two limits, presses become one note only if they fall on one written moment.
@@ -129,7 +131,7 @@ The rules in the table are proved of every conversion that finishes. The claims 
 | A key that comes up 1 to 80 ms after its hand's next note or chord is first struck is written to end where that starts. | |
 | A note is never held into a later note of its hand that was struck after its key came up, or in the same millisecond. | Where else a released key ends. |
 | A key that's still down, with no later note in its hand, ends on a bar line. | Which bar line that is. |
-| Every voice fills each measure exactly, with real note values. Each note is on its hand's staff for exactly its written length, and the score holds nothing else. | That the written rhythm is the one that was meant, that exact triplets are on their places, that a chord's keys start together, and that bar lines are counted from the downbeat. |
+| Every voice fills each measure exactly, with real note values. Each note is on its hand's staff for exactly its written length, and the score holds nothing else. | That the written rhythm is the one that was meant, that exact triplets are on their places, that a chord's keys start together, where a roll is written, and that bar lines are counted from the downbeat. |
 | Wherever the score has a hand strike a key while it holds another that's beyond the reach, that moment is flagged. | Listing it in the report, and that nothing else is flagged. Flags go by the written notes, so they can miss a stretch that was played, or mark one that wasn't. |
 | The letter, accidental and octave chosen for a pitch add up to that pitch, in every key. | |
 | The report has a line for every slip, every pedaling, and every large shift of a note's start or release. It gives the recording's line number and the milliseconds, or the velocity for a slip that's only soft. The list of shifts holds nothing else. | That line's measure, beat and pitch name, the heading that it's under, the length of each kind of click, and that no extra slip or pedaling is listed. |
@@ -137,6 +139,6 @@ The rules in the table are proved of every conversion that finishes. The claims 
 
 It isn't proved that a conversion always finishes. Indexes, overflow and a few assumptions in the search for hands and rhythms are checked at run time. If such a check fails, or reading or converting a recording reaches the memory limit, that recording is reported and the others are still converted, which is tested. The limit is the machine's or the container's memory, or `STET_MEMORY` if that's set, as in `STET_MEMORY=1G`.
 
-The tests convert random playing and pedaling, with random velocities, settings, limits and stated hands. They read the ABC back, header and all, with a separate reader, and check the measures, pitches, ties and flags. They compare the report's wide chords, dropped presses, shifts and pedaling with a model, line for line. The limits on triplets and bounces, and that a hand's chord starts together, are tested on playing that's drawn around those limits. Saving is tested on a simulated disk that fails. No other program's ABC reader has been tried.
+The tests convert random playing and pedaling, with random velocities, settings, limits and stated hands. They read the ABC back, header and all, with a separate reader, and check the measures, pitches, ties and flags. They compare the report's wide chords, dropped presses, shifts and pedaling with a model, line for line. The limits on triplets and bounces, that a hand's chord starts together, and where a roll is written, are tested on playing that's drawn around those limits. Saving is tested on a simulated disk that fails. No other program's ABC reader has been tried.
 
 Rhythms, chords, voices and any hands that aren't stated are informed guesses. They're tested on examples and on unsteady playing, but they can be wrong, most of all when the hands cross or share a range. Look over a score before students get it.

@@ -147,7 +147,7 @@ fn find_exact_triplets(
   places
 }
 
-// A roll goes by its average time, unless that would take one hand off an exact triplet's place.
+// A roll goes by its average time, unless that would take one hand off a beat that it's exactly on.
 fn Chord.roll_time(
   self,
   assigned: [Hand],
@@ -165,8 +165,9 @@ fn Chord.roll_time(
   for hand in Hand.all {
     share = played_by(hand, @presses, assigned)
     first = share.first() else continue
-    place = exact.get(first.line) else continue
-    if share.all(press => exact.get(press.line) == place)
+    place = metronome.triplet_place(first.down, meter) else continue
+    if place % meter.beat_ticks() == 0
+        and share.all(press => exact.get(press.line) == place)
         and metronome.triplet_place(@time(), meter) != place {
       return first.down
     }

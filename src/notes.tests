@@ -226,13 +226,13 @@ test "a key that's struck halfway between thirty-seconds loses no note" {
   expect starts(played) == List.filled_by(32, i => 3 + 3 * i)
 }
 
-test "a note on a triplet's place stays there, and the other hand's roll goes with it" (
+test "a note that's exactly on the beat stays there, and the other hand's roll goes with it" (
   count: KeyCount,
   tempo: UsualTempo,
   seed: u64,
 ) {
   var rng = random.new(seed)
-  place = 72 + 8 * rng.below(3)
+  place = 72
   var time = draw_near(edit rng, place, tempo)
   var text = "C6/right:{time}-9000"
   direction = [-1, 1][rng.below(2)]
