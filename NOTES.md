@@ -1,9 +1,5 @@
 # Notes
 
-## Open questions about the spec
-- **Which wins, an exact triplet or a chord?** The ticket writes exact triplets on their places, and also has a chord's keys start together. Where a key on a triplet's place is just part of its hand's chord, we keep the chord, and go by the chord's time.
-- **Is it "one hand" that strikes a key twice, if the hands aren't stated?** We say yes if neither press has a stated hand. If just one has, it goes by the guess for the other, since a mark is for its press alone.
-
 ## Rules that must always hold
 1. Every voice fills each measure exactly.
 2. Each key press becomes one note or tied group at the same pitch, or is listed as dropped.
@@ -37,8 +33,8 @@
 - A chord may be rolled through both hands in the same way. If that takes over 45 ms, and all of its keys are then held for over 120 ms, both hands go by the whole chord's average time, unless that would leave out part of either hand's own chord. In a roll, a key that's still down at the end counts as held.
 - In a meter over 2 or 4, a hand that's exactly on a beat takes the whole of such a roll there. For that, each of its keys in the roll has to be within a fortieth of a quarter note of the beat, and each other key that it strikes in that beat as near to the place of a triplet eighth.
 - Each hand has its own division of each beat, down to thirty-seconds or triplet sixteenths. A beat is the meter's lower number, also in 6/8 and 2/2, and a triplet never spans two beats.
-- In a meter over 2 or 4, if all of a hand's notes in a beat are played within a fortieth of a quarter note of the places of triplet eighths, they're written on those places, whatever comes before or after. A chord counts at its own time, every key of a roll counts at the time that the roll goes by, and a note that's early for the next beat, and is written there, doesn't count.
-- If one hand strikes a key again less than 70 ms after its previous press, that's a bounce at any tempo. It's on the first press's moment, and the hands and rhythms are worked out as if the key had been held through both. Two presses with no stated hand count as one hand's.
+- In a meter over 2 or 4, if all of a hand's notes in a beat are played within a fortieth of a quarter note of the places of triplet eighths, they're written on those places, whatever comes before or after. A key in its hand's chord counts at the chord's time, even if the key alone is on such a place. Every key of a roll counts at the time that the roll goes by, and a note that's early for the next beat, and is written there, doesn't count.
+- If one hand strikes a key again less than 70 ms after its previous press, that's a bounce at any tempo. It's on the first press's moment, and the hands and rhythms are worked out as if the key had been held through both. Two presses with no stated hand count as one hand's. If just one is stated, it goes by the guess for the other.
 - A key that's struck more than once on one written moment has bounced too. It becomes one note, and the later presses are listed as dropped. The note has the start and the line number of the first press, the hand and the length of the longest, and the release of the last. A slip is no part of it.
 - If any of those presses has a stated hand, the first such press gives the note its hand instead, and the note counts as stated. It has the length of the longest, as nearly as that hand's rhythm allows: if the presses were in different hands, it's written as though the stated press had been held through them all.
 - If the usual rhythms would break rule 10 anywhere in a recording, it's fitted again, so that no press moves past the halfway point to its key's next or previous one. That leaves out presses that are close enough to be a bounce.

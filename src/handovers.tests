@@ -38,6 +38,11 @@ test "a marked press bounces with one that's guessed to be the same hand's" {
   expect written("C5:0-45 C5/right:62-990", 240) == "right 0-96"
 }
 
+test "a marked press doesn't bounce with one that's guessed to be the other hand's" {
+  expect written("C5/left:0-45 C5:62-990 E5/right:62-990", 240)
+    == "left 0-12, right 6-96, right 6-96"
+}
+
 test "a marked press bounces with one that a merge would bring into its hand" {
   played = recording_of("A3/right:524-566 A3:577-622 G3:647-1424 A3:665-1145")
   expect notes.transcribe(played, 12, usual_slips).dropped.map(each => each.press.down) == [577]

@@ -200,6 +200,12 @@ test "a beat of exact triplets is written on its places, whatever is played arou
   }
 }
 
+test "a key on a triplet's place counts at the time of its hand's chord" {
+  expect starts(recording_of("C5/right:200-900")) == [8]
+  expect starts(recording_of("C5/right:200-900 E5/right:245-900 G5/right:290-900")) == [12, 12, 12]
+  expect starts(recording_of("C5/right:178-900 E5/right:222-900")) == [8, 8]
+}
+
 // At each of these, a thirty-second lasts 100 ms or more.
 type SlowTempo = Int where 1 <= it <= 75
 
