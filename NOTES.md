@@ -13,6 +13,7 @@
 10. A key that's struck again after both 100 ms and a thirty-second is never taken for a bounce, whichever hands play it. For this, a key in a chord may count at the chord's time.
 11. A note is never written as held into a later note of its hand that was struck after its key came up, or in the same millisecond.
 12. A chord that's rolled through both hands is never written as a triplet just because one hand's keys fall on a triplet's place. What counts as such a roll is given below.
+13. Keys that make a chord in one hand start together, whatever the other hand plays, unless a bounce takes one out of it, as README.md describes.
 
 ## Other rules
 - Recordings are text, so a MIDI file has to be converted first. Scores are ABC.
@@ -29,11 +30,11 @@
 - A mark is for its press alone. So if the other press of a bounced key is guessed to be the other hand's, and that hand's rhythm puts it on a different moment, it's a second note, on the other staff.
 - While a stated key is down, a chord may be guessed to be shared between crossed hands. Otherwise, if both hands share a chord, the left has its lower keys.
 - If the recording stops within 120 ms of the last note, a hand with a key still down may be guessed to be free for that note. So over a held G3, the last note of D4 C4 B3 goes to the left hand unless it's marked.
-- A hand's keys make a chord if each comes within 45 ms of the one before, and all are down together. A chord is placed by the average time of its keys, even if it's rolled. Its keys start together, whatever the other hand plays.
+- A hand's keys make a chord if each comes within 45 ms of the one before, and all are down together. A chord is placed by the average time of its keys, even if it's rolled.
 - A chord may be rolled through both hands in the same way. If that takes over 45 ms, and all of its keys are then held for over 120 ms, both hands go by the whole chord's average time, unless that would leave out part of either hand's own chord. In a roll, a key that's still down at the end counts as held.
 - In a meter over 2 or 4, a hand that's exactly on a beat takes the whole of such a roll there. For that, each of its keys in the roll has to be within a fortieth of a quarter note of the beat, and each other key that it strikes in that beat as near to the place of a triplet eighth.
 - Each hand has its own division of each beat, down to thirty-seconds or triplet sixteenths. A beat is the meter's lower number, also in 6/8 and 2/2, and a triplet never spans two beats.
-- In a meter over 2 or 4, if all of a hand's notes in a beat are played within a fortieth of a quarter note of the places of triplet eighths, they're written on those places, whatever comes before or after. A key in its hand's chord counts at the chord's time, even if the key alone is on such a place. Every key of a roll counts at the time that the roll goes by, and a note that's early for the next beat, and is written there, doesn't count.
+- In a meter over 2 or 4, if all of a hand's notes in a beat are played within a fortieth of a quarter note of the places of triplet eighths, they're written on those places, whatever comes before or after. A key in its hand's chord counts at the chord's time, even if the key alone is on such a place. Every key of a roll counts at the time that the roll goes by, and a note that's early for the next beat, and is written there, doesn't count. A bounce can still move such a note, as README.md describes.
 - If one hand strikes a key again less than 70 ms after its previous press, that's a bounce at any tempo. It's on the first press's moment, and the hands and rhythms are worked out as if the key had been held through both. Two presses with no stated hand count as one hand's. If just one is stated, it goes by the guess for the other.
 - A key that's struck more than once on one written moment has bounced too. It becomes one note, and the later presses are listed as dropped. The note has the start and the line number of the first press, the hand and the length of the longest, and the release of the last. A slip is no part of it.
 - If any of those presses has a stated hand, the first such press gives the note its hand instead, and the note counts as stated. It has the length of the longest, as nearly as that hand's rhythm allows: if the presses were in different hands, it's written as though the stated press had been held through them all.

@@ -108,6 +108,7 @@ Its report is:
 - A grace note may be written as starting with its main note.
 - If one hand strikes a key again less than 70 ms after its previous press, that's a bounce at any tempo, and they become one note. So one hand's repeated thirty-seconds become one note above a tempo of about 107.
 - A key that's struck again after both 100 ms and a thirty-second is never taken for a bounce, whichever hands play it. For this, a key in a chord may count at the chord's time. Between these two limits, presses become one note only if they fall on one written moment.
+- A bounce can move an exact triplet, or take a key out of its chord. Within one hand's 70 ms, the note goes by the first press, even if it's the second that was on the triplet's place or in the chord. A later bounce is first fitted as a note of its own, so the beat may no longer be an exact triplet. And a key that bounces between the hands goes by the rhythm of the hand that gets it, which on rare occasions puts it off its place, or apart from the rest of its chord.
 - If just one press of a bounce is marked with a hand, the other may be guessed to be the other hand's, and be written on the other staff.
 - A lone mark can pull its neighbors into its hand. A plan such as `hands: split C4` prevents that.
 - A brushed key that's still down when the recording stops is written, whatever `--soft` is. The report lists it under "Gaps in the recording".

@@ -73,6 +73,19 @@ test "the other keys are guessed as if the stated hand had held the bounced one"
   expect written("C6/left:0-42 C6/right:45-2390 C4:1200-2390") == "left 0-48, right 24-48"
 }
 
+test "a bounce can move an exact triplet, or take a key out of its chord, as README.md says" {
+  // At tempo 60, 333 is on a triplet's place. A bounce comes before it, and then after it.
+  expect written("C5:333-990", 60) == "right 8-24"
+  expect written("C5:273-320 C5:333-990", 60) == "right 6-24"
+  expect written("C5:333-380 C5:403-990", 60) == "right 6-12, right 12-24"
+
+  expect written("C5:40-85 C5:100-990 E5:100-990", 120) == "right 0-48, right 6-48"
+
+  // The right hand's chord is on a triplet's place, and its E4 is handed over to the left.
+  expect written("E4/left:738-778 C3/left:790-1990 E4/right:833-1990 G4/right:838-1990", 120)
+    == "left 36-96, left 36-96, right 40-96"
+}
+
 type ReleaseMs = Int where 90 <= it <= 5000
 
 test "a key that bounces into the other hand is written like one that's struck cleanly" (
