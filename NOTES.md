@@ -1,5 +1,8 @@
 # Notes
 
+## Open questions about the spec
+- **Is it still a roll if a short note overlaps its first keys?** Say the right hand touches B4 from 480 to 525, the left rolls four keys from 500, and the right adds E5 at 660. The first left-hand key is gathered with B4, so the rest would leave out part of that hand's chord, and don't count as a roll. We keep that, since the ticket leaves what counts as a roll unchanged. So each hand goes by its own time, and at tempo 120 E5 is an exact triplet.
+
 ## Rules that must always hold
 1. Every voice fills each measure exactly.
 2. Each key press becomes one note or tied group at the same pitch, or is listed as dropped.

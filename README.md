@@ -105,6 +105,7 @@ Its report is:
 - A rolled chord goes by the average time of its keys, so a slow roll may be written late.
 - A roll through both hands does so even if one hand's keys in it are exactly on a triplet's place between two beats. All of its keys count at the average time, so it's an exact triplet only if that time is on such a place. A roll can thus move a note of an exact triplet, and the hand's other notes in that beat may then be written straight too. If that hand stays in triplets and the other is straight, their parts of the roll may start apart.
 - The one exception, in a meter over 2 or 4, is that a hand whose keys in the roll are all within a fortieth of a quarter note of a beat takes the whole roll there. It doesn't if it strikes another key in that beat that's off the triplets' places, such as a straight eighth.
+- Keys count as a roll through both hands only if they take over 45 ms, and are then all held for over 120 ms. A short note that overlaps the first of them can stop that too. Each hand then goes by its own time, which may be a triplet's.
 - A grace note may be written as starting with its main note.
 - If one hand strikes a key again less than 70 ms after its previous press, that's a bounce at any tempo, and they become one note. So one hand's repeated thirty-seconds become one note above a tempo of about 107.
 - A key that's struck again after both 100 ms and a thirty-second is never taken for a bounce, whichever hands play it. For this, a key in a chord may count at the chord's time. Between these two limits, presses become one note only if they fall on one written moment.

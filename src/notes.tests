@@ -348,3 +348,10 @@ test "a roll is written like a plain chord at its average time, unless a hand is
     }
   }
 }
+
+test "each hand goes by its own time if a short note takes the first key of a roll" {
+  roll = "C3/left:500-2000 E3/left:540-2000 G3/left:580-2000 B3/left:620-2000 E5/right:660-2000"
+  common_time = Meter { beats: 4, unit: 4 }
+  expect starts_at(120, common_time, roll) == [24, 24, 24, 24, 24]
+  expect starts_at(120, common_time, "{roll} B4/right:480-525") == [24, 24, 24, 24, 32, 24]
+}
