@@ -101,7 +101,7 @@ Its report is:
 ## Limits
 - A beat is the meter's lower number, so in 6/8 it's an eighth. A slightly short note there may get a rest.
 - Eighths and a triplet can't share a beat of 2/2. They do fit in 4/4 with `click: half`.
-- In a meter over 2 or 4, triplet eighths are sure to be written as triplets if all of a hand's notes in the beat are within a fortieth of a quarter note of their places, which is 25 ms at tempo 60. A chord counts at its average time. A rougher triplet may be written straight, most of all if a hand has just one of its notes. A straight note that strays that near to a triplet's place may be written there.
+- In a meter over 2 or 4, triplet eighths are sure to be written as triplets if all of a hand's notes in the beat are within a fortieth of a quarter note of their places, which is 25 ms at tempo 60. A chord counts at its average time, and a roll or a bounce can move a note, as below. A rougher triplet may be written straight, most of all if a hand has just one of its notes. A straight note that strays that near to a triplet's place may be written there.
 - A rolled chord goes by the average time of its keys, so a slow roll may be written late.
 - A roll through both hands does so even if one hand's keys in it are exactly on a triplet's place between two beats. All of its keys count at the average time, so it's an exact triplet only if that time is on such a place. A roll can thus move a note of an exact triplet, and the hand's other notes in that beat may then be written straight too. If that hand stays in triplets and the other is straight, their parts of the roll may start apart.
 - The one exception, in a meter over 2 or 4, is that a hand whose keys in the roll are all within a fortieth of a quarter note of a beat takes the whole roll there. It doesn't if it strikes another key in that beat that's off the triplets' places, such as a straight eighth.
