@@ -1,8 +1,5 @@
 # Notes
 
-## Open questions about the spec
-- **Is it still a roll if a short note overlaps its first keys?** Say the right hand touches B4 from 480 to 525, the left rolls four keys from 500, and the right adds E5 at 660. The first left-hand key is gathered with B4, so the rest would leave out part of that hand's chord, and don't count as a roll. We keep that, since the ticket leaves what counts as a roll unchanged. So each hand goes by its own time, and at tempo 120 E5 is an exact triplet.
-
 ## Rules that must always hold
 1. Every voice fills each measure exactly.
 2. Each key press becomes one note or tied group at the same pitch, or is listed as dropped.
@@ -34,7 +31,7 @@
 - While a stated key is down, a chord may be guessed to be shared between crossed hands. Otherwise, if both hands share a chord, the left has its lower keys.
 - If the recording stops within 120 ms of the last note, a hand with a key still down may be guessed to be free for that note. So over a held G3, the last note of D4 C4 B3 goes to the left hand unless it's marked.
 - A hand's keys make a chord if each comes within 45 ms of the one before, and all are down together. A chord is placed by the average time of its keys, even if it's rolled.
-- A chord may be rolled through both hands in the same way. If that takes over 45 ms, and all of its keys are then held for over 120 ms, both hands go by the whole chord's average time, unless that would leave out part of either hand's own chord. In a roll, a key that's still down at the end counts as held.
+- A chord may be rolled through both hands in the same way. If that takes over 45 ms, and all of its keys are then held for over 120 ms, both hands go by the whole chord's average time, unless that would leave out part of either hand's own chord. In a roll, a key that's still down at the end counts as held. Keys aren't a roll if a short note takes the first of them.
 - In a meter over 2 or 4, a hand that's exactly on a beat takes the whole of such a roll there. For that, each of its keys in the roll has to be within a fortieth of a quarter note of the beat, and each other key that it strikes in that beat as near to the place of a triplet eighth.
 - Each hand has its own division of each beat, down to thirty-seconds or triplet sixteenths. A beat is the meter's lower number, also in 6/8 and 2/2, and a triplet never spans two beats.
 - In a meter over 2 or 4, if all of a hand's notes in a beat are played within a fortieth of a quarter note of the places of triplet eighths, they're written on those places, whatever comes before or after. A key in its hand's chord counts at the chord's time, even if the key alone is on such a place. Every key of a roll counts at the time that the roll goes by, and a note that's early for the next beat, and is written there, doesn't count. A bounce can still move such a note, as README.md describes.
