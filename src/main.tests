@@ -783,6 +783,20 @@ test "two recordings with one name are refused before anything is saved" with sc
   })
 }
 
+test "names clash across folders, and then neither a score nor a report is saved" with scenarios {
+  with_tool(() => {
+    for path in ["week1/scale.txt", "week2/Scale.txt"] { record(path, "0 down C5, 3980 up C5") }
+    expect run_command("--reach 12 --out scores week1/scale.txt week2/Scale.txt") == CommandResult {
+      exit_code: 2,
+      stderr: "notate: week1/scale.txt and week2/Scale.txt would be saved under the same name\n",
+    }
+
+    for name in ["scale.abc", "scale.report.txt", "Scale.abc", "Scale.report.txt"] {
+      expect read_file("scores/{name}") is none
+    }
+  })
+}
+
 test "names that differ only in an accented letter's case or encoding clash too" with scenarios {
   with_tool(() => {
     other = each("Étude.txt", "e\u{301}tude.txt")
