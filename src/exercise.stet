@@ -5,11 +5,12 @@ import ./abc { Heading }
 import ./endings
 import ./hands { Reach }
 import ./meter { Ms }
-import ./notes { Dropped, Note, SlipLimits, Transcription }
+import ./notes { Dropped, Note, Transcription }
 import ./plan { Plan }
 import ./recording { Press, Recording, Velocity }
 import ./report { Report }
 import ./score { Score }
+import ./slips { SlipLimits }
 
 pub data Limits { reach: Reach, slip: SlipLimits, shift_ms: Ms, plan: Plan = :both }
 
@@ -66,7 +67,7 @@ pub fn convert(text: Str, name: Str, number: Int, limits: Limits) -> Exercise {
       and given.has_velocities_of(recording.lines_of(text))
       and given.has_pedaling_of(recording.lines_of(text))
       and result.transcription.accounts_for(given.presses)
-      and result.transcription.has_right_slips(limits.slip)
+      and slips.are_right(result.transcription, limits.slip)
       and result.piece.shows(result.transcription.notes, given.meter)
       and result.piece.flags_all(result.transcription.notes, limits.reach)
       and report.lists_all(result.report, given, result.transcription, limits.shift_ms)

@@ -9,9 +9,9 @@ import unix { Stderr }
 import ./exercise { Exercise, Limits }
 import ./hands { Reach }
 import ./meter { Ms }
-import ./notes { SlipLimits }
 import ./plan { Plan }
 import ./recording { InvalidRecording, Velocity }
+import ./slips { SlipLimits }
 
 type Recordings = List<cli.File> where it.size > 0
 type ShiftMs = Int where 1 <= it <= 86_400_000

@@ -6,9 +6,10 @@ import ./handovers { Handovers }
 import ./hands { Hand, Reach }
 import ./meter { Meter, Ms }
 import ./pitch { Pitch }
-import ./recording { Press, Recording, Velocity, are_in_time_order }
+import ./recording { Press, Recording, are_in_time_order }
 import ./repeats { Fences, no_fences }
 import ./rhythm { Span }
+import ./slips { Slip, SlipLimits }
 import ./chords
 import ./endings
 
@@ -18,13 +19,6 @@ import ./endings
 pub data Note { press: Press, release: Ms?, hand: Hand, is_stated: Bool = false, span: Span }
 
 pub fn Note.key_and_start(self) -> (Pitch, Int) { (@press.pitch, @span.start) }
-
-// A press is a slip if it's shorter than `ms` or softer than `velocity`, unless its key is still
-// down when the recording stops.
-pub data SlipLimits { ms: Ms, velocity: Velocity = 1 }
-
-// A slip that's both brief and soft counts as brief.
-pub type Slip = brief | soft(Velocity)
 
 pub type Reason = slip(Slip) | repeated_too_fast
 
@@ -37,38 +31,13 @@ pub spec fn Transcription.mentions(self, press: Press) -> Int {
   @notes.count(note => note.press == press) + @dropped.count(dropped => dropped.press == press)
 }
 
-spec fn occurrences(presses: [Press], press: Press) -> Int {
+pub spec fn occurrences(presses: [Press], press: Press) -> Int {
   presses.count(other => other == press)
 }
 
 // Whether each press is written or dropped, just once, and no note is made up.
 pub spec fn Transcription.accounts_for(self, presses: [Press]) -> Bool {
   every press: Press { @mentions(press) == occurrences(presses, press) }
-}
-
-spec fn comes_up_within(press: Press, ms: Int) -> Bool {
-  not press.is_still_down and press.up - press.down < ms
-}
-
-spec fn is_brushed(press: Press, limit: Int) -> Bool {
-  not press.is_still_down and press.velocity is some(velocity) and velocity < limit
-}
-
-spec fn is_meant(press: Press, limits: SlipLimits) -> Bool {
-  not comes_up_within(press, limits.ms) and not is_brushed(press, limits.velocity)
-}
-
-// Whether a press is taken for a slip just when it's too brief or too soft, and for that reason.
-pub spec fn Transcription.has_right_slips(self, limits: SlipLimits) -> Bool {
-  (every note in @notes { is_meant(note.press, limits) }) and every each in @dropped {
-    match each.reason {
-      :slip(:brief) => comes_up_within(each.press, limits.ms)
-      :slip(:soft(velocity)) => each.press.velocity == velocity
-        and is_brushed(each.press, limits.velocity)
-        and not comes_up_within(each.press, limits.ms)
-      :repeated_too_fast => is_meant(each.press, limits)
-    }
-  }
 }
 
 pub spec fn Transcription.keeps_stated_hands(self) -> Bool {
@@ -138,7 +107,7 @@ pub fn transcribe(recording: Recording, reach: Reach, limits: SlipLimits) -> Tra
   proved require every a in recording.presses, b in recording.presses { a.line != b.line or a == b }
   claim are_writable(result.notes, recording.meter)
   claim result.accounts_for(recording.presses)
-  claim result.has_right_slips(limits)
+  claim slips.are_right(result, limits)
 
   // A press that's dropped and isn't a slip is still heard, on the moment that the rhythm gave it.
   // After that, only its end may move, to a later note's start or to a barline.
@@ -164,36 +133,9 @@ pub fn transcribe(recording: Recording, reach: Reach, limits: SlipLimits) -> Tra
 
   var transcription = merge_repeats(draft(recording, reach, limits))
   transcription.notes = endings.settle(transcription.notes, recording.meter)
-  transcription.dropped += slips_among(recording.presses, limits)
+  transcription.dropped += slips.among(recording.presses, limits)
   transcription
 }
-
-fn slips_among(presses: [Press], limits: SlipLimits) -> List<Dropped> {
-  claim every press: Press {
-    result.count(each => each.press == press)
-      == if is_slip(press, limits) { occurrences(presses, press) } else { 0 }
-  }
-
-  claim every each in result {
-    each.reason is :slip(slip) and slip_of(each.press, limits) == slip
-  }
-
-  var slips = List<Dropped>()
-  for press in presses {
-    if slip_of(press, limits) is some(slip) { slips.push(Dropped { press, reason: :slip(slip) }) }
-  }
-
-  slips
-}
-
-fn slip_of(press: Press, limits: SlipLimits) -> Slip? {
-  up = try press.release()
-  if up - press.down < limits.ms { return :brief }
-  velocity = try press.velocity
-  if velocity < limits.velocity { :soft(velocity) } else { none }
-}
-
-fn is_slip(press: Press, limits: SlipLimits) -> Bool { slip_of(press, limits) is not none }
 
 // A press as it was played, which the report needs, and as the rhythm is to read it.
 type Strike { press: Press, unrolled: Press }
@@ -208,13 +150,13 @@ fn draft(recording: Recording, reach: Reach, limits: SlipLimits) -> List<Note> {
   claim are_writable(result, recording.meter)
   claim every press: Press {
     result.count(note => note.press == press)
-      == if is_slip(press, limits) { 0 } else { occurrences(recording.presses, press) }
+      == if slips.is_slip(press, limits) { 0 } else { occurrences(recording.presses, press) }
   }
 
-  claim every note in result { not is_slip(note.press, limits) and is_unmerged(note) }
+  claim every note in result { not slips.is_slip(note.press, limits) and is_unmerged(note) }
   claim every note in result { has_first_stated_hand(note, result) }
 
-  meant = recording.presses.filter(press => not is_slip(press, limits))
+  meant = recording.presses.filter(press => not slips.is_slip(press, limits))
 
   // A guess could share a bounce between the hands, so presses with no stated hand count as one's.
   // If just one of the two is stated, that has to wait for the guess.

@@ -1,9 +1,11 @@
 // Helpers that make up key presses for tests.
 import ./hands { Hand }
-import ./notes { Note, SlipLimits }
+import ./meter { Ms }
+import ./notes { Note }
 import ./pitch { Pitch }
 import ./recording { Press, Recording, Velocity }
 import ./rhythm { Span }
+import ./slips { SlipLimits }
 
 pub const usual_slips = SlipLimits { ms: 40 }
 
@@ -53,4 +55,15 @@ pub fn notes_of(text: Str, hand: Hand = :right) -> List<Note> {
     hand,
     span: Span { start: press.down, end: press.up },
   })
+}
+
+// Each note's hand, pitch and span, and then each dropped press's reason and pitch.
+pub fn summary(text: Str, slip_ms: Ms = 40, soft: Velocity = 1) -> Text {
+  transcription =
+    notes.transcribe(recording_of(text), 12, SlipLimits { ms: slip_ms, velocity: soft })
+  written = transcription.notes.map(
+    note => "{note.hand.name} {note.press.pitch} {note.span.start}-{note.span.end}"
+  )
+  dropped = transcription.dropped.map(each => "{each.reason} {each.press.pitch}")
+  (written + dropped).join(", ")
 }

@@ -26,7 +26,7 @@ proof fn soft_slip_is_listed(
   limits: SlipLimits,
 ) {
   require played.has_velocities_of(lines) and converted.transcription.accounts_for(played.presses)
-  require converted.transcription.has_right_slips(limits)
+  require slips.are_right(converted.transcription, limits)
   require converted.transcription.dropped.has(each)
   require report.dropped_entry(each).is_in(converted.report)
   claim if each.reason is :slip(:soft(_)) {
