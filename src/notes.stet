@@ -7,11 +7,10 @@ import ./hands { Hand, Reach }
 import ./meter { Meter, Ms }
 import ./pitch { Pitch }
 import ./recording { Press, Recording, are_in_time_order }
-import ./repeats { Fences, no_fences }
 import ./rhythm { Span }
 import ./slips { Slip, SlipLimits }
-import ./chords
 import ./endings
+import ./fitting
 
 // A note's pitch is its press's. If it stands for several presses, `press` is the first, and
 // `release` is when the key last came up, or none if it's still down when the recording ends.
@@ -137,13 +136,6 @@ pub fn transcribe(recording: Recording, reach: Reach, limits: SlipLimits) -> Tra
   transcription
 }
 
-// A press as it was played, which the report needs, and as the rhythm is to read it.
-type Strike { press: Press, unrolled: Press }
-
-spec fn strikes_of(strikes: [Strike], press: Press) -> Int {
-  strikes.count(strike => strike.press == press)
-}
-
 // Gives a hand and a span to each press that isn't a slip.
 fn draft(recording: Recording, reach: Reach, limits: SlipLimits) -> List<Note> {
   proved require are_in_time_order(recording.presses)
@@ -171,7 +163,7 @@ fn draft(recording: Recording, reach: Reach, limits: SlipLimits) -> List<Note> {
     kept = meant.filter(press => not handed.has(press))
     held = kept.map(press => handed.held_on(press))
     assigned = if known.is_empty() { hands.assign(held, reach) } else { hands_of(held, known) }
-    placed = draft_hands(kept, held, assigned, recording)
+    placed = fitting.fit_hands(kept, held, assigned, recording)
     drafts = placed + handed.follow(meant.filter(press => handed.has(press)), placed)
 
     known = Map.of(drafts, note => (note.press.line, note.hand))
@@ -202,80 +194,6 @@ fn written_hands(drafts: [Note]) -> Map<Int, Hand> {
     drafts,
     own => (own.press.line, merged.get(own.key_and_start()) else panic("each draft is heard")),
   )
-}
-
-// `held` has each press with the release that the rhythm is to go by.
-fn draft_hands(
-  presses: [Press],
-  held: [Press],
-  assigned: [Hand],
-  recording: Recording,
-) -> List<Note> {
-  proved require are_in_time_order(held)
-  claim are_writable(result, recording.meter)
-  claim every press: Press {
-    result.count(note => note.press == press) == occurrences(presses, press)
-  }
-
-  claim every note in result { presses.has(note.press) and is_unmerged(note) }
-
-  // A roll may pass through both hands, so it's undone before each is given its own rhythm.
-  unrolled = chords.unroll(held, assigned, recording.meter, recording.metronome)
-  var right = List<Strike>(), left = List<Strike>()
-  for index, press in presses {
-    invariant every each: Press {
-      strikes_of(right, each) + strikes_of(left, each) == occurrences(presses[..index], each)
-    }
-
-    invariant every each in right, i in index..unrolled.size {
-      each.unrolled.down <= unrolled[i].down
-    }
-
-    invariant every each in left, i in index..unrolled.size {
-      each.unrolled.down <= unrolled[i].down
-    }
-
-    strike = Strike { press, unrolled: unrolled[index] }
-    match assigned[index] {
-      :right => right.push(strike)
-      :left => left.push(strike)
-    }
-  }
-
-  free =
-    draft_hand(:right, right, no_fences, recording) + draft_hand(:left, left, no_fences, recording)
-  if not repeats.would_lose_note(free, recording.metronome) { return free }
-
-  (rights, lefts) = (right.map(strike => strike.unrolled), left.map(strike => strike.unrolled))
-  fences = Fences(chords.gather(rights) + chords.gather(lefts), recording.metronome)
-  draft_hand(:right, right, fences, recording) + draft_hand(:left, left, fences, recording)
-}
-
-fn draft_hand(hand: Hand, strikes: [Strike], fences: Fences, recording: Recording) -> List<Note> {
-  proved require are_in_time_order(strikes.map(strike => strike.unrolled))
-  claim are_writable(result, recording.meter)
-  claim every press: Press {
-    result.count(note => note.press == press) == strikes_of(strikes, press)
-  }
-
-  claim every note in result {
-    note.hand == hand and is_unmerged(note) and any strike in strikes { strike.press == note.press }
-  }
-
-  unrolled = strikes.map(strike => strike.unrolled)
-  spans = rhythm.place(unrolled, fences, recording.meter, recording.metronome)
-  var drafts = List<Note>()
-  for index, strike in strikes {
-    drafts.push(Note {
-      press: strike.press,
-      release: strike.press.release(),
-      hand,
-      is_stated: strike.press.stated_hand is not none,
-      span: spans[index],
-    })
-  }
-
-  drafts
 }
 
 // Writes one note wherever a key is struck more than once on a tick, whichever hands struck it. It

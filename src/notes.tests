@@ -1,4 +1,5 @@
 import random
+import ./chords
 import ./playing { recording_of, summary, usual_slips }
 
 test "a key that bounces is written once" {
