@@ -1,5 +1,5 @@
 // Settles the ends that depend on a hand's later notes in the score. Those are only known once
-// repeated presses have been merged, since merging can move a note from one hand to the other.
+// bounces have been merged, since merging can move a note from one hand to the other.
 part proofs/endings
 
 import ./hands { Hand }

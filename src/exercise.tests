@@ -384,8 +384,7 @@ fn drill(style: Style, count: Count, seed: u64) -> Text {
 fn meant_and_bounced(text: Str, style: Style) -> (List<Press>, List<Press>) {
   played = recording.parse(text, limits_for(style).plan)
   transcription = notes.transcribe(played, style.reach, limits_for(style).slip)
-  bounced =
-    transcription.dropped.filter(each => each.reason == :repeated_too_fast).map(each => each.press)
+  bounced = transcription.dropped.filter(each => each.reason == :bounce).map(each => each.press)
   meant = transcription.notes.map(note => note.press) + bounced
   (meant.sorted_by(press => press.line), bounced)
 }

@@ -2,6 +2,7 @@
 // they share: a chord that's rolled through both, and a key that they strike in turn.
 import ./chords
 import ./hands { Hand }
+import ./merging
 import ./notes { Note }
 import ./recording { Press, Recording, are_in_time_order }
 import ./repeats { Fences, no_fences }
@@ -28,7 +29,7 @@ pub fn fit_hands(
     result.count(note => note.press == press) == notes.occurrences(presses, press)
   }
 
-  claim every note in result { presses.has(note.press) and notes.is_unmerged(note) }
+  claim every note in result { presses.has(note.press) and merging.is_unmerged(note) }
 
   // A roll may pass through both hands, so it's undone before each is given its own rhythm.
   unrolled = chords.unroll(held, assigned, recording.meter, recording.metronome)
@@ -71,7 +72,7 @@ fn fit_hand(hand: Hand, strikes: [Strike], fences: Fences, recording: Recording)
 
   claim every note in result {
     note.hand == hand
-      and notes.is_unmerged(note)
+      and merging.is_unmerged(note)
       and any strike in strikes { strike.press == note.press }
   }
 

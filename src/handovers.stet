@@ -2,6 +2,7 @@
 // That's read as if the key had been struck cleanly and held for them all. So the note's length
 // comes from its own hand's rhythm, and neither hand has a trace of the other presses.
 import ./hands { Hand }
+import ./merging
 import ./notes { Note }
 import ./pitch { Pitch }
 import ./recording { Press }
@@ -46,7 +47,7 @@ pub fn Handovers.add_bounces(edit self, presses: [Press], hand_of: fn(Press) -> 
 // The first press on a key and moment that has a stated hand leads the others there. Wherever one
 // isn't in that hand, hands them all over. Returns whether there was any such press.
 pub fn Handovers.add_strays(edit self, drafts: [Note]) -> Bool {
-  claim result or every note in drafts { notes.has_first_stated_hand(note, drafts) }
+  claim result or every note in drafts { merging.has_first_stated_hand(note, drafts) }
 
   firsts = first_stated(drafts)
   var disputed = Map<(Pitch, Int), Press>()
@@ -117,7 +118,7 @@ pub fn Handovers.follow(self, presses: [Press], placed: [Note]) -> List<Note> {
 
   claim every note in result {
     presses.has(note.press)
-      and notes.is_unmerged(note)
+      and merging.is_unmerged(note)
       and any own in placed { own.hand == note.hand and own.span == note.span }
   }
 

@@ -3,16 +3,16 @@ import ./chords
 import ./playing { recording_of, summary, usual_slips }
 
 test "a key that bounces is written once" {
-  expect summary("C4:0-10 C4:20-600", slip_ms: 0) == "right 60 0-24, repeated_too_fast 60"
+  expect summary("C4:0-10 C4:20-600", slip_ms: 0) == "right 60 0-24, bounce 60"
 }
 
 test "a key that bounces is written once, even if its presses could go to different hands" {
   expect summary("C3:0-590 C4:0-45 C4:50-590 E5:50-590")
-    == "right 76 0-24, left 48 0-24, left 60 0-24, repeated_too_fast 60"
+    == "right 76 0-24, left 48 0-24, left 60 0-24, bounce 60"
 
   // From 70 ms, each press is given a hand, and here they get different ones.
   expect summary("C3:0-590 C4:0-65 C4:70-590 E5:70-590")
-    == "left 60 0-24, right 76 3-24, left 48 0-24, repeated_too_fast 60"
+    == "left 60 0-24, right 76 3-24, left 48 0-24, bounce 60"
 
   // Here the left hand could have the first press.
   bounced = transcribe(recording_of("G4:0-590 E4:0-45 E4:50-590 C5:50-590"), 12, usual_slips)

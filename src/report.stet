@@ -35,7 +35,7 @@ pub spec fn dropped_entry(each: Dropped) -> Entry {
   entry_on(each.press.line, match each.reason {
     :slip(:brief) => "was touched for {each.press.up - each.press.down} ms, and taken for a slip"
     :slip(:soft(velocity)) => "was touched at velocity {velocity}, and taken for a slip"
-    :repeated_too_fast => "was struck again too soon to be written twice"
+    :bounce => "was struck again too soon to be written twice"
   })
 }
 
@@ -147,7 +147,7 @@ fn Report.dropped_line(self, each: Dropped) -> Text {
   why = match each.reason {
     :slip(:brief) => "was touched for {press.up - press.down} ms, and taken for a slip"
     :slip(:soft(velocity)) => "was touched at velocity {velocity}, and taken for a slip"
-    :repeated_too_fast => "was struck again too soon to be written twice"
+    :bounce => "was struck again too soon to be written twice"
   }
 
   @about(press, @tick_at(press.down), why)

@@ -31,7 +31,7 @@ pub spec fn are_right(transcription: Transcription, limits: SlipLimits) -> Bool 
         :slip(:soft(velocity)) => each.press.velocity == velocity
           and is_brushed(each.press, limits.velocity)
           and not comes_up_within(each.press, limits.ms)
-        :repeated_too_fast => is_meant(each.press, limits)
+        :bounce => is_meant(each.press, limits)
       }
     }
 }
