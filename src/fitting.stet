@@ -1,11 +1,11 @@
 // Fits both hands' presses to the beat. Each hand has a rhythm of its own, so this sees to what
 // they share: a chord that's rolled through both, and a key that they strike in turn.
 import ./chords
+import ./fences { Fences, no_fences, would_lose_note }
 import ./hands { Hand }
 import ./merging
 import ./notes { Note }
 import ./recording { Press, Recording, are_in_time_order }
-import ./repeats { Fences, no_fences }
 import ./rhythm
 
 // A press as it was played, which the report needs, and as the rhythm is to read it.
@@ -55,7 +55,7 @@ pub fn fit_hands(
   }
 
   free = fit_hand(:right, right, no_fences, recording) + fit_hand(:left, left, no_fences, recording)
-  if not repeats.would_lose_note(free, recording.metronome) { return free }
+  if not would_lose_note(free, recording.metronome) { return free }
 
   // Each hand's rhythm can't see the other's presses, so fences have to keep them apart.
   (rights, lefts) = (right.map(strike => strike.unrolled), left.map(strike => strike.unrolled))

@@ -3,8 +3,8 @@
 part proofs/grid
 
 import ./chords { Chord }
+import ./fences { Fences }
 import ./meter { Meter, Metronome, Ms, max_ticks }
-import ./repeats { Fences }
 
 // `step` is in ticks. `cost` is how much timing error a division has to remove before it's worth
 // writing. Straight divisions come first, so that they win a tie.

@@ -18,7 +18,7 @@ fn starts(times: [Int], meter: Meter = common_time, clock: Metronome = metronome
     })
   }
 
-  fit(chords.gather(presses), repeats.no_fences, meter, clock).starts
+  fit(chords.gather(presses), fences.no_fences, meter, clock).starts
 }
 
 test "each beat gets its own division" {

@@ -1,14 +1,12 @@
 // A key that bounces becomes one note, so its other presses are handed over to one, their leader.
 // That's read as if the key had been struck cleanly and held for them all. So the note's length
 // comes from its own hand's rhythm, and neither hand has a trace of the other presses.
+import ./bounces
 import ./hands { Hand }
 import ./merging
 import ./notes { Note }
 import ./pitch { Pitch }
 import ./recording { Press }
-
-// A hand that strikes a key again sooner than this has bounced on it, whatever the tempo.
-const min_repeat_ms = 70
 
 // Both go by line. `leaders` has the press that each was handed over to, which may since have been
 // handed over too. `held` has what each leader is read as.
@@ -31,7 +29,7 @@ pub fn Handovers.add_bounces(edit self, presses: [Press], hand_of: fn(Press) -> 
   var latest = Map<Pitch, Press>(), has_added = false
   for press in presses {
     if latest.get(press.pitch) is some(previous)
-        and press.down - previous.down < min_repeat_ms
+        and press.down - previous.down < bounces.sure_bounce_ms
         and hand_of(press) == hand_of(previous)
         and @leader_of(press) != @leader_of(previous) {
       @add(press, previous)

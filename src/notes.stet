@@ -2,7 +2,8 @@
 // that only labels the presses, so it can't lose one or change its pitch.
 part proofs/notes
 
-import ./handovers { Handovers }
+import ./bounces
+import ./endings
 import ./hands { Hand, Reach }
 import ./merging { are_distinct, coincide, has_first_stated_hand, has_stated_press, is_heard }
 import ./meter { Meter, Ms }
@@ -10,8 +11,6 @@ import ./pitch { Pitch }
 import ./recording { Press, Recording, are_in_time_order }
 import ./rhythm { Span }
 import ./slips { Slip, SlipLimits }
-import ./endings
-import ./fitting
 
 // A note's pitch is its press's. If it stands for several presses, `press` is the first, and
 // `release` is when the key last came up, or none if it's still down when the recording ends.
@@ -60,7 +59,7 @@ pub fn transcribe(recording: Recording, reach: Reach, limits: SlipLimits) -> Tra
 
   // A press that's dropped and isn't a slip is still heard, on the moment that the rhythm gave it.
   // After that, only its end may move, to a later note's start or to a barline.
-  spec drafts = draft(recording, reach, limits)
+  spec drafts = bounces.draft(recording, reach, limits)
   spec merged = merging.merge(drafts).notes
   claim every each in result.dropped {
     each.reason is :slip(_)
@@ -80,60 +79,8 @@ pub fn transcribe(recording: Recording, reach: Reach, limits: SlipLimits) -> Tra
   // Neither a guess nor a later press overrules the teacher.
   claim result.keeps_stated_hands() by { hands_are_kept(merged, drafts, recording.presses) }
 
-  var transcription = merging.merge(draft(recording, reach, limits))
+  var transcription = merging.merge(bounces.draft(recording, reach, limits))
   transcription.notes = endings.settle(transcription.notes, recording.meter)
   transcription.dropped += slips.among(recording.presses, limits)
   transcription
-}
-
-// Gives a hand and a span to each press that isn't a slip.
-fn draft(recording: Recording, reach: Reach, limits: SlipLimits) -> List<Note> {
-  proved require are_in_time_order(recording.presses)
-  claim are_writable(result, recording.meter)
-  claim every press: Press {
-    result.count(note => note.press == press)
-      == if slips.is_slip(press, limits) { 0 } else { occurrences(recording.presses, press) }
-  }
-
-  claim every note in result {
-    not slips.is_slip(note.press, limits) and merging.is_unmerged(note)
-  }
-
-  claim every note in result { has_first_stated_hand(note, result) }
-
-  meant = recording.presses.filter(press => not slips.is_slip(press, limits))
-
-  // A guess could share a bounce between the hands, so presses with no stated hand count as one's.
-  // If just one of the two is stated, that has to wait for the guess.
-  var handed = Handovers()
-  _ = handed.add_bounces(meant, press => press.stated_hand)
-
-  // Handing presses over changes the rhythms, which may bring others together, so there can be more
-  // rounds, each with fewer presses. The hands are guessed again just once, since each new guess
-  // could send the next bounce astray, and a long recording would take a round for every one.
-  var known = Map<Int, Hand>(), has_guessed_again = false
-  loop {
-    kept = meant.filter(press => not handed.has(press))
-    held = kept.map(press => handed.held_on(press))
-    assigned = if known.is_empty() { hands.assign(held, reach) } else { hands_of(held, known) }
-    placed = fitting.fit_hands(kept, held, assigned, recording)
-    drafts = placed + handed.follow(meant.filter(press => handed.has(press)), placed)
-
-    known = Map.of(drafts, note => (note.press.line, note.hand))
-    if handed.add_bounces(meant, press => known.get(press.line)) { continue }
-    if handed.add_strays(drafts) {
-      if not has_guessed_again { known.clear() }
-      has_guessed_again = true
-    } else {
-      // Merging can still move a guessed press into the hand that it bounced with.
-      staves = merging.written_hands(drafts)
-      if not handed.add_bounces(meant, press => staves.get(press.line)) { return drafts }
-    }
-  }
-}
-
-fn hands_of(presses: [Press], guessed: Map<Int, Hand>) -> List<Hand> {
-  presses.map(
-    press => press.stated_hand else guessed.get(press.line) else panic("each press has a draft")
-  )
 }

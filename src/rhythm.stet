@@ -1,11 +1,11 @@
 // Turns one hand's presses into written starts and ends. The starts decide the grid. Releases are
 // much less exact, so each is drawn to a nearby start or beat where it can be.
 import ./chords { Chord }
+import ./fences { Fences }
 import ./grid { Grid }
 import ./meter { Meter, Metronome, Ms, max_ticks }
 import ./pitch { Pitch }
 import ./recording { Press }
-import ./repeats { Fences }
 
 // A stretch of written time, in ticks.
 pub data Span { start: Int, end: Int } where start < end

@@ -4,7 +4,7 @@ import ./playing { play }
 // Returns the spans in ticks, as in "0-24 24-48". A quarter note lasts 600 ms and 24 ticks.
 fn spans(text: Str) -> Text {
   metronome = Metronome { tempo: 100, click: :quarter, downbeat: 0 }
-  place(play(text), repeats.no_fences, Meter { beats: 4, unit: 4 }, metronome)
+  place(play(text), fences.no_fences, Meter { beats: 4, unit: 4 }, metronome)
     .map(span => "{span.start}-{span.end}")
     .join(" ")
 }

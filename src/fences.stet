@@ -1,20 +1,11 @@
-// Keeps a repeated key's presses on different written moments, unless they're close enough to be a
+// Keeps a key's presses on different written moments, unless they're close enough to be a
 // bounce. Each hand's rhythm is fitted alone, and can't see the other's presses. So if that would
 // lose a note, they're fitted again with a fence halfway between each key's presses.
+import ./bounces { may_bounce }
 import ./chords { Chord }
 import ./meter { Metronome, Ms, ms_per_minute }
 import ./notes { Note }
 import ./pitch { Pitch }
-import ./values { Value }
-
-// A press may be a bounce if it comes less than this after its key's previous press, or less than
-// a thirty-second.
-const max_bounce_ms = 100
-
-fn may_bounce(gap_ms: Int, metronome: Metronome) -> Bool {
-  gap_ms < max_bounce_ms
-    or gap_ms * metronome.ticks_per_minute() < Value.thirty_second.ticks * ms_per_minute
-}
 
 // Whether two presses are on one key and written moment, though they're too far apart to bounce.
 pub fn would_lose_note(drafts: [Note], metronome: Metronome) -> Bool {
