@@ -7,6 +7,7 @@ import ./merging
 import ./notes { Note }
 import ./recording { Press, Recording, are_in_time_order }
 import ./rhythm
+import ./rolls
 
 // A press as it was played, which the report needs, and as the rhythm is to read it.
 type Strike { press: Press, unrolled: Press }
@@ -32,7 +33,7 @@ pub fn fit_hands(
   claim every note in result { presses.has(note.press) and merging.is_unmerged(note) }
 
   // A roll may pass through both hands, so it's undone before each is given its own rhythm.
-  unrolled = chords.unroll(held, assigned, recording.meter, recording.metronome)
+  unrolled = rolls.unroll(held, assigned, recording.meter, recording.metronome)
   var right = List<Strike>(), left = List<Strike>()
   for index, press in presses {
     invariant every each: Press {

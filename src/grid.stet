@@ -166,7 +166,9 @@ fn Beat.cost(self, division: Division, metronome: Metronome) -> F64 {
   for index in 1..placed.size {
     (earlier, earlier_tick) = placed[index - 1]
     (later, later_tick) = placed[index]
-    if earlier_tick == later_tick and not is_rolled(earlier, later) { cost += collision_cost }
+    if earlier_tick == later_tick and not may_be_one_chord(earlier, later) {
+      cost += collision_cost
+    }
   }
 
   ticks = placed.map(((_, tick)) => tick)
@@ -179,7 +181,7 @@ fn Beat.cost(self, division: Division, metronome: Metronome) -> F64 {
 }
 
 // Whether two chords may be the halves of one, since the first is held on through the second.
-fn is_rolled(earlier: Chord, later: Chord) -> Bool { earlier.is_held_through(later.time()) }
+fn may_be_one_chord(earlier: Chord, later: Chord) -> Bool { earlier.is_held_through(later.time()) }
 
 // The ticks between the points at which a note may end, in the beat that holds a tick. A straight
 // beat can always be halved, so that a detached note is followed by a rest.
