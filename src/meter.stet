@@ -97,6 +97,13 @@ pub fn Metronome.triplet_place(self, time: Ms, meter: Meter) -> Int? {
   if 40 * error <= Click.quarter.ticks * ms_per_minute { place } else { none }
 }
 
+// The number of the beat that's as near to a time as a triplet's place has to be, if there is one.
+// The beats are numbered from 0 at the downbeat, and a beat of an eighth is never exact.
+pub fn Metronome.exact_beat(self, time: Ms, meter: Meter) -> Int? {
+  place = try @triplet_place(time, meter)
+  if place % meter.beat_ticks() == 0 { place / meter.beat_ticks() } else { none }
+}
+
 // The time since the downbeat, less the tick's exact time, to the nearest millisecond.
 pub spec fn Metronome.shift(self, time: Int, tick: Int) -> Int {
   rate = @tempo * @click.ticks
@@ -139,4 +146,13 @@ test "a triplet's place takes in a fortieth of a quarter note, in a meter over 2
   expect [384, 385, 415, 416].map(time => metronome.triplet_place(time, meter))
     == [none, -8, -8, none]
   expect metronome.triplet_place(800, Meter { beats: 6, unit: 8 }) is none
+}
+
+test "a time is exactly on a beat within a fortieth of a quarter note, in a meter over 2 or 4" {
+  metronome = Metronome { tempo: 100, click: :quarter, downbeat: 600 }  // A beat is 600 ms.
+  meter = Meter { beats: 4, unit: 4 }
+  expect [0, 800, 1184, 1185, 1215, 1216].map(time => metronome.exact_beat(time, meter))
+    == [-1, none, none, 1, 1, none]
+  expect metronome.exact_beat(1200, Meter { beats: 2, unit: 2 }) is none
+  expect metronome.exact_beat(600, Meter { beats: 6, unit: 8 }) is none
 }
