@@ -2,7 +2,7 @@
 import server/scenarios { run_command, write_file }
 import ./main
 
-// A score as the command should print it, with one voice for each hand.
+// A score as the command should print it. `lower_right` is the right hand's second voice.
 pub data Tune {
   number: Int = 1,
   title: Text = "x",
@@ -13,22 +13,25 @@ pub data Tune {
   right_clef: Text = "treble",
   left_clef: Text = "bass",
   right: Text,
+  lower_right: Text? = none,
   left: Text = "z8",
 }
 
 pub fn Tune.abc(self) -> Text {
+  var voices: List<(Text, Text, Text)> = [("RH1", @right_clef, @right)]
+  if @lower_right is some(music) { voices.push(("RH2", @right_clef, music)) }
+  right_names = voices.map(((name, _, _)) => name).join(" ")
+  voices.push(("LH1", @left_clef, @left))
   """
     X:{@number}
     T:{@title}
     M:{@meter}
     L:1/8
     Q:{@click}={@tempo}
-    %%score \{(RH1) | (LH1)}
-    V:RH1 clef={@right_clef}
-    V:LH1 clef={@left_clef}
+    %%score \{({right_names}) | (LH1)}
+    {voices.map(((name, clef, _)) => "V:{name} clef={clef}").join("\n")}
     K:{@key}
-    [V:RH1] {@right} |]
-    [V:LH1] {@left} |]
+    {voices.map(((name, _, music)) => "[V:{name}] {music} |]").join("\n")}
 
 
     """

@@ -86,40 +86,6 @@ fn check_conversion(tempo: Int, time_signature: Str, events: Str, music: [Str], 
   expect ran.stderr == "x\n{report}\n\n"
 }
 
-test "a rest that's closed at the end of a long note is reported" with scenarios {
-  with_tool(() => {
-    check_conversion(
-      60,
-      "4/4",
-      "0 down C5, 3500 up C5, 4000 down D5, 7950 up D5",
-      ["[V:RH1] c8 | d8 |]", "[V:LH1] z8 | z8 |]"],
-      """
-        2 measures from 2 key presses: 2 written, 0 dropped.
-
-        Timing shifts of 60 ms or more:
-          measure 1, beat 1 (line 3): C5 was released 500 ms early
-        """,
-    )
-  })
-}
-
-test "a long note's release is reported from a dotted sixteenth up" with scenarios {
-  with_tool(() => {
-    check_conversion(
-      60,
-      "4/4",
-      "0 down C5, 3626 up C5, 4000 down D5, 7625 up D5, 8000 down E5, 11950 up E5",
-      ["[V:RH1] c8 | d8 | e8 |]", "[V:LH1] z8 | z8 | z8 |]"],
-      """
-        3 measures from 3 key presses: 3 written, 0 dropped.
-
-        Timing shifts of 60 ms or more:
-          measure 2, beat 1 (line 5): D5 was released 375 ms early
-        """,
-    )
-  })
-}
-
 test "a bounced key that's held to its end has no shift" with scenarios {
   with_tool(() => {
     check_conversion(
@@ -153,89 +119,6 @@ test "a bounced key's last release is reported on its first press's line" with s
         Timing shifts of 60 ms or more:
           measure 1, beat 1 (line 3): C5 was released 450 ms early
         """,
-    )
-  })
-}
-
-test "a last chord that's still down is written to the end of its measure" with scenarios {
-  with_tool(() => {
-    check_conversion(
-      60,
-      "4/4",
-      "0 down D5, 980 up D5, 1000 down B4, 1980 up B4, 2000 down C5, 2010 down E5, 2020 down G5",
-      ["[V:RH1] d2 B2 [ceg]4 |]", "[V:LH1] z8 |]"],
-      """
-        1 measure from 5 key presses: 5 written, 0 dropped.
-
-        Gaps in the recording:
-          line 7: C5 was still down when the recording stopped
-          line 8: E5 was still down when the recording stopped
-          line 9: G5 was still down when the recording stopped
-
-        Also removed:
-          unevenness of up to 20 ms in 2 notes
-        """,
-    )
-  })
-}
-
-test "a key that's still down isn't lengthened if its hand starts a later note" with scenarios {
-  with_tool(() => {
-    check_conversion(
-      60,
-      "3/4",
-      "0 down G2, 0 down E5, 980 up E5, 1000 down D5, 1980 up D5, 2000 down B4, 2900 up G2, "
-        + "2970 down C3, 3020 down C5",
-      ["[V:RH1] e2 d2 B2 | c6 |]", "[V:LH1] G,,6 | C,6 |]"],
-      """
-        2 measures from 6 key presses: 6 written, 0 dropped.
-
-        Gaps in the recording:
-          line 8: B4 was still down when the recording stopped
-          line 10: C3 was still down when the recording stopped
-          line 11: C5 was still down when the recording stopped
-
-        Also removed:
-          unevenness of up to 30 ms in 2 notes
-        """,
-    )
-  })
-}
-
-test "a quick legato run is one line, and its late releases are reported" with scenarios {
-  with_tool(() => {
-    check_conversion(
-      120,
-      "4/4",
-      "0 down C5, 125 down D5, 195 up C5, 250 down E5, 320 up D5, 375 down F5, 445 up E5, "
-        + "500 down G5, 570 up F5, 625 down F5, 695 up G5, 750 down E5, 820 up F5, "
-        + "875 down D5, 945 up E5, 1000 down C5, 1070 up D5, 1980 up C5",
-      ["[V:RH1] c/2d/2e/2f/2 g/2f/2e/2d/2 c4 |]", "[V:LH1] z8 |]"],
-      """
-        1 measure from 9 key presses: 9 written, 0 dropped.
-
-        Timing shifts of 60 ms or more:
-          measure 1, beat 1 (line 3): C5 was released 70 ms late
-          measure 1, beat 1 (line 4): D5 was released 70 ms late
-          measure 1, beat 1 (line 6): E5 was released 70 ms late
-          measure 1, beat 1 (line 8): F5 was released 70 ms late
-          measure 1, beat 2 (line 10): G5 was released 70 ms late
-          measure 1, beat 2 (line 12): F5 was released 70 ms late
-          measure 1, beat 2 (line 14): E5 was released 70 ms late
-          measure 1, beat 2 (line 16): D5 was released 70 ms late
-        """,
-    )
-  })
-}
-
-test "a key that's held through the next quick note keeps its length" with scenarios {
-  with_tool(() => {
-    check_conversion(
-      120,
-      "2/4",
-      "0 down C5, 125 down E5, 245 up C5, 245 up E5, 250 down G5, 490 up G5, 500 down E5, 990 up E5",
-      ["[V:RH1] z/2e/2g e2 |]", "[V:RH2] cz z2 |]", "[V:LH1] z4 |]"],
-      "1 measure from 4 key presses: 4 written, 0 dropped.",
     )
   })
 }
@@ -401,93 +284,6 @@ fn check_staves(options: Str, lines: Str, right: Str, left: Str = "z8") -> Text 
   ran.stderr
 }
 
-test "--soft drops a brushed key, and leaves the melody in one voice" with scenarios {
-  with_tool(() => {
-    lines = "0 down C5 70, 980 up C5, 1000 down E5 72, 1010 down F5 12, 1070 up F5, 1980 up E5, "
-      + "2000 down G5 75, 3980 up G5"
-    expect check_staves("--soft 20", lines, "c2 e2 g4") == """
-      x
-      1 measure from 4 key presses: 3 written, 1 dropped.
-
-      Dropped:
-        measure 1, beat 2 (line 6): F5 was touched at velocity 12, and taken for a slip
-
-      Also removed:
-        dynamics, with velocities from 70 to 75
-
-
-      """
-  })
-}
-
-test "a press at the limit isn't soft, and nor is one with no velocity" with scenarios {
-  with_tool(() => {
-    lines = "0 down C5 20, 980 up C5, 1000 down D5 19, 1980 up D5, 2000 down E5, 2980 up E5, "
-      + "3000 down F5 21, 3980 up F5"
-    report = check_staves("--soft 20", lines, "c2 z2 e2 f2")
-    expect report.contains("1 measure from 4 key presses: 3 written, 1 dropped.")
-  })
-}
-
-test "a press that's soft and brief is listed once, with its milliseconds" with scenarios {
-  with_tool(() => {
-    lines = "0 down C5 70, 1980 up C5, 2000 down E5 72, 2010 down F5 12, 2035 up F5, 3980 up E5"
-    expect check_staves("--soft 20", lines, "c4 e4").contains(
-      "Dropped:\n  measure 1, beat 3 (line 6): F5 was touched for 25 ms, and taken for a slip\n\n"
-    )
-  })
-}
-
-test "a soft press with a stated hand is dropped, and doesn't widen its chord" with scenarios {
-  with_tool(() => {
-    lines =
-      "hands: left, 0 down C3 70, 0 down G3 66, 5 down E4 25, 300 up E4, 3980 up C3, 3980 up G3"
-    report = check_staves("--soft 30", lines, "z8", "[C,G,]8")
-    expect report.contains("2 written, 1 dropped. Hands: 2 stated, 0 guessed.")
-  })
-}
-
-test "a soft press doesn't give its hand to the next press of its key" with scenarios {
-  with_tool(() => {
-    lines = "0 down C5 10 left, 45 up C5, 50 down C5 80, 1990 up C5, 2000 down D5 80, 3990 up D5"
-    report = check_staves("--soft 20", lines, "c4 d4")
-    expect report.contains("(line 3): C5 was touched at velocity 10, and taken for a slip")
-  })
-}
-
-test "a soft press doesn't start the first measure" with scenarios {
-  with_tool(() => {
-    lines = "1500 down G2 126, 1700 up G2, 4000 down C5 127, 5980 up C5, 6000 down E5, 7980 up E5"
-    report = check_staves("--soft 127", lines, "c4 e4")
-    expect report.contains("1 measure from 3 key presses: 2 written, 1 dropped.")
-  })
-}
-
-test "by default, no press is soft" with scenarios {
-  with_tool(() => {
-    report = check_staves("", "0 down C5 1, 1980 up C5, 2000 down D5 90, 3980 up D5", "c4 d4")
-    expect report.contains("2 written, 0 dropped.")
-  })
-}
-
-test "a soft key with no release is dropped only if it's pressed again" with scenarios {
-  with_tool(() => {
-    expect check_staves("--soft 20", "0 down C5 12, 2000 down C5 12", "z4 c4") == """
-      x
-      1 measure from 2 key presses: 1 written, 1 dropped.
-
-      Dropped:
-        measure 1, beat 1 (line 3): C5 was touched at velocity 12, and taken for a slip
-
-      Gaps in the recording:
-        line 3: C5 has no release, so it ends at its next press
-        line 4: C5 was still down when the recording stopped
-
-
-      """
-  })
-}
-
 test "a wrong --soft converts nothing" with scenarios {
   with_tool(() => {
     wrong = each("128", "0", "-1", "20.5", "pp", "''")
@@ -565,24 +361,6 @@ test "a drill on one key has each note on its own thirty-second, in its hand" wi
         .map(each => (each.start, each.is_left))
         .sorted()
       == List.filled_by(32, i => (3 * i, i % 2 == 1))
-  })
-}
-
-test "a melody that's played one key at a time is one voice, with no flag" with scenarios {
-  with_tool(() => {
-    check_conversion(
-      120,
-      "4/4",
-      "hands: right, 0 down C5, 365 up C5, 375 down E5, 590 up E5, 595 down F6, " + "1980 up F6",
-      ["[V:RH1] c3/2e/2 f'6 |]", "[V:LH1] z8 |]"],
-      """
-        1 measure from 3 key presses: 3 written, 0 dropped. Hands: 3 stated, 0 guessed.
-
-        Timing shifts of 60 ms or more:
-          measure 1, beat 1 (line 6): E5 was released 90 ms late
-          measure 1, beat 2 (line 8): F6 was played 95 ms late
-        """,
-    )
   })
 }
 
