@@ -1,7 +1,10 @@
 // Whole recordings go through the real main, and come out as these scores and reports.
-import server/scenarios { CommandResult, run_command }
+import server/scenarios { CommandResult, read_file, run_command }
+import ./abc_reader
 import ./command { Tune, check_score, record }
 import ./main
+
+fn summary_of(report: Str) -> Str { report.lines()[0] }
 
 // Settings and measures
 
@@ -271,5 +274,237 @@ test "a soft key with no release is dropped only if it's pressed again" with sce
     Gaps in the recording:
       line 3: C5 has no release, so it ends at its next press
       line 4: C5 was still down when the recording stopped
+    """
+}
+
+// Bounces, and keys that are struck again on purpose
+
+test "a bounced key that's held to its end has no shift" with scenarios {
+  lines = "0 down C5, 42 up C5, 50 down C5, 1980 up C5, 2000 down D5, 3980 up D5"
+  expect check_score(lines, Tune { right: "c4 d4" }) == """
+    1 measure from 3 key presses: 2 written, 1 dropped.
+
+    Dropped:
+      measure 1, beat 1 (line 5): C5 was struck again too soon to be written twice
+    """
+}
+
+test "a bounced key's last release is reported on its first press's line" with scenarios {
+  lines = "0 down C5, 42 up C5, 50 down C5, 3550 up C5, 4000 down D5, 7950 up D5"
+  expect check_score(lines, Tune { right: "c8 | d8", left: "z8 | z8" }) == """
+    2 measures from 3 key presses: 2 written, 1 dropped.
+
+    Dropped:
+      measure 1, beat 1 (line 5): C5 was struck again too soon to be written twice
+
+    Timing shifts of 60 ms or more:
+      measure 1, beat 1 (line 3): C5 was released 450 ms early
+    """
+}
+
+test "a bounce is one note at a brisk tempo, and sixteenths on one key aren't" with scenarios {
+  lines = """
+    0 down C5, 42 up C5, 50 down C5, 980 up C5, 1000 down D5, 1060 up D5, 1069 down D5, 1480 up D5
+    1500 down E5, 1605 up E5, 1625 down E5, 1730 up E5, 1750 down E5, 1990 up E5
+    """
+  expect check_score(lines, Tune { tempo: 120, right: "c4 d2 e/2e/2e" }) == """
+    1 measure from 7 key presses: 5 written, 2 dropped.
+
+    Dropped:
+      measure 1, beat 1 (line 5): C5 was struck again too soon to be written twice
+      measure 1, beat 3 (line 9): D5 was struck again too soon to be written twice
+    """
+}
+
+test "a bounced key is written in the first hand that's stated for it" with scenarios {
+  lines = """
+    0 down C5 left, 45 up C5, 50 down C5, 1990 up C5, 2000 down E5, 2045 up E5, 2050 down E5 left
+    3990 up E5, 4000 down G5 left, 4045 up G5, 4050 down G5 right, 7990 up G5
+    """
+  tune = Tune { left_clef: "treble", right: "z8 | z8", left: "c4 e4 | g8" }
+  expect summary_of(check_score(lines, tune))
+    .ends_with("3 written, 3 dropped. Hands: 3 stated, 0 guessed.")
+}
+
+test "a key that the hands strike in turn is written in each" with scenarios {
+  lines = "333 down C4 right, 655 up C4, 667 down C4 left, 990 up C4"
+  tune = Tune { left_clef: "treble", right: "(3zCz z2 z4", left: "(3:2:2z2C z2 z4" }
+  expect summary_of(check_score(lines, tune))
+    .ends_with("2 written, 0 dropped. Hands: 2 stated, 0 guessed.")
+}
+
+test "a drill on one key has each note on its own thirty-second, in its hand" with scenarios {
+  scenarios.run(main.main, autostart: false, () => {
+    lines = List.filled_by(32, i => {
+      "{125 * i} down C4 {["right", "left"][i % 2]}, {125 * i + 100} up C4"
+    })
+
+    summary = "1 measure from 32 key presses: 32 written, 0 dropped. Hands: 32 stated, 0 guessed."
+    record("x.txt", lines.join(", "))
+    expect run_command("--reach 12 --out scores x.txt")
+      == CommandResult { stdout: "x: {summary}\n" }
+
+    saved = read_file("scores/x.abc") else panic("the score was saved")
+    expect abc_reader.read_tune(saved, false).sounds
+        .map(each => (each.start, each.is_left))
+        .sorted()
+      == List.filled_by(32, i => (3 * i, i % 2 == 1))
+  })
+}
+
+// Stated hands
+
+test "a scale that's stated for the left hand stays there" with scenarios {
+  lines = """
+    hands: left, 0 down G3, 480 up G3, 500 down A3, 980 up A3, 1000 down B3, 1480 up B3
+    1500 down C4, 1980 up C4, 2000 down D4, 2480 up D4, 2500 down E4, 2980 up E4, 3000 down F4
+    3480 up F4, 3500 down G4, 3980 up G4
+    """
+  tune = Tune { right: "z8", left: "G,A, B,C DE FG" }
+  expect summary_of(check_score(lines, tune))
+    .ends_with("8 written, 0 dropped. Hands: 8 stated, 0 guessed.")
+}
+
+test "each side of a split has its own rhythm" with scenarios {
+  lines = """
+    hands: split C4, 0 down C4, 980 up C4, 1000 down D4, 1980 up D4, 2000 down B3, 2980 up B3
+    3000 down A3, 3980 up A3, 4000 down C4, 4000 down B3, 4320 up C4, 4333 down D4, 4480 up B3
+    4500 down A3, 4653 up D4, 4667 down E4, 4980 up A3, 4987 up E4, 5000 down C4, 5000 down G3
+    5980 up C4, 5980 up G3
+    """
+  tune = Tune { right: "C2 D2 z4 | (3CDE C2 z4", left: "z4 B,2 A,2 | B,A, G,2 z4" }
+  expect summary_of(check_score(lines, tune)).ends_with("Hands: 11 stated, 0 guessed.")
+}
+
+test "a change of plan leaves the keys that are down as they are" with scenarios {
+  lines = """
+    hands: right, 0 down B3, 1000 hands left, 1000 down E4, 1980 up B3, 1980 up E4, 2000 down F4
+    2000 hands right, 2000 down A3, 3980 up F4, 3980 up A3, 4000 hands both, 4000 down C3
+    4000 down G5, 13000 hands left
+    """
+  tune = Tune { right: "B,4 A,4 | g8", left: "z2 E2 F4 | C,8" }
+  expect summary_of(check_score(lines, tune))
+    .ends_with("2 measures from 6 key presses: 6 written, 0 dropped. Hands: 4 stated, 2 guessed.")
+}
+
+test "a key that's struck with a crossed hand goes to the other" with scenarios {
+  lines = "0 down C4, 0 down C6 72 left, 2000 up C4, 2000 up C6"
+  tune = Tune { left_clef: "treble", right: "C4 z4", left: "c'4 z4" }
+  expect summary_of(check_score(lines, tune)).ends_with("Hands: 1 stated, 1 guessed.")
+}
+
+test "a stated chord that's too wide is flagged, and a stated slip is dropped" with scenarios {
+  lines = """
+    hands: left, 0 down C3, 0 down E4, 0 down G4 right, 10 down A4 right, 30 up A4, 4000 up C3
+    4000 up E4, 4000 up G4
+    """
+  tune = Tune { right: "G8", left: `"^reach"[C,E]8` }
+  expect summary_of(check_score(lines, tune))
+    .ends_with("3 written, 1 dropped. 1 chord is too wide. Hands: 3 stated, 0 guessed.")
+}
+
+// Triplets
+
+test "a triplet that the hands share is a triplet in both" with scenarios {
+  lines = "0 down C3, 320 up C3, 333 down G3, 655 up G3, 667 down E5, 990 up E5"
+  tune = Tune { right: "(3:2:2z2e z2 z4", left: "(3C,G,z z2 z4" }
+  expect check_score(lines, tune).contains("3 written, 0 dropped.")
+}
+
+test "quarter-note triplets keep their last note before a rest" with scenarios {
+  lines = "0 down C5, 655 up C5, 667 down D5, 1320 up D5, 1333 down E5, 1990 up E5"
+  tune = Tune { right: "(3:2:2c2d- (3:2:2de2 z4" }
+  expect check_score(lines, tune).contains("3 written, 0 dropped.")
+}
+
+test "a triplet that ends on an unrolled chord in both hands is a triplet in both" with scenarios {
+  lines = """
+    hands: split C4, 0 down C5, 160 up C5, 167 down D5, 325 up D5, 333 down E5, 335 down C3
+    990 up C3, 990 up E5
+    """
+  tune = Tune { tempo: 120, right: "(3cde- e2 z4", left: "(3:2:2z2C,- C,2 z4" }
+  expect check_score(lines, tune).contains("4 written, 0 dropped.")
+}
+
+test "off-beat eighths that are 50 ms out stay eighths" with scenarios {
+  lines = """
+    hands: split C4, 0 down C3, 240 up C3, 300 down E5, 490 up E5, 500 down G2, 700 down G5
+    740 up G2, 990 up G5, 1000 down C3, 1980 up C3
+    """
+  expect check_score(lines, Tune { tempo: 120, right: "ze zg z4", left: "C,z G,,z C,4" }) == """
+    1 measure from 5 key presses: 5 written, 0 dropped. Hands: 5 stated, 0 guessed.
+
+    Also removed:
+      unevenness of up to 50 ms in 2 notes
+    """
+}
+
+// Rolls
+
+test "a roll from the beat stays there, though it ends on a triplet's place" with scenarios {
+  lines = """
+    0 down C3, 40 down E3, 80 down G3, 120 down B3, 160 down E5, 1980 up C3, 1980 up E3, 1980 up G3
+    1980 up B3, 1980 up E5
+    """
+  tune = Tune { tempo: 120, right: "e8", left: "[C,E,G,B,]8" }
+  expect check_score(lines, tune).contains("E5 was played 160 ms late")
+}
+
+test "a roll up to the beat stays there, though it starts on a triplet's place" with scenarios {
+  lines = """
+    0 down D5, 480 up D5, 500 down B4, 780 up B4, 835 down C3, 875 down C4, 915 down E4, 955 down G4
+    995 down C5, 1980 up C3, 1980 up C4, 1980 up E4, 1980 up G4, 1980 up C5
+    """
+  tune = Tune { tempo: 120, right: "d2 Bz [CEGc]4", left: "z4 C,4" }
+  expect check_score(lines, tune).contains("C3 was played 165 ms early")
+}
+
+test "a roll up to the first downbeat adds no measure" with scenarios {
+  lines = """
+    hands: split C4, downbeat: 1000, 835 down C3, 875 down C4, 915 down E4, 955 down G4, 995 down C5
+    2980 up C3, 2980 up C4, 2980 up E4, 2980 up G4, 2980 up C5
+    """
+  tune = Tune { tempo: 120, right: "[CEGc]8", left: "C,8" }
+  expect check_score(lines, tune).contains("1 measure from 5 key presses: 5 written, 0 dropped.")
+}
+
+test "a roll stays on its beat in 2/2" with scenarios {
+  lines = """
+    0 down C3, 40 down E3, 80 down G3, 120 down E5, 1480 up C3, 1480 up E3, 1480 up G3, 1480 up E5
+    """
+  tune = Tune { meter: "2/2", click: "1/2", tempo: 80, right: "e8", left: "[C,E,G,]8" }
+  expect check_score(lines, tune).contains("E5 was played 120 ms late")
+}
+
+test "a roll whose average is on a triplet's place is a triplet" with scenarios {
+  lines = "hands: split C4, 127 down C3, 167 down G3, 207 down E5, 990 up C3, 990 up G3, 990 up E5"
+  tune = Tune { tempo: 120, right: "(3:2:2ze2- e2 z4", left: "(3:2:2z[C,-G,-]2 [C,G,]2 z4" }
+  expect check_score(lines, tune).contains("unevenness of up to 40 ms in 2 notes")
+}
+
+test "a hand that's exactly on the beat takes a slow roll there" with scenarios {
+  lines = """
+    hands: split C4, 0 down C3, 45 down C4, 90 down E4, 135 down G4, 180 down A4, 225 down C5
+    1980 up C3, 1980 up C4, 1980 up E4, 1980 up G4, 1980 up A4, 1980 up C5
+    """
+  tune = Tune { tempo: 120, right: "[CEGAc]8", left: "C,8" }
+  expect check_score(lines, tune).contains("C5 was played 225 ms late")
+}
+
+test "one hand's staccato doesn't split the other's rolled chord" with scenarios {
+  lines = """
+    480 down C3, 515 down E4, 545 up C3, 555 down G4, 595 down C5, 635 down E5, 1980 up E4
+    1980 up G4, 1980 up C5, 1980 up E5
+    """
+  expect check_score(lines, Tune { tempo: 120, right: "z2 [EGce]6", left: "z2 C,z z4" }) == """
+    1 measure from 5 key presses: 5 written, 0 dropped.
+
+    Timing shifts of 60 ms or more:
+      measure 1, beat 2 (line 3): C3 was released 205 ms early
+      measure 1, beat 2 (line 7): C5 was played 95 ms late
+      measure 1, beat 2 (line 8): E5 was played 135 ms late
+
+    Also removed:
+      unevenness of up to 55 ms in 3 notes
     """
 }
