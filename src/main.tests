@@ -1,4 +1,5 @@
-// These tests run the real main on a simulated machine.
+// These tests run the real main on a simulated machine. They're about the command line and its
+// files, and music.tests is about what becomes of the playing.
 import sim
 import server/scenarios { CommandResult, read_file, run_command, start_command, write_file }
 import ./command { Tune, record }
@@ -41,10 +42,31 @@ const expected_report = """
 
   """
 
+const expected_summary = "1 measure from 2 key presses: 2 written, 0 dropped."
+
+// Printing
+
 test "the score goes to standard output, and the report to standard error" with scenarios {
   with_tool(() => {
     expect run_command("--reach 12 week1/third.txt")
       == CommandResult { stdout: expected_abc + "\n", stderr: expected_report + "\n" }
+  })
+}
+
+test "output that's lost is an error" with scenarios {
+  with_tool(() => {
+    process = start_command("--reach 12 week1/third.txt")
+    process.close_output()
+    expect process.wait_for_exit(1m) == 3
+  })
+}
+
+// Options
+
+test "the reach and a recording have to be given" with scenarios {
+  with_tool(() => {
+    result = run_command(each("bad.txt", "--reach 12", "--reach 0 bad.txt"))
+    expect result.exit_code == 2 and result.stdout == ""
   })
 }
 
@@ -76,14 +98,18 @@ test "the limits can be changed" with scenarios {
   })
 }
 
-test "a wrong plan refuses just its own recording" with scenarios {
+test "a wrong --soft converts nothing" with scenarios {
   with_tool(() => {
-    record("a.txt", "0 hands split H4, 0 down C4, 4000 up C4")
-    record("b.txt", "0 hands split C5, 0 down B4, 4000 up B4")
-    ran = run_command("--reach 12 a.txt b.txt")
-    tune = Tune { number: 2, title: "b", left_clef: "treble", right: "z8", left: "B8" }
-    expect ran.exit_code == 1 and ran.stdout == tune.abc()
-    expect ran.stderr.starts_with("notate: a.txt:3: a plan for the hands is right, left, both or")
+    wrong = each("128", "0", "-1", "20.5", "pp", "''")
+    ran = run_command("--reach 12 --soft {wrong} {each("", "--out scores")} week1/third.txt")
+    expect ran.exit_code == 2 and ran.stdout == "" and read_file("scores/third.abc") is none
+    expect ran.stderr.lines()[0].contains("--soft")
+  })
+}
+
+test "--help shows --soft" with scenarios {
+  with_tool(() => {
+    expect run_command("--help").stdout.contains("--soft VELOCITY")
   })
 }
 
@@ -138,20 +164,7 @@ test "--help shows each way to state the hands" with scenarios {
   })
 }
 
-test "a wrong --soft converts nothing" with scenarios {
-  with_tool(() => {
-    wrong = each("128", "0", "-1", "20.5", "pp", "''")
-    ran = run_command("--reach 12 --soft {wrong} {each("", "--out scores")} week1/third.txt")
-    expect ran.exit_code == 2 and ran.stdout == "" and read_file("scores/third.abc") is none
-    expect ran.stderr.lines()[0].contains("--soft")
-  })
-}
-
-test "--help shows --soft" with scenarios {
-  with_tool(() => {
-    expect run_command("--help").stdout.contains("--soft VELOCITY")
-  })
-}
+// Bad recordings
 
 test "a bad recording is named, and the others are still converted" with scenarios {
   with_tool(() => {
@@ -170,6 +183,17 @@ test "a bad recording is named, and the others are still converted" with scenari
   })
 }
 
+test "a wrong plan refuses just its own recording" with scenarios {
+  with_tool(() => {
+    record("a.txt", "0 hands split H4, 0 down C4, 4000 up C4")
+    record("b.txt", "0 hands split C5, 0 down B4, 4000 up B4")
+    ran = run_command("--reach 12 a.txt b.txt")
+    tune = Tune { number: 2, title: "b", left_clef: "treble", right: "z8", left: "B8" }
+    expect ran.exit_code == 1 and ran.stdout == tune.abc()
+    expect ran.stderr.starts_with("notate: a.txt:3: a plan for the hands is right, left, both or")
+  })
+}
+
 test "a panic in a conversion counts as a bad recording" {
   sim.allow_panics(1)
   expect contain("a.txt", () => panic("a bug")) fails BadRecording {
@@ -177,20 +201,7 @@ test "a panic in a conversion counts as a bad recording" {
   }
 }
 
-test "the reach and a recording have to be given" with scenarios {
-  with_tool(() => {
-    result = run_command(each("bad.txt", "--reach 12", "--reach 0 bad.txt"))
-    expect result.exit_code == 2 and result.stdout == ""
-  })
-}
-
-test "output that's lost is an error" with scenarios {
-  with_tool(() => {
-    process = start_command("--reach 12 week1/third.txt")
-    process.close_output()
-    expect process.wait_for_exit(1m) == 3
-  })
-}
+// The names of files
 
 test "an exercise is named after its file" {
   expect exercise_name(each("a.b/練習.1.txt", "練習.1.txt")) == "練習.1"
@@ -211,7 +222,7 @@ test "a name can't send codes to the terminal" with scenarios {
   })
 }
 
-const expected_summary = "1 measure from 2 key presses: 2 written, 0 dropped."
+// Saving
 
 test "--out saves a score and a report for each good recording" with scenarios {
   with_tool(() => {
