@@ -1,14 +1,11 @@
 import random
-import ./playing { recording_of, usual_slips }
+import ./playing { recording_of, usual_slips, written_notes }
 import ./meter
 
 // Returns the hands and the spans, in the order in which the keys are given. At the default tempo,
 // a tick lasts 50 ms.
 fn written(text: Str, tempo: meter.Tempo = 50) -> Text {
-  var played = recording_of(text)
-  played.metronome.tempo = tempo
-  notes.transcribe(played, 12, usual_slips).notes
-    .sorted_by(note => note.press.line)
+  written_notes(recording_of(text, tempo))
     .map(note => "{note.hand.name} {note.span.start}-{note.span.end}")
     .join(", ")
 }
@@ -86,10 +83,10 @@ test "a bounce can move an exact triplet, or take a key out of its chord, as REA
     == "left 36-96, left 36-96, right 40-96"
 }
 
-type ReleaseMs = Int where 90 <= it <= 5000
+type BounceEndMs = Int where 90 <= it <= 5000
 
 test "a key that bounces into the other hand is written like one that's struck cleanly" (
-  up: ReleaseMs,
+  up: BounceEndMs,
   is_left: Bool,
 ) {
   (own, other) = if is_left { ("left", "right") } else { ("right", "left") }
@@ -122,9 +119,7 @@ test "keys that bounce in one hand are written as if they'd been struck cleanly"
 
 // All that's known of each note, apart from its first press's line and release.
 fn outline(text: Str, tempo: meter.Tempo) -> List<Text> {
-  var played = recording_of(text)
-  played.metronome.tempo = tempo
-  notes.transcribe(played, 12, usual_slips).notes
+  written_notes(recording_of(text, tempo))
     .map(note => "{(note.press.pitch, note.press.down, note.release, note.hand, note.span)}")
     .sorted()
 }

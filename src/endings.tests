@@ -1,11 +1,9 @@
 import random
-import ./playing { recording_of, usual_slips }
+import ./playing { recording_of, usual_slips, written_notes }
 
 // Returns the spans in ticks, in the order in which the keys are given. A tick lasts 25 ms.
 fn spans(text: Str, downbeat: meter.Ms = 0) -> Text {
-  var played = recording_of(text)
-  played.metronome.downbeat = downbeat
-  written = notes.transcribe(played, 12, usual_slips).notes.sorted_by(note => note.press.line)
+  written = written_notes(recording_of(text, downbeat: downbeat))
   written.map(note => "{note.span.start}-{note.span.end}").join(" ")
 }
 
@@ -99,8 +97,6 @@ test "a run of notes or thirds is one line, with any overlaps of up to 80 ms" (
     }
   }
 
-  var played = recording_of(text)
-  played.metronome.tempo = tempo
-  written = notes.transcribe(played, 12, usual_slips).notes
+  written = notes.transcribe(recording_of(text, tempo), 12, usual_slips).notes
   expect written.map(note => note.span) == meant and written.all(note => note.hand == :right)
 }

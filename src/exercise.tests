@@ -5,7 +5,7 @@ import ./hands { Hand }
 import ./meter { Meter, Tempo }
 import ./notes { Note }
 import ./pitch { Key }
-import ./playing { usual_slips }
+import ./playing { UsualTempo, usual_slips }
 import ./recording { Pedaling, Press, Velocity }
 
 type Count = Int where 0 <= it <= 60
@@ -474,11 +474,10 @@ test "a key that's left down is listed as that, and never as a slip or as releas
   }
 }
 
-type KeyCount = Int where 1 <= it <= 8
-type UsualTempo = Int where 40 <= it <= 180
+type ChordSize = Int where 1 <= it <= 8
 
 test "a last chord is written whole, however it's rolled and however soon the recorder stops" (
-  count: KeyCount,
+  count: ChordSize,
   tempo: UsualTempo,
   seed: u64,
 ) {

@@ -1,7 +1,6 @@
 import random
+import ./playing { common_time }
 import ./recording { Press }
-
-const common_time = Meter { beats: 4, unit: 4 }
 
 // A quarter note lasts 600 ms and 24 ticks, so a tick is 25 ms.
 const metronome = Metronome { tempo: 100, click: :quarter, downbeat: 0 }

@@ -1,6 +1,6 @@
 import random
 import ./chords
-import ./playing { recording_of, summary, usual_slips }
+import ./playing { UsualTempo, recording_of, starts_of, summary, usual_slips, written_notes }
 
 test "a key that bounces is written once" {
   expect summary("C4:0-10 C4:20-600", slip_ms: 0) == "right 60 0-24, bounce 60"
@@ -26,22 +26,15 @@ test "one hand can play triplets against the other's eighths" {
     == "right 76 0-8, right 77 8-16, right 79 16-24, left 48 0-12, left 55 12-24"
 }
 
-fn starts(played: Recording) -> List<Int> {
-  transcribe(played, 12, usual_slips).notes
-    .sorted_by(note => note.press.line)
-    .map(note => note.span.start)
-}
-
 test "a chord that's rolled up through both hands is written on one moment" {
-  expect starts(recording_of("C3:0-2400 E3:40-2400 G3:80-2400 C4:120-2400 E4:160-2400 G4:200-2400"))
+  expect starts_of("C3:0-2400 E3:40-2400 G3:80-2400 C4:120-2400 E4:160-2400 G4:200-2400")
     == [0, 0, 0, 0, 0, 0]
 }
 
-type KeyCount = Int where 2 <= it <= 8
-type UsualTempo = Int where 40 <= it <= 180
+type RollSize = Int where 2 <= it <= 8
 
 test "a held chord is written on one moment, however it's rolled" (
-  count: KeyCount,
+  count: RollSize,
   tempo: UsualTempo,
   seed: u64,
 ) {
@@ -53,9 +46,7 @@ test "a held chord is written on one moment, however it's rolled" (
     time += rng.between(0, 45)
   }
 
-  var played = recording_of(text)
-  played.metronome.tempo = tempo
-  written = starts(played)
+  written = starts_of(text, tempo)
   expect written == List.filled(count, written[0])
 }
 
@@ -82,9 +73,8 @@ test "keys that make a chord in one hand start together, whatever the other hand
     }
   }
 
-  var played = recording_of(text)
-  played.metronome.tempo = tempo
-  written = transcribe(played, 12, SlipLimits { ms: 0 }).notes
+  played = recording_of(text, tempo)
+  written = written_notes(played, SlipLimits { ms: 0 })
   start_on_line = Map.of(written, note => (note.press.line, note.span.start))
   for hand in Hand.all {
     own = played.presses.filter(press => press.stated_hand == hand)
@@ -108,14 +98,12 @@ test "three notes against four keep their own moments, though they're as close a
     }
   }
 
-  var played = recording_of(text)
-  played.metronome.tempo = tempo
-  expect starts(played) == meant
+  expect starts_of(text, tempo) == meant
 }
 
 test "a quick legato run isn't a rolled chord, though the other hand strikes between its notes" {
   run = "C5:0-85 D5:75-160 E5:150-235 F5:225-310 G5:300-600 A5:600-1200"
-  expect starts(recording_of("{run} C3:35-1200")) == [0, 3, 6, 9, 12, 24, 0]
+  expect starts_of("{run} C3:35-1200") == [0, 3, 6, 9, 12, 24, 0]
 }
 
 // At each of these, triplet eighths are too far apart to be a chord or a bounce.
@@ -153,10 +141,8 @@ test "a beat of exact triplets is written on its places, whatever is played arou
     }
   }
 
-  var played = recording_of(text)
-  played.metronome.tempo = tempo
-  played.meter = Meter { beats: 4, unit: if in_halves { 2 } else { 4 } }
-  written = transcribe(played, 12, SlipLimits { ms: 0 }).notes
+  played = recording_of(text, tempo, Meter { beats: 4, unit: if in_halves { 2 } else { 4 } })
+  written = written_notes(played, SlipLimits { ms: 0 })
   expect written.size == places.size
   for note in written {
     if places[note.press.line - 1] is some(place) { expect note.span.start == place }
@@ -164,9 +150,9 @@ test "a beat of exact triplets is written on its places, whatever is played arou
 }
 
 test "a key on a triplet's place counts at the time of its hand's chord" {
-  expect starts(recording_of("C5/right:200-900")) == [8]
-  expect starts(recording_of("C5/right:200-900 E5/right:245-900 G5/right:290-900")) == [12, 12, 12]
-  expect starts(recording_of("C5/right:178-900 E5/right:222-900")) == [8, 8]
+  expect starts_of("C5/right:200-900") == [8]
+  expect starts_of("C5/right:200-900 E5/right:245-900 G5/right:290-900") == [12, 12, 12]
+  expect starts_of("C5/right:178-900 E5/right:222-900") == [8, 8]
 }
 
 // At each of these, a thirty-second lasts 100 ms or more.
@@ -183,20 +169,16 @@ test "a key that's struck every thirty-second loses no note, wherever it falls i
     "C4/{Hand.all[rng.below(2)].name}:{first + i * gap}-{first + i * gap + 50}"
   })
 
-  var played = recording_of(presses.join(" "))
-  played.metronome.tempo = tempo
-  expect starts(played).size == 32
+  expect starts_of(presses.join(" "), tempo).size == 32
 }
 
 test "a key that's struck halfway between thirty-seconds loses no note" {
   presses = List.filled_by(32, i => "C4/{Hand.all[i % 2].name}:{50 + 100 * i}-{100 + 100 * i}")
-  var played = recording_of(presses.join(" "))
-  played.metronome.tempo = 75
-  expect starts(played) == List.filled_by(32, i => 3 + 3 * i)
+  expect starts_of(presses.join(" "), tempo: 75) == List.filled_by(32, i => 3 + 3 * i)
 }
 
 test "a note that's exactly on the beat stays there, and the other hand's roll goes with it" (
-  count: KeyCount,
+  count: RollSize,
   tempo: UsualTempo,
   seed: u64,
 ) {
@@ -210,19 +192,17 @@ test "a note that's exactly on the beat stays there, and the other hand's roll g
     text.add(" {key}/left:{time}-9000")
   }
 
-  var played = recording_of(text)
-  played.metronome.tempo = tempo
-  expect starts(played) == List.filled(count + 1, place)
+  expect starts_of(text, tempo) == List.filled(count + 1, place)
 }
 
 test "a roll goes by its average time if that hand has a straight note in the beat" {
-  expect starts(
-    recording_of("C6/right:0-140 D6/right:150-290 E6/right:400-900 C3/left:440-900 G3/left:480-900")
+  expect starts_of(
+    "C6/right:0-140 D6/right:150-290 E6/right:400-900 C3/left:440-900 G3/left:480-900"
   ) == [0, 6, 18, 18, 18]
 }
 
 // The times and hands of a roll's keys. It passes through both hands, and takes over 45 ms.
-fn draw_roll(edit rng: random.Rng, count: KeyCount) -> List<(Int, Hand)> {
+fn draw_roll(edit rng: random.Rng, count: RollSize) -> List<(Int, Hand)> {
   (first, second) = if rng.chance(0.5) { (Hand.left, Hand.right) } else { (Hand.right, Hand.left) }
   turn = [1, count, rng.between(1, count)][rng.below(3)]
   var keys: List<(Int, Hand)> = [(0, first)], time = 0
@@ -241,18 +221,11 @@ fn struck_text(keys: [(Int, Hand)], lowest: Int, up: Int) -> Text {
   List.filled_by(keys.size, i => "{lowest + i}/{keys[i].1.name}:{keys[i].0}-{up}").join(" ")
 }
 
-fn starts_at(tempo: Int, time_signature: Meter, text: Str) -> List<Int> {
-  var played = recording_of(text)
-  played.metronome.tempo = tempo
-  played.meter = time_signature
-  starts(played)
-}
-
 // Whether a time is within a fortieth of a quarter note of a tick.
 fn is_near(time: Int, tick: Int, tempo: Int) -> Bool { (time * tempo - 2500 * tick).abs() <= 1500 }
 
 test "a roll that's nearest to a beat on average is on that beat, wherever its keys fall" (
-  count: KeyCount,
+  count: RollSize,
   tempo: UsualTempo,
   in_halves: Bool,
   seed: u64,
@@ -264,12 +237,12 @@ test "a roll that's nearest to a beat on average is on that beat, wherever its k
     start = 2500 * 96 / tempo + error - average(roll)
     keys = roll.map(((time, hand)) => (start + time, hand))
     text = struck_text(keys, 50, start + 3000)
-    expect starts_at(tempo, time_signature, text) == List.filled(keys.size, 96)
+    expect starts_of(text, tempo, time_signature) == List.filled(keys.size, 96)
   }
 }
 
 test "a roll is written like a plain chord at its average time, unless a hand is on the beat" (
-  count: KeyCount,
+  count: RollSize,
   tempo: UsualTempo,
   time_signature: Meter,
   seed: u64,
@@ -292,7 +265,7 @@ test "a roll is written like a plain chord at its average time, unless a hand is
       around.add(" {43 + tick / 4}/{hand.name}:{time}-{time + 40}")
     }
 
-    written = starts_at(tempo, time_signature, struck_text(keys, 50, start + 3000) + around)
+    written = starts_of(struck_text(keys, 50, start + 3000) + around, tempo, time_signature)
     beat = [96, 120, 144].first_where(tick => {
       time_signature.unit != 8 and tick % beat_ticks == 0 and Hand.all.any(hand => {
         keys.all(key => key.1 != hand or is_near(key.0, tick, tempo)) and others.all(note => {
@@ -307,14 +280,13 @@ test "a roll is written like a plain chord at its average time, unless a hand is
       expect written[..keys.size] == List.filled(keys.size, tick)
     } else {
       plain = struck_text(keys.map(key => (average(keys), key.1)), 50, start + 3000)
-      expect written == starts_at(tempo, time_signature, plain + around)
+      expect written == starts_of(plain + around, tempo, time_signature)
     }
   }
 }
 
 test "each hand goes by its own time if a short note takes the first key of a roll" {
   roll = "C3/left:500-2000 E3/left:540-2000 G3/left:580-2000 B3/left:620-2000 E5/right:660-2000"
-  common_time = Meter { beats: 4, unit: 4 }
-  expect starts_at(120, common_time, roll) == [24, 24, 24, 24, 24]
-  expect starts_at(120, common_time, "{roll} B4/right:480-525") == [24, 24, 24, 24, 32, 24]
+  expect starts_of(roll, tempo: 120) == [24, 24, 24, 24, 24]
+  expect starts_of("{roll} B4/right:480-525", tempo: 120) == [24, 24, 24, 24, 32, 24]
 }

@@ -1,6 +1,6 @@
-// Helpers that make up key presses for tests.
+// Helpers that make up key presses for tests, and turn them into notes.
 import ./hands { Hand }
-import ./meter { Ms }
+import ./meter { Meter, Ms, Tempo }
 import ./notes { Note }
 import ./pitch { Pitch }
 import ./recording { Press, Recording, Velocity }
@@ -8,6 +8,9 @@ import ./rhythm { Span }
 import ./slips { SlipLimits }
 
 pub const usual_slips = SlipLimits { ms: 40 }
+pub const common_time = Meter { beats: 4, unit: 4 }
+
+pub type UsualTempo = Int where 40 <= it <= 180
 
 pub fn named(name: Str) -> Pitch { pitch.parse_pitch(name) else panic("{name} is a pitch") }
 
@@ -42,9 +45,29 @@ pub fn play(text: Str) -> List<Press> {
   presses.sorted_by(press => press.down)
 }
 
-// A recording in 4/4, in which a quarter note lasts 600 ms and a tick 25 ms.
-pub fn recording_of(text: Str) -> Recording {
-  Recording { ..recording.parse("tempo: 100\nmeter: 4/4"), presses: play(text) }
+// A recording of such presses. A click is a quarter note in any meter, so by default a quarter note
+// lasts 600 ms and a tick 25 ms.
+pub fn recording_of(
+  text: Str,
+  tempo: Tempo = 100,
+  time_signature: Meter = common_time,
+  downbeat: Ms = 0,
+) -> Recording {
+  Recording {
+    ..recording.parse("tempo: {tempo}\nmeter: 4/4\ndownbeat: {downbeat}"),
+    meter: time_signature,
+    presses: play(text),
+  }
+}
+
+// The notes that a recording becomes, in the order in which its keys were given.
+pub fn written_notes(played: Recording, limits: SlipLimits = usual_slips) -> List<Note> {
+  notes.transcribe(played, 12, limits).notes.sorted_by(note => note.press.line)
+}
+
+// The tick on which each of those notes starts.
+pub fn starts_of(text: Str, tempo: Tempo = 100, time_signature: Meter = common_time) -> List<Int> {
+  written_notes(recording_of(text, tempo, time_signature)).map(note => note.span.start)
 }
 
 // Reads one hand's notes, such as "C4:0-24 E4:24-48", whose times are in ticks.

@@ -76,19 +76,18 @@ test "an eighth rest is written or reported, after any note in any meter" (
   length: Eighths,
 ) {
   (up, next) = (300 * length, 300 * (length + 1))
-  var played = recording_of("C5:0-{up} D5:{next}-{next + 600}")
-  played.meter = time_signature
+  played = recording_of("C5:0-{up} D5:{next}-{next + 600}", time_signature: time_signature)
   has_rest = notes.transcribe(played, 12, usual_slips).notes[0].span.end == 12 * length
   expect has_rest != report_on(played).contains("C5 was released")
 }
 
 type Bounces = Int where 1 <= it <= 3
-type ReleaseMs = Int where 500 <= it <= 30_000
+type LongReleaseMs = Int where 500 <= it <= 30_000
 
 // The tempo is slow enough for every bounce to fall on the one written moment.
 test "a key that bounces has the same shifts as one that's struck cleanly" (
   bounces: Bounces,
-  up: ReleaseMs,
+  up: LongReleaseMs,
 ) {
   var bounced = "", down = 0
   for _ in 0..bounces {
@@ -97,9 +96,7 @@ test "a key that bounces has the same shifts as one that's struck cleanly" (
   }
 
   shifts = ["C5:0-{up}", "{bounced}C5:{down}-{up}"].map(text => {
-    var played = recording_of(text)
-    played.metronome.tempo = 20
-    "{report_on(played).cut_text("Timing shifts").1 else ""}"
+    "{report_on(recording_of(text, tempo: 20)).cut_text("Timing shifts").1 else ""}"
   })
 
   expect shifts[0] == shifts[1]
