@@ -1,5 +1,5 @@
 import random
-import ./playing { recording_of, usual_slips, written_notes }
+import ./playing { recording_of, summary, usual_slips, written_notes }
 import ./meter
 
 // Returns the hands and the spans, in the order in which the keys are given. At the default tempo,
@@ -8,6 +8,25 @@ fn written(text: Str, tempo: meter.Tempo = 50) -> Text {
   written_notes(recording_of(text, tempo))
     .map(note => "{note.hand.name} {note.span.start}-{note.span.end}")
     .join(", ")
+}
+
+test "a key that bounces is written once" {
+  expect summary("C4:0-10 C4:20-600", slip_ms: 0) == "right 60 0-24, bounce 60"
+}
+
+test "a key that bounces is written once, even if its presses could go to different hands" {
+  expect summary("C3:0-590 C4:0-45 C4:50-590 E5:50-590")
+    == "right 76 0-24, left 48 0-24, left 60 0-24, bounce 60"
+
+  // From 70 ms, each press is given a hand, and here they get different ones.
+  expect summary("C3:0-590 C4:0-65 C4:70-590 E5:70-590")
+    == "left 60 0-24, right 76 3-24, left 48 0-24, bounce 60"
+
+  // Here the left hand could have the first press.
+  bounced = notes.transcribe(recording_of("G4:0-590 E4:0-45 E4:50-590 C5:50-590"), 12, usual_slips)
+  expect bounced.notes.map(note => (note.press.line, note.hand, note.span.end))
+    == [(1, :right, 24), (2, :right, 24), (4, :right, 24)]
+  expect bounced.dropped.map(each => each.press.line) == [3]
 }
 
 test "a bounced key has the first stated hand, and the length of its longest press" {

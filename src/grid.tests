@@ -1,6 +1,7 @@
 import random
-import ./playing { common_time }
+import ./playing { common_time, draw_near, recording_of, summary, written_notes }
 import ./recording { Press }
+import ./slips { SlipLimits }
 
 // A quarter note lasts 600 ms and 24 ticks, so a tick is 25 ms.
 const metronome = Metronome { tempo: 100, click: :quarter, downbeat: 0 }
@@ -82,4 +83,46 @@ test "common rhythms survive 20 ms of unsteadiness" (figures: List<Figure>, seed
 
 test "an uneven triplet after sixteenths is still a triplet" {
   expect starts([0, 300, 450, 600, 780, 1020, 1200]) == [0, 12, 18, 24, 32, 40, 48]
+}
+
+test "one hand can play triplets against the other's eighths" {
+  expect summary("E5:0-190 F5:200-390 G5:400-590 C3:0-290 G3:300-590")
+    == "right 76 0-8, right 77 8-16, right 79 16-24, left 48 0-12, left 55 12-24"
+}
+
+// At each of these, triplet eighths are too far apart to be a chord or a bounce.
+type TripletTempo = Int where 20 <= it <= 300
+
+test "a beat of exact triplets is written on its places, whatever is played around it" (
+  tempo: TripletTempo,
+  in_halves: Bool,
+  seed: u64,
+) {
+  var rng = random.new(seed), text = "", places = List<Int?>()
+  beat_ticks = if in_halves { 48 } else { 24 }
+  for (hand, lowest) in [("right", 72), ("left", 48)] {
+    var struck = List<(Int, Int?)>()
+    for start in beat_ticks..=8 * beat_ticks by beat_ticks {
+      is_exact = rng.chance(0.5)
+      for tick in start..start + beat_ticks by 8 {
+        if rng.chance(0.5) { continue }
+        rough = (2500 * tick + rng.below(2500 * 8)).ceil_div(tempo)
+        struck.push(if is_exact { (draw_near(edit rng, tick, tempo), tick) } else { (rough, none) })
+      }
+    }
+
+    struck.sort_by(each => each.0)
+    for index, (down, place) in struck {
+      up = rng.between(down, struck.get(index + 1)?.0 else down + 1000)
+      text.add(" {lowest + index % 8}/{hand}:{down}-{up}")
+      places.push(place)
+    }
+  }
+
+  played = recording_of(text, tempo, Meter { beats: 4, unit: if in_halves { 2 } else { 4 } })
+  written = written_notes(played, SlipLimits { ms: 0 })
+  expect written.size == places.size
+  for note in written {
+    if places[note.press.line - 1] is some(place) { expect note.span.start == place }
+  }
 }

@@ -1,4 +1,5 @@
 // Helpers that make up key presses for tests, and turn them into notes.
+import random
 import ./hands { Hand }
 import ./meter { Meter, Ms, Tempo }
 import ./notes { Note }
@@ -89,4 +90,10 @@ pub fn summary(text: Str, slip_ms: Ms = 40, soft: Velocity = 1) -> Text {
   )
   dropped = transcription.dropped.map(each => "{each.reason} {each.press.pitch}")
   (written + dropped).join(", ")
+}
+
+// Draws a time that's within a fortieth of a quarter note of a tick, and often only just.
+pub fn draw_near(edit rng: random.Rng, tick: Int, tempo: Int) -> Int {
+  (first, last) = ((2500 * tick - 1500).ceil_div(tempo), (2500 * tick + 1500) / tempo)
+  [first, last, rng.between(first, last)][rng.below(3)]
 }

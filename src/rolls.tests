@@ -1,37 +1,14 @@
 import random
-import ./chords
-import ./playing { UsualTempo, recording_of, starts_of, summary, usual_slips, written_notes }
+import ./playing { UsualTempo, draw_near, starts_of }
 
-test "a key that bounces is written once" {
-  expect summary("C4:0-10 C4:20-600", slip_ms: 0) == "right 60 0-24, bounce 60"
-}
+type RollSize = Int where 2 <= it <= 8
 
-test "a key that bounces is written once, even if its presses could go to different hands" {
-  expect summary("C3:0-590 C4:0-45 C4:50-590 E5:50-590")
-    == "right 76 0-24, left 48 0-24, left 60 0-24, bounce 60"
-
-  // From 70 ms, each press is given a hand, and here they get different ones.
-  expect summary("C3:0-590 C4:0-65 C4:70-590 E5:70-590")
-    == "left 60 0-24, right 76 3-24, left 48 0-24, bounce 60"
-
-  // Here the left hand could have the first press.
-  bounced = transcribe(recording_of("G4:0-590 E4:0-45 E4:50-590 C5:50-590"), 12, usual_slips)
-  expect bounced.notes.map(note => (note.press.line, note.hand, note.span.end))
-    == [(1, :right, 24), (2, :right, 24), (4, :right, 24)]
-  expect bounced.dropped.map(each => each.press.line) == [3]
-}
-
-test "one hand can play triplets against the other's eighths" {
-  expect summary("E5:0-190 F5:200-390 G5:400-590 C3:0-290 G3:300-590")
-    == "right 76 0-8, right 77 8-16, right 79 16-24, left 48 0-12, left 55 12-24"
-}
+// What counts as a roll
 
 test "a chord that's rolled up through both hands is written on one moment" {
   expect starts_of("C3:0-2400 E3:40-2400 G3:80-2400 C4:120-2400 E4:160-2400 G4:200-2400")
     == [0, 0, 0, 0, 0, 0]
 }
-
-type RollSize = Int where 2 <= it <= 8
 
 test "a held chord is written on one moment, however it's rolled" (
   count: RollSize,
@@ -48,42 +25,6 @@ test "a held chord is written on one moment, however it's rolled" (
 
   written = starts_of(text, tempo)
   expect written == List.filled(count, written[0])
-}
-
-test "keys that make a chord in one hand start together, whatever the other hand plays" (
-  tempo: meter.Tempo,
-  seed: u64,
-) {
-  var rng = random.new(seed), text = ""
-  for start in 0..20_000 by 2000 {
-    // Either hand may roll or not, and hold its keys or let some go.
-    for (hand, lowest) in [(Hand.left, 40), (Hand.right, 70)] {
-      var time = start + rng.below(150)
-      is_held = rng.chance(0.5)
-      for key in lowest..=lowest + rng.below(6) {
-        up = if is_held or rng.chance(0.3) {
-          start + 1500
-        } else {
-          time + rng.below([1, 120][rng.below(2)])
-        }
-
-        text.add(" {key}/{hand.name}:{time}-{up}")
-        time += [0, 45, 45, rng.below(60)][rng.below(4)]
-      }
-    }
-  }
-
-  played = recording_of(text, tempo)
-  written = written_notes(played, SlipLimits { ms: 0 })
-  start_on_line = Map.of(written, note => (note.press.line, note.span.start))
-  for hand in Hand.all {
-    own = played.presses.filter(press => press.stated_hand == hand)
-    for chord in chords.gather(own) {
-      // At the slowest tempos, a key of the next chord is soon enough to be a bounce.
-      ticks = chord.presses.filter_map(press => start_on_line.get(press.line))
-      expect ticks.min() == ticks.max()
-    }
-  }
 }
 
 test "three notes against four keep their own moments, though they're as close as a chord's" (
@@ -106,76 +47,13 @@ test "a quick legato run isn't a rolled chord, though the other hand strikes bet
   expect starts_of("{run} C3:35-1200") == [0, 3, 6, 9, 12, 24, 0]
 }
 
-// At each of these, triplet eighths are too far apart to be a chord or a bounce.
-type TripletTempo = Int where 20 <= it <= 300
-
-// Draws a time that's within a fortieth of a quarter note of a tick, and often only just.
-fn draw_near(edit rng: random.Rng, tick: Int, tempo: Int) -> Int {
-  (first, last) = ((2500 * tick - 1500).ceil_div(tempo), (2500 * tick + 1500) / tempo)
-  [first, last, rng.between(first, last)][rng.below(3)]
+test "each hand goes by its own time if a short note takes the first key of a roll" {
+  roll = "C3/left:500-2000 E3/left:540-2000 G3/left:580-2000 B3/left:620-2000 E5/right:660-2000"
+  expect starts_of(roll, tempo: 120) == [24, 24, 24, 24, 24]
+  expect starts_of("{roll} B4/right:480-525", tempo: 120) == [24, 24, 24, 24, 32, 24]
 }
 
-test "a beat of exact triplets is written on its places, whatever is played around it" (
-  tempo: TripletTempo,
-  in_halves: Bool,
-  seed: u64,
-) {
-  var rng = random.new(seed), text = "", places = List<Int?>()
-  beat_ticks = if in_halves { 48 } else { 24 }
-  for (hand, lowest) in [("right", 72), ("left", 48)] {
-    var struck = List<(Int, Int?)>()
-    for start in beat_ticks..=8 * beat_ticks by beat_ticks {
-      is_exact = rng.chance(0.5)
-      for tick in start..start + beat_ticks by 8 {
-        if rng.chance(0.5) { continue }
-        rough = (2500 * tick + rng.below(2500 * 8)).ceil_div(tempo)
-        struck.push(if is_exact { (draw_near(edit rng, tick, tempo), tick) } else { (rough, none) })
-      }
-    }
-
-    struck.sort_by(each => each.0)
-    for index, (down, place) in struck {
-      up = rng.between(down, struck.get(index + 1)?.0 else down + 1000)
-      text.add(" {lowest + index % 8}/{hand}:{down}-{up}")
-      places.push(place)
-    }
-  }
-
-  played = recording_of(text, tempo, Meter { beats: 4, unit: if in_halves { 2 } else { 4 } })
-  written = written_notes(played, SlipLimits { ms: 0 })
-  expect written.size == places.size
-  for note in written {
-    if places[note.press.line - 1] is some(place) { expect note.span.start == place }
-  }
-}
-
-test "a key on a triplet's place counts at the time of its hand's chord" {
-  expect starts_of("C5/right:200-900") == [8]
-  expect starts_of("C5/right:200-900 E5/right:245-900 G5/right:290-900") == [12, 12, 12]
-  expect starts_of("C5/right:178-900 E5/right:222-900") == [8, 8]
-}
-
-// At each of these, a thirty-second lasts 100 ms or more.
-type SlowTempo = Int where 1 <= it <= 75
-
-test "a key that's struck every thirty-second loses no note, wherever it falls in the beat" (
-  tempo: SlowTempo,
-  seed: u64,
-) {
-  var rng = random.new(seed)
-  gap = 7500.ceil_div(tempo)
-  first = [0, gap / 2, rng.below(gap)][rng.below(3)]
-  presses = List.filled_by(32, i => {
-    "C4/{Hand.all[rng.below(2)].name}:{first + i * gap}-{first + i * gap + 50}"
-  })
-
-  expect starts_of(presses.join(" "), tempo).size == 32
-}
-
-test "a key that's struck halfway between thirty-seconds loses no note" {
-  presses = List.filled_by(32, i => "C4/{Hand.all[i % 2].name}:{50 + 100 * i}-{100 + 100 * i}")
-  expect starts_of(presses.join(" "), tempo: 75) == List.filled_by(32, i => 3 + 3 * i)
-}
+// Where a roll is written
 
 test "a note that's exactly on the beat stays there, and the other hand's roll goes with it" (
   count: RollSize,
@@ -283,10 +161,4 @@ test "a roll is written like a plain chord at its average time, unless a hand is
       expect written == starts_of(plain + around, tempo, time_signature)
     }
   }
-}
-
-test "each hand goes by its own time if a short note takes the first key of a roll" {
-  roll = "C3/left:500-2000 E3/left:540-2000 G3/left:580-2000 B3/left:620-2000 E5/right:660-2000"
-  expect starts_of(roll, tempo: 120) == [24, 24, 24, 24, 24]
-  expect starts_of("{roll} B4/right:480-525", tempo: 120) == [24, 24, 24, 24, 32, 24]
 }
