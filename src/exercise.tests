@@ -10,7 +10,7 @@ import ./recording { Pedaling, Press, Velocity }
 
 type Count = Int where 0 <= it <= 60
 type SlipMs = Int where 0 <= it <= 100
-type ShiftMs = Int where 1 <= it <= 200
+type SmallShiftMs = Int where 1 <= it <= 200
 
 // The clicks that README.md lists, in 96ths of a whole note. The program's own table isn't used, so
 // that a mistake in it shows.
@@ -34,7 +34,7 @@ type Style {
   reach: Reach,
   slip_ms: SlipMs,
   soft: Velocity?,
-  shift_ms: ShiftMs,
+  shift_ms: SmallShiftMs,
   plan: Plan?,
 }
 
@@ -66,13 +66,10 @@ fn rounded(top: Int, bottom: Int) -> Int {
   top.floor_div(bottom) + Int(2 * top.floor_mod(bottom) >= bottom)
 }
 
-// `presses` has the line, pitch and time of each. `velocities` goes by line, and some have none.
-type Improvisation {
-  text: Text,
-  presses: List<(Int, Int, Int)>,
-  velocities: Map<Int, Int>,
-  pedalings: List<Pedaling>,
-}
+// What a `down` line was written to say.
+type DownLine { line: Int, pitch: Int, velocity: Velocity? }
+
+type Improvisation { text: Text, presses: List<DownLine>, pedalings: List<Pedaling> }
 
 // `key` is none for the pedal.
 type Move { time: Ms, is_down: Bool, key: Int? }
@@ -124,21 +121,21 @@ fn improvise(style: Style, count: Count, seed: u64) -> Improvisation {
   text.add("key: {style.key.name()}\n")
   text.add(if style.click is some(click) { "click: {click.word}\n" } else { "\n" })
   text.add(if style.downbeat is some(downbeat) { "downbeat: {downbeat}\n" } else { "\n" })
-  var presses = List<(Int, Int, Int)>(), pedalings = List<Pedaling>(), is_pedal_down = false
-  var rng = random.new(seed), velocities = Map<Int, Int>()
+  var presses = List<DownLine>(), pedalings = List<Pedaling>(), is_pedal_down = false
+  var rng = random.new(seed)
   for index, move in draw_moves(count, seed) {
     line = index + first_event_line
     direction = if move.is_down { "down" } else { "up" }
     if move.key is some(key) {
       mark = if move.is_down and style.plan is not none { draw_mark(edit rng) } else { none }
       text.add("{move.time} {direction} {key}")
-      if move.is_down and draw_velocity(edit rng, style.soft else 1) is some(velocity) {
-        text.add(" {velocity}")
-        velocities[line] = velocity
+      if move.is_down {
+        velocity = draw_velocity(edit rng, style.soft else 1)
+        if velocity is some(given) { text.add(" {given}") }
+        presses.push(DownLine { line, pitch: key, velocity })
       }
 
       text.add("{mark_text(mark)}\n")
-      if move.is_down { presses.push((line, key, move.time)) }
     } else {
       text.add("{move.time} pedal {direction}\n")
       if move.is_down and not is_pedal_down {
@@ -150,7 +147,7 @@ fn improvise(style: Style, count: Count, seed: u64) -> Improvisation {
     }
   }
 
-  Improvisation { text, presses, velocities, pedalings }
+  Improvisation { text, presses, pedalings }
 }
 
 fn limits_for(style: Style) -> Limits {
@@ -212,7 +209,7 @@ fn too_wide(sounds: [Sound], reach: Int) -> List<(Bool, Int)> {
   found.sorted()
 }
 
-test "the text of any score keeps the three rules" (
+test "any score has full measures, each press or its drop, and a flag on each wide chord" (
   style: Style,
   count: Count,
   seed: u64,
@@ -235,9 +232,9 @@ test "the text of any score keeps the three rules" (
   for voice in tune.measure_lengths { expect voice == full }
 
   dropped = section(converted.report, "Dropped")
-  kept = presses.filter(press => not dropped.any(line => line.contains("(line {press.0})")))
+  kept = presses.filter(press => not dropped.any(line => line.contains("(line {press.line})")))
   expect kept.size + dropped.size == presses.size
-  expect tune.sounds.map(sound => sound.pitch).sorted() == kept.map(press => press.1).sorted()
+  expect tune.sounds.map(sound => sound.pitch).sorted() == kept.map(press => press.pitch).sorted()
 
   expect tune.flags.sorted() == too_wide(tune.sounds, style.reach)
   expect section(converted.report, "Wider").size == tune.flags.size
@@ -336,7 +333,7 @@ test "a press is dropped only as a slip, or into a note of its key" (
   count: Count,
   seed: u64,
 ) {
-  Improvisation { text, velocities, .. } = improvise(style, count, seed)
+  Improvisation { text, presses, .. } = improvise(style, count, seed)
   written = Written(text, style)
   var expected = List<Text>()
   for press in recording.parse(text, limits_for(style).plan).presses {
@@ -346,7 +343,7 @@ test "a press is dropped only as a slip, or into a note of its key" (
       expected.push("{subject} was touched for {press.up - press.down} ms, and taken for a slip")
     } else if not press.is_still_down
         and style.soft is some(limit)
-        and velocities.get(press.line) is some(velocity)
+        and presses.first_where(down => down.line == press.line)?.velocity is some(velocity)
         and velocity < limit {
       expected.push("{subject} was touched at velocity {velocity}, and taken for a slip")
     } else if not written.notes.any(note => note.press == press) {
