@@ -61,18 +61,6 @@ pub fn convert(text: Str, name: Str, number: Int, limits: Limits) -> Exercise {
   // Nothing is refused once it has been read.
   claim succeeds == (recording.parse(text, limits.plan) succeeds)
 
-  // These are rules 1 to 4 of NOTES.md, from the recording's text on.
-  claim if succeeds and recording.parse(text, limits.plan) returns given {
-    given.has_presses_of(recording.lines_of(text))
-      and given.has_velocities_of(recording.lines_of(text))
-      and given.has_pedaling_of(recording.lines_of(text))
-      and result.transcription.accounts_for(given.presses)
-      and slips.are_right(result.transcription, limits.slip)
-      and result.piece.shows(result.transcription.notes, given.meter)
-      and result.piece.flags_all(result.transcription.notes, limits.reach)
-      and report.lists_all(result.report, given, result.transcription, limits.shift_ms)
-  }
-
   // The notes are `transcribe`'s own, and the ABC is written from their score and the settings.
   claim if succeeds and recording.parse(text, limits.plan) returns given {
     result.transcription == notes.transcribe(given, limits.reach, limits.slip)
@@ -84,25 +72,32 @@ pub fn convert(text: Str, name: Str, number: Int, limits: Limits) -> Exercise {
       })
   }
 
+  // Each `down` line is one press, which becomes one note or is dropped. No note is made up.
+  claim if succeeds and recording.parse(text, limits.plan) returns given {
+    given.has_presses_of(recording.lines_of(text))
+      and result.transcription.accounts_for(given.presses)
+  }
+
   // No key that the teacher pressed goes missing without her being told.
   claim if succeeds { result.keeps_every_press(recording.lines_of(text)) } by {
     no_press_is_lost(result, recording.parse(text, limits.plan), recording.lines_of(text))
   }
 
-  // A key that's still down when the recording stops is never dropped as a slip.
+  // A press is dropped as a slip just when it's too brief, or its line's velocity is too low.
+  claim if succeeds and recording.parse(text, limits.plan) returns given {
+    given.has_velocities_of(recording.lines_of(text))
+      and slips.are_right(result.transcription, limits.slip)
+  }
+
+  // A key that's still down when the recording stops is never a slip.
   claim if succeeds {
     every each in result.transcription.dropped {
       each.reason is not :slip(_) or not each.press.is_left_down(recording.lines_of(text))
     }
   }
 
-  // This is rule 7, since the score shows each note on its own hand's staff.
-  claim if succeeds and recording.parse(text, limits.plan) returns given {
-    given.has_hands_of(recording.lines_of(text), limits.plan)
-      and result.transcription.keeps_stated_hands()
-  }
-
-  // These are rules 8 and 9: a press that's long enough to be a note is a slip only if it's soft.
+  // A press that's long enough to be a note is a slip only if its own line gives a velocity below
+  // the limit, and the report then has that velocity.
   claim if succeeds {
     every each in result.transcription.dropped {
       if each.reason is :slip(_) and each.press.up - each.press.down >= limits.slip.ms {
@@ -119,8 +114,31 @@ pub fn convert(text: Str, name: Str, number: Int, limits: Limits) -> Exercise {
     )
   }
 
-  // This is rule 11: the score never has a hand hold a key that it had let go of.
+  // A note is in the hand that the text or the plan states for it, if either does.
+  claim if succeeds and recording.parse(text, limits.plan) returns given {
+    given.has_hands_of(recording.lines_of(text), limits.plan)
+      and result.transcription.keeps_stated_hands()
+  }
+
+  // A note is never held into a later one of its hand that was struck once its key had come up.
   claim if succeeds { endings.are_let_go(result.transcription.notes) }
+
+  // Every voice fills each measure exactly. The score has the whole of each note, on its own hand's
+  // staff, and nothing else.
+  claim if succeeds and recording.parse(text, limits.plan) returns given {
+    result.piece.shows(result.transcription.notes, given.meter)
+  }
+
+  // No chord in one hand is beyond the reach without being flagged.
+  claim if succeeds {
+    result.piece.flags_all(result.transcription.notes, limits.reach)
+  }
+
+  // The report has a line for each dropped press, each large shift and each pedaling in the text.
+  claim if succeeds and recording.parse(text, limits.plan) returns given {
+    given.has_pedaling_of(recording.lines_of(text))
+      and report.lists_all(result.report, given, result.transcription, limits.shift_ms)
+  }
 
   Limits { reach, slip, shift_ms, .. } = limits
   played = recording.parse(text, limits.plan)
