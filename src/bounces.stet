@@ -79,8 +79,8 @@ pub fn draft(recording: Recording, reach: Reach, limits: SlipLimits) -> List<Not
     flaw = find_flaw(drafts, quick.filter(pair => not handed.has_made(pair))) else return drafts
     for handover in flaw.handovers() { handed.make(handover) }
 
-    // A stray changes what each hand plays, so it calls for a new guess. There's just one, since
-    // each could send the next bounce astray, and a long recording would take a round for them all.
+    // A stray changes what each hand plays, so the hands are guessed again, but just once. Each new
+    // guess could send the next bounce astray, and a long recording would take a round for each.
     if flaw is :strays(_) and not has_guessed_again {
       guess = :afresh
       has_guessed_again = true
@@ -142,7 +142,8 @@ fn find_flaw(drafts: [Note], apart: [Handover]) -> Flaw? {
     every note in drafts { merging.has_first_stated_hand(note, drafts) }
   }
 
-  // The hands that merging gives are only final once there are no strays, so they come last.
+  // Merging can still move a guessed press into the hand that it bounced with. That's looked at
+  // last, since the merged hands are only right once there are no strays.
   find_bounces(apart, drafted_hands(drafts))
     else find_strays(drafts)
     else find_bounces(apart, merging.written_hands(drafts))
