@@ -141,7 +141,7 @@ A key that's struck once may be recorded twice. That's a *bounce*: it's written 
 - Keys count as such a roll only if they take over 45 ms, and are then all held for over 120 ms. They don't count if a short note overlaps the first of them, and takes it into a chord of its own. When keys aren't a roll, each hand goes by its own time, which may be a triplet's.
 - All of a roll's keys count at its average time, even if one hand's are exactly on a triplet's place between two beats. So a roll is an exact triplet only if its average is on such a place.
 - A roll can thus move a note of an exact triplet, and the hand's other notes in that beat may then be written straight too. If that hand stays in triplets and the other is straight, their parts of the roll may start apart.
-- There's one exception to the average. A hand whose keys in the roll are all exactly on a beat takes the whole roll there. It doesn't if it strikes another key in that beat that isn't exact, such as a straight eighth.
+- There's one exception to the average, in a meter over 2 or 4. A hand whose keys in the roll are all exactly on a beat takes the whole roll there. It doesn't if it strikes another key in that beat that isn't exact, such as a straight eighth.
 
 **Bounces**
 - A bounce can move an exact triplet, or take a key out of its chord. Within one hand's 70 ms, the note goes by the first press, even if it's the second that was on the triplet's place or in the chord. A later bounce is first fitted as a note of its own, so the beat may no longer be an exact triplet.
